@@ -1,0 +1,43 @@
+// meshup: upgrades a mesh of rooftop radios over the mesh itself, without stranding any of them.
+import cli
+import io
+import system
+import ./mesh { Mesh }
+
+// Upgrades a mesh's radios from the far edges inward.
+data Options { command: Command }
+
+type Command =
+  | plan(map: cli.File)  // check the link map
+
+Options is cli.Cli { command as "COMMAND" }
+
+// A reason that the command can't go on, in words for the operator.
+data Problem { message: Text }
+
+fn read_map(file: cli.File) -> Mesh {
+  mesh.parse(io.read_text(file.path())) catch mesh.MapError(e) {
+    fail Problem { message: "in the map, {e.message}" }
+  }
+}
+
+fn print_plan(map: cli.File) -> u8 {
+  io.write_stdout("{read_map(map).size().with_noun("radio", "radios")}\n")
+  0
+}
+
+fn run(command: Command) -> u8 {
+  match command {
+    :plan(map) => print_plan(map)
+  }
+}
+
+fn main() -> u8 {
+  options = cli.read<Options>("meshup") catch e { return cli.report(e) }
+  run(options.command) catch e {
+    match e {
+      Problem(problem) => io.report(2, "meshup: {system.unquoted_line(problem.message)}")
+      io.Error(error) => io.report(2, "meshup: {error}")
+    }
+  }
+}

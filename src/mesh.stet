@@ -1,0 +1,107 @@
+// The link map: which radios there are, which pairs can hear each other, and which are gateways.
+import graph { Graph }
+
+// A radio is known by its position in a Mesh, where the radios are sorted by name.
+pub type Radio = Size
+
+pub type Mesh {
+  pub readonly names: List<Text>,
+  pub readonly neighbors: List<List<Radio>>,
+  pub readonly is_gateway: List<Bool>,
+}
+  claim @neighbors.size == @names.size and @is_gateway.size == @names.size
+  claim every linked in @neighbors {
+    every radio in linked { radio < @names.size }
+  }
+
+pub data MapError { message: Text }
+
+pub fn Mesh.size(self) -> Size { @names.size }
+
+pub fn Mesh.find(self, name: Str) -> Radio? { @names.find_where(each => each == name) }
+
+// The radios that pass a test, in order.
+pub fn Mesh.select(self, is_wanted: fn(Radio) -> Bool) -> List<Radio> {
+  var radios = List<Radio>()
+  for radio in 0..@size() {
+    if is_wanted(radio) { radios.push(radio) }
+  }
+
+  radios
+}
+
+pub fn Mesh.name_list(self, radios: [Radio]) -> Text {
+  radios.map(radio => @names[radio]).join(" ")
+}
+
+// Reads lines of the forms `gateway NAME` and `link NAME NAME`. A # starts a comment.
+pub fn parse(text: Str) -> Mesh {
+  var spellings = Map<Text, Text>(), gateways = Set<Text>(), links = List<(Text, Text)>()
+  for index, line in text.trim_prefix("\u{feff}").lines() {
+    words = line.cut('#').0.words().list()
+    if words.is_empty() { continue }
+    match words {
+      ["gateway", name] => _ = gateways.add(name)
+      ["link", a, b] if a == b => fail at_line(index, "a radio can't link to itself")
+      ["link", a, b] => links.push((a, b))
+      else => fail at_line(index, "expected `gateway NAME` or `link NAME NAME`")
+    }
+
+    for name in words[1..] {
+      if not is_name(name) {
+        fail at_line(
+          index,
+          "a name has letters, digits and . _ - :, and begins with a letter or digit",
+        )
+      }
+
+      // Names are often host names, so two spellings would be one radio that's judged as two.
+      spelling = spellings.get_or_insert(name.lower_ascii(), name)
+      if spelling != name { fail at_line(index, "{name} was spelled {spelling} earlier") }
+    }
+  }
+
+  if gateways.is_empty() { fail MapError { message: "there's no gateway" } }
+  mesh = assemble(spellings.values().sorted(), gateways, links)
+  if first_isolated(mesh) is some(radio) {
+    fail MapError { message: "{mesh.names[radio]} has no route to a gateway" }
+  }
+
+  mesh
+}
+
+fn at_line(index: Int, problem: Str) -> MapError {
+  MapError { message: "line {index + 1}: {problem}" }
+}
+
+// A name is passed to the driver as an argument, so it can't look like an option or a path.
+fn is_name(word: Str) -> Bool {
+  first = word.get(0) else return false
+  (first.is_letter() or first.is_digit())
+    and word.bytes.all(byte => byte.is_letter() or byte.is_digit() or "._-:".has(byte))
+}
+
+fn assemble(names: [Text], gateways: Set<Text>, links: [(Text, Text)]) -> Mesh {
+  var positions = Map<Text, Radio>()
+  for radio, name in names { positions[name] = radio }
+
+  var neighbors = List.filled(names.size, List<Radio>())
+  for (a, b) in links {
+    from = positions.get(a) else panic("every linked radio is named")
+    to = positions.get(b) else panic("every linked radio is named")
+    neighbors[from].push(to)
+    neighbors[to].push(from)
+  }
+
+  for edit linked in neighbors {
+    linked.sort()
+    linked.dedup()
+  }
+
+  Mesh { names: copy names, neighbors, is_gateway: names.map(name => gateways.has(name)) }
+}
+
+fn first_isolated(mesh: Mesh) -> Radio? {
+  links = Graph.of(mesh.neighbors, (edit graph, linked) => for radio in linked { graph.add(radio) })
+  links.descendants(mesh.is_gateway).find(false)
+}
