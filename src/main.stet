@@ -3,12 +3,13 @@ import cli
 import io
 import system
 import ./mesh { Mesh }
+import ./waves
 
 // Upgrades a mesh's radios from the far edges inward.
 data Options { command: Command }
 
 type Command =
-  | plan(map: cli.File)  // check the link map
+  | plan(map: cli.File)  // print the order of an upgrade, without contacting any radio
 
 Options is cli.Cli { command as "COMMAND" }
 
@@ -22,7 +23,10 @@ fn read_map(file: cli.File) -> Mesh {
 }
 
 fn print_plan(map: cli.File) -> u8 {
-  io.write_stdout("{read_map(map).size().with_noun("radio", "radios")}\n")
+  town = read_map(map)
+  var plan = ""
+  for index, wave in waves.rehearse(town) { plan += "wave {index + 1}: {town.name_list(wave)}\n" }
+  io.write_stdout(plan)
   0
 }
 

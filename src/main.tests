@@ -11,9 +11,10 @@ fn refusal(message: Str) -> CommandResult {
   CommandResult { exit_code: 2, stderr: "meshup: {message}\n" }
 }
 
-test "plan reads the map" with scenarios {
+test "plan prints the waves, or what's wrong with the map" with scenarios {
   with_tool(() => {
-    expect run_command("plan town") == CommandResult { stdout: "4 radios\n" }
+    expect run_command("plan town")
+      == CommandResult { stdout: "wave 1: silo\nwave 2: barn mill\nwave 3: hall\n" }
     expect run_command("plan bad")
       == refusal("in the map, line 1: expected `gateway NAME` or `link NAME NAME`")
     expect run_command("plan absent") == refusal("\"absent\": no such file or folder")

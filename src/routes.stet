@@ -13,8 +13,11 @@ pub spec fn reaches(mesh: Mesh, can_relay: [Bool], radio: Int, hops: Int) -> Boo
   }
 }
 
+// A number of links. Unlike a bare Int in an `any`, it has no upper limit.
+pub spec data Length { hops: Int }
+
 pub spec fn has_route(mesh: Mesh, can_relay: [Bool], radio: Int) -> Bool {
-  any hops: Int { reaches(mesh, can_relay, radio, hops) }
+  any length: Length { reaches(mesh, can_relay, radio, length.hops) }
 }
 
 // The last link of a radio's route. A gateway has no `via`.
@@ -69,12 +72,20 @@ fn start(is_gateway: Bool) -> Route? {
   if is_gateway { Route { hops: 0, via: none } } else { none }
 }
 
-// A tree's routes are real ones.
-pub proof fn tree_reaches(mesh: Mesh, can_relay: [Bool], routes: [Route?], radio: Int, hops: Int) {
-  require is_tree(mesh, can_relay, routes), 0 <= radio < routes.size
-  require routes[radio] is some(route) and route.hops == hops
-  claim reaches(mesh, can_relay, radio, hops)
-  decreases hops
+// A route to a relay leads on to its neighbors.
+pub proof fn extends(mesh: Mesh, can_relay: [Bool], relay: Int, radio: Int) {
+  require can_relay.size == mesh.size(), 0 <= relay < mesh.size(), can_relay[relay]
+  require mesh.neighbors[relay].has(radio), has_route(mesh, can_relay, relay)
+  claim has_route(mesh, can_relay, radio)
 
-  if routes[radio]?.via is some(relay) { tree_reaches(mesh, can_relay, routes, relay, hops - 1) }
+  prove every length: Length {
+    if reaches(mesh, can_relay, relay, length.hops) { has_route(mesh, can_relay, radio) }
+  } by {
+    is_route(mesh, can_relay, radio, Length { hops: length.hops + 1 })
+  }
+}
+
+pub proof fn is_route(mesh: Mesh, can_relay: [Bool], radio: Int, length: Length) {
+  require reaches(mesh, can_relay, radio, length.hops)
+  claim has_route(mesh, can_relay, radio)
 }

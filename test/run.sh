@@ -3,4 +3,4 @@
 set -e
 
 printf 'gateway hall\nlink hall barn\n' > town
-"$PROGRAM" plan town | grep -q '2 radios'
+"$PROGRAM" plan town | grep -q 'wave 2: hall'

@@ -1,0 +1,252 @@
+// Chooses the radios that switch next. A wave is a set of radios that get their orders together.
+import ./mesh { Mesh, Radio }
+import ./routes { Length, Route, has_route, is_tree }
+
+// `is_awaiting`: it may still need an order. `is_relay`: it's known to carry old-firmware traffic.
+pub table Standing | is_awaiting: Bool | is_relay: Bool {
+  ready            | true              | true  // It answers on the old firmware, and holds the new one.
+  stuck            | true              | true  // It answers on the old firmware, but can't be told to switch.
+  silent           | true              | false  // It doesn't answer, and isn't known to have had its order.
+  upgraded         | false             | false  // It answers on the new firmware.
+  excused          | false             | false  // It took its order and isn't back, or the operator left it behind.
+}
+
+// Whose word is taken for a route: only radios that answer, or also silent ones, which may return.
+pub type Evidence = answering | mapped
+
+// The radios that can carry an order once `wave` has gone.
+pub spec fn relays(standings: [Standing], wave: [Radio], evidence: Evidence) -> [Bool] {
+  range_list(0, standings.size).map(radio => {
+    (standings[radio] is :ready | :stuck or (evidence is :mapped and standings[radio] is :silent))
+      and not wave.has(radio)
+  })
+}
+
+// Each radio that awaits its order and has a route still has one without any of `wave`. That
+// includes the wave's own radios, whose orders race with each other's reboots.
+pub spec fn strands_nobody(mesh: Mesh, standings: [Standing], wave: [Radio]) -> Bool {
+  every evidence: Evidence {
+    every radio in 0..standings.size {
+      if standings[radio] is :ready | :stuck | :silent
+          and has_route(mesh, relays(standings, [], evidence), radio) {
+        has_route(mesh, relays(standings, wave, evidence), radio)
+      }
+    }
+  }
+}
+
+// The farthest radios that no other radio needs. It's empty if nothing can be switched now.
+pub fn next_wave(mesh: Mesh, standings: [Standing]) -> List<Radio> {
+  require standings.size == mesh.size()
+  claim strands_nobody(mesh, standings, result)
+  claim every radio in result { radio < standings.size and standings[radio] is :ready }
+
+  // Whatever the wave's other radios do, each one's order has relays that answer to carry it.
+  claim every radio in result {
+    has_route(mesh, relays(standings, result, :answering), radio)
+  }
+
+  tree = old_routes(mesh, standings)
+  if not off_map(standings, tree).is_empty() { return [] }
+
+  is_needed = needed(mesh, standings, tree)
+  returns = routes_back(mesh, standings, holds(mesh, standings, tree))
+  free = mesh.select(radio => {
+    standings[radio] is :ready and not is_needed[radio] and returns[radio] is not none
+  })
+
+  farthest = free.map(radio => hops_to(tree, radio)).max() else 0
+  wave = free.filter(radio => hops_to(tree, radio) == farthest)
+  proof sparing_is_safe(mesh, standings, tree, wave)
+  wave
+}
+
+pub fn old_routes(mesh: Mesh, standings: [Standing]) -> List<Route?> {
+  require standings.size == mesh.size()
+  claim is_tree(mesh, relays(standings, [], :answering), result)
+
+  can_relay = standings.map(standing => standing.is_relay)
+  prove can_relay == relays(standings, [], :answering)
+  routes.shortest(mesh, can_relay)
+}
+
+// The radios that answer although no known route leads to them. While there's one, any radio might
+// be what it depends on.
+pub fn off_map(standings: [Standing], tree: [Route?]) -> List<Radio> {
+  require standings.size == tree.size
+  claim if result.is_empty() {
+    every radio in 0..tree.size {
+      if standings[radio].is_relay { tree[radio] is not none }
+    }
+  }
+
+  var radios = List<Radio>()
+  for radio, standing in standings {
+    if standing.is_relay and tree[radio] is none { radios.push(radio) }
+  }
+
+  radios
+}
+
+fn hops_to(tree: [Route?], radio: Radio) -> Size {
+  tree[radio]?.hops else panic("every radio that answers has a route")
+}
+
+// Flags the radios that are the last relay to one that awaits its order. Nobody can tell which of
+// a silent radio's links will work, so all of its neighbors are needed.
+fn needed(mesh: Mesh, standings: [Standing], tree: [Route?]) -> List<Bool> {
+  require standings.size == mesh.size(), tree.size == mesh.size()
+  claim result.size == mesh.size()
+  claim every relay in 0..mesh.size() {
+    result[relay] == is_needed_by_any(mesh, standings, tree, relay)
+  }
+
+  List.filled_by(mesh.size(), relay => is_needed_by_any(mesh, standings, tree, relay))
+}
+
+fn is_needed_by_any(mesh: Mesh, standings: [Standing], tree: [Route?], relay: Radio) -> Bool {
+  mesh.neighbors[relay].any(radio => {
+    standings[radio] is :silent or (standings[radio].is_relay and tree[radio]?.via == relay)
+  })
+}
+
+// For each radio that has to stay on the old firmware, one stuck or silent radio that it stays for.
+pub fn holds(mesh: Mesh, standings: [Standing], tree: [Route?]) -> List<Radio?> {
+  var held_for: List<Radio?> = List.filled(mesh.size(), none)
+  for radio, standing in standings {
+    match standing {
+      :stuck => hold_route(edit held_for, tree, radio, radio)
+      :silent => for relay in mesh.neighbors[radio] {
+        if standings[relay].is_relay { hold_route(edit held_for, tree, relay, radio) }
+      }
+      :ready | :upgraded | :excused => {}
+    }
+  }
+
+  held_for
+}
+
+fn hold_route(edit held_for: [Radio?], tree: [Route?], last: Radio, waiting: Radio) {
+  var next: Radio? = last
+  while next is some(relay) and held_for[relay] is none {
+    held_for[relay] = waiting
+    next = tree[relay]?.via
+  }
+}
+
+// The routes that the new firmware can be expected to have. To switch a radio that has none would
+// only cut it off until the radios in its way are released.
+fn routes_back(mesh: Mesh, standings: [Standing], held_for: [Radio?]) -> List<Route?> {
+  will_relay = List.filled_by(mesh.size(), radio => {
+    standings[radio] is :upgraded or (standings[radio] is :ready and held_for[radio] is none)
+  })
+
+  routes.shortest(mesh, will_relay)
+}
+
+// The waves of an upgrade in which nothing goes wrong.
+pub fn rehearse(mesh: Mesh) -> List<List<Radio>> {
+  var standings = List.filled(mesh.size(), Standing.ready), waves = List<List<Radio>>()
+  loop {
+    wave = next_wave(mesh, standings)
+    if wave.is_empty() { return waves }
+    for radio in wave { standings[radio] = :excused }
+    waves.push(wave)
+  }
+}
+
+// What `next_wave` knows of its wave: it has no relay that the tree or a silent radio needs.
+spec fn spares(mesh: Mesh, standings: [Standing], tree: [Route?], wave: [Radio]) -> Bool {
+  standings.size == mesh.size()
+    and is_tree(mesh, relays(standings, [], :answering), tree)
+    and every radio in 0..tree.size {
+      if standings[radio].is_relay { tree[radio] is not none }
+    }
+    and every relay in wave {
+      relay < tree.size and every radio in mesh.neighbors[relay] {
+        standings[radio] is not :silent
+          and not (standings[radio].is_relay and tree[radio]?.via == relay)
+      }
+    }
+}
+
+proof fn sparing_is_safe(mesh: Mesh, standings: [Standing], tree: [Route?], wave: [Radio]) {
+  require spares(mesh, standings, tree, wave)
+  claim strands_nobody(mesh, standings, wave)
+  claim every radio in wave {
+    if standings[radio].is_relay { has_route(mesh, relays(standings, wave, :answering), radio) }
+  } by {
+    if tree[radio] is some(route) {
+      keeps_tree_route(mesh, standings, tree, wave, :answering, radio, route.hops)
+      routes.is_route(mesh, relays(standings, wave, :answering), radio, Length { hops: route.hops })
+    }
+  }
+
+  prove every evidence: Evidence {
+    every radio in 0..standings.size {
+      every length: Length {
+        if standings[radio].is_awaiting
+            and routes.reaches(mesh, relays(standings, [], evidence), radio, length.hops) {
+          has_route(mesh, relays(standings, wave, evidence), radio)
+        }
+      }
+    }
+  } by {
+    keeps_a_route(mesh, standings, tree, wave, evidence, radio, length.hops)
+  }
+}
+
+// A radio that answers keeps its route in the tree.
+proof fn keeps_tree_route(
+  mesh: Mesh,
+  standings: [Standing],
+  tree: [Route?],
+  wave: [Radio],
+  evidence: Evidence,
+  radio: Int,
+  hops: Int,
+) {
+  require spares(mesh, standings, tree, wave), 0 <= radio < tree.size
+  require standings[radio].is_relay and tree[radio] is some(route) and route.hops == hops
+  claim routes.reaches(mesh, relays(standings, wave, evidence), radio, hops)
+  decreases hops
+
+  if tree[radio]?.via is some(relay) {
+    keeps_tree_route(mesh, standings, tree, wave, evidence, relay, hops - 1)
+  }
+}
+
+// A silent radio keeps its last relay, which in turn keeps some route.
+proof fn keeps_a_route(
+  mesh: Mesh,
+  standings: [Standing],
+  tree: [Route?],
+  wave: [Radio],
+  evidence: Evidence,
+  radio: Int,
+  hops: Int,
+) {
+  require spares(mesh, standings, tree, wave), 0 <= radio < tree.size, standings[radio].is_awaiting
+  require routes.reaches(mesh, relays(standings, [], evidence), radio, hops)
+  claim has_route(mesh, relays(standings, wave, evidence), radio)
+  decreases hops
+
+  spec remaining = relays(standings, wave, evidence)
+  if standings[radio].is_relay and tree[radio] is some(route) {
+    keeps_tree_route(mesh, standings, tree, wave, evidence, radio, route.hops)
+    routes.is_route(mesh, remaining, radio, Length { hops: route.hops })
+  } else if hops == 0 {
+    routes.is_route(mesh, remaining, radio, Length { hops: 0 })
+  } else {
+    prove every relay in 0..tree.size {
+      if relays(standings, [], evidence)[relay]
+          and mesh.neighbors[relay].has(radio)
+          and routes.reaches(mesh, relays(standings, [], evidence), relay, hops - 1) {
+        has_route(mesh, remaining, radio)
+      }
+    } by {
+      keeps_a_route(mesh, standings, tree, wave, evidence, relay, hops - 1)
+      routes.extends(mesh, remaining, relay, radio)
+    }
+  }
+}

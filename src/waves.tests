@@ -1,0 +1,92 @@
+import ./mesh
+
+fn waves_of(map: Str) -> List<Text> {
+  town = mesh.parse(map)
+  rehearse(town).map(wave => town.name_list(wave))
+}
+
+test waves_of {
+  "gateway a"                                         => ["a"]
+  "gateway a\nlink a b\nlink b c"                     => ["c", "b", "a"]
+  "gateway a\nlink a b\nlink a c\nlink b d\nlink c d" => ["d", "b c", "a"]
+  "gateway a\nlink a b\nlink a c\nlink c d"           => ["d", "b c", "a"]
+  "gateway a\ngateway e\nlink a b\nlink b c\nlink c d\nlink d e" => ["c", "b d", "a e"]
+}
+
+// The standings are those of the radios a, b, c and so on.
+fn wave_of(map: Str, standings: [Standing]) -> Text {
+  town = mesh.parse(map)
+  town.name_list(next_wave(town, standings))
+}
+
+const diamond = "gateway a\nlink a b\nlink a c\nlink b d\nlink c d"
+const two_gateways = "gateway a\ngateway e\nlink a b\nlink b c\nlink c d\nlink d e"
+
+test "two relays that could each go alone don't go together" {
+  expect wave_of("{diamond}\ngateway e\nlink e c", [:ready, :ready, :ready, :stuck, :ready]) == "c"
+}
+
+test "a radio that couldn't come back isn't switched" {
+  expect wave_of(diamond, [:ready, :stuck, :ready, :ready]) == ""
+}
+
+test "the side of the mesh that a stuck radio doesn't need goes on" {
+  expect wave_of(two_gateways, [:ready, :stuck, :excused, :ready, :ready]) == "d"
+  expect wave_of(two_gateways, [:ready, :stuck, :excused, :excused, :ready]) == "e"
+  expect wave_of(two_gateways, [:ready, :stuck, :upgraded, :upgraded, :upgraded]) == ""
+}
+
+test "a silent radio keeps all of its neighbors" {
+  expect wave_of(two_gateways, [:ready, :ready, :silent, :ready, :ready]) == ""
+}
+
+test "nothing is switched while a radio answers over a route that isn't on the map" {
+  expect wave_of(two_gateways, [:ready, :excused, :ready, :excused, :ready]) == ""
+}
+
+// A plain model of routing: spreads out from the gateways until nothing changes.
+fn reachable(town: Mesh, can_relay: fn(Radio) -> Bool) -> List<Bool> {
+  var is_reached = copy town.is_gateway
+  for _ in 0..town.size() {
+    for relay in 0..town.size() {
+      if is_reached[relay] and can_relay(relay) {
+        for radio in town.neighbors[relay] { is_reached[radio] = true }
+      }
+    }
+  }
+
+  is_reached
+}
+
+// The mesh whose links and gateways are the bits of these numbers, if each radio has a route.
+fn small_mesh(size: Int, link_bits: Int, gateway_bits: Int) -> Mesh? {
+  var map = "", bit = 0
+  for a in 0..size {
+    if (gateway_bits >> a) % 2 == 1 { map += "gateway r{a}\n" }
+    for b in 0..a {
+      if (link_bits >> bit) % 2 == 1 { map += "link r{a} r{b}\n" }
+      bit += 1
+    }
+  }
+
+  mesh.parse(map) catch mesh.MapError(_) { none }
+}
+
+test "every mesh of up to five radios is switched in full, each radio once and in safety" {
+  for link_bits in 0..1024 {
+    for gateway_bits in [1, 3, 20] {
+      town = small_mesh(5, link_bits, gateway_bits) else continue
+      var is_gone = List.filled(town.size(), false)
+      for wave in rehearse(town) {
+        is_reached = reachable(town, radio => not is_gone[radio] and not wave.has(radio))
+        expect town.select(radio => not is_gone[radio] and not is_reached[radio]).is_empty()
+        for radio in wave {
+          expect not is_gone[radio]
+          is_gone[radio] = true
+        }
+      }
+
+      expect not is_gone.has(false)
+    }
+  }
+}
