@@ -1,0 +1,113 @@
+// A simulated mesh, in which a call only gets through over radios that are up on the same firmware.
+import sim
+import ./job { Firmware, Job, Pace }
+import ./mesh { Mesh }
+import ./radios { Radios, Status }
+
+pub const pace = Pace { parallel: 8, tries: 3, timeout: 20s, copy_timeout: 10m, wait: 2m }
+
+pub fn job_for(map: Str) -> Job {
+  Job { mesh: mesh.parse(map), firmware: Firmware { version: "2.0", sha256: "feed" }, pace }
+}
+
+// A radio goes down this long after its order, and then stays down for the length of a reboot.
+const notice_ms = 10_000
+const reboot_ms = 60_000
+
+pub type Quirk =
+  | healthy
+  | down(from_ms: Int, until_ms: Int)
+  | hangs            // It never answers, and nothing tells the caller so.
+  | slow             // Each answer takes ten seconds.
+  | garbles(Int)     // This many copies arrive damaged.
+  | falls_back(Int)  // After this many orders it comes back on the old firmware, without its copy.
+  | ignores_orders
+  | never_confirms  // It obeys its order, but the confirmation is lost.
+  | bricks
+
+pub data FakeRadio {
+  quirk: Quirk,
+  staged: Text? = none,
+  is_new: Bool = false,
+  obeyed_at: Int? = none,  // set until the reboot is over
+  is_bricked: Bool = false,
+  copies: Int = 0,
+  reboots: Int = 0,
+}
+
+pub shared type FakeMesh { pub mesh: Mesh, pub radios: List<FakeRadio> }
+
+pub fn FakeMesh.new(map: Str, quirks: [(Str, Quirk)] = []) -> FakeMesh {
+  town = mesh.parse(map)
+  radios = town.names.map(name => {
+    FakeRadio { quirk: quirks.first_where(entry => entry.0 == name)?.1 else :healthy }
+  })
+
+  FakeMesh { mesh: town, radios }
+}
+
+fn FakeRadio.finish_reboot(edit self) {
+  obeyed_at = @obeyed_at else return
+  if Sim.now() < obeyed_at + notice_ms + reboot_ms { return }
+  @reboots += 1
+  @obeyed_at = none
+  @staged = none
+  @is_bricked = @quirk is :bricks
+  @is_new = not (@quirk is :falls_back(times) and @reboots <= times)
+}
+
+fn FakeRadio.is_up(self) -> Bool {
+  if @quirk is :down(from, until) and from <= Sim.now() < until { return false }
+  if @obeyed_at is some(at) and Sim.now() >= at + notice_ms { return false }
+  not @is_bricked and @quirk is not :hangs
+}
+
+// The radios that have a route over those that `is_usable` accepts, all on the same firmware.
+fn FakeMesh.connected(self, is_usable: fn(FakeRadio) -> Bool) -> List<Size> {
+  var found = @mesh.select(radio => @mesh.is_gateway[radio] and is_usable(@radios[radio]))
+  var done = 0
+  while done < found.size {
+    relay = found[done]
+    done += 1
+    for radio in @mesh.neighbors[relay] {
+      if is_usable(@radios[radio]) and @radios[radio].is_new == @radios[relay].is_new {
+        found.push_unique(radio)
+      }
+    }
+  }
+
+  found
+}
+
+// Returns the radio if a call gets through to it now.
+fn FakeMesh.reach(edit self, name: Str) -> Size? {
+  for edit radio in @radios { radio.finish_reboot() }
+  target = @mesh.find(name) else panic("the worker called a radio that isn't on the map")
+  if @radios[target].quirk is :hangs { Sim.delay(3_600_000) }
+  if @radios[target].quirk is :slow { Sim.delay(10_000) }
+  if @connected(radio => radio.is_up()).has(target) { target } else { none }
+}
+
+pub FakeMesh is Radios {
+  fn status(edit self, name: Str) -> Radios.status {
+    radio = @radios[@reach(name) else return :silent]
+    :answered(Status { version: if radio.is_new { "2.0" } else { "1.0" }, staged: radio.staged })
+  }
+
+  fn stage(edit self, name: Str) -> Radios.stage {
+    target = @reach(name) else return :unconfirmed
+    edit radio = @radios[target]
+    radio.copies += 1
+    is_garbled = radio.quirk is :garbles(times) and radio.copies <= times
+    radio.staged = if is_garbled { "bad" } else { "feed" }
+    :confirmed
+  }
+
+  fn switch(edit self, name: Str) -> Radios.switch {
+    target = @reach(name) else return :unconfirmed
+    edit radio = @radios[target]
+    if radio.quirk is :ignores_orders { return :unconfirmed }
+    radio.obeyed_at = radio.obeyed_at else Sim.now()
+    if radio.quirk is :never_confirms { :unconfirmed } else { :confirmed }
+  }
+}

@@ -1,0 +1,54 @@
+import sim
+import ./fake_mesh { FakeMesh, job_for }
+
+const chain = "gateway a\nlink a b\nlink b c"
+
+fn who_answers(job: Job) -> Text {
+  replies = survey(job)
+  job.mesh.name_list(job.mesh.select(radio => replies[radio] is not :silent))
+}
+
+test "a survey tells the versions and the copies apart" with Radios = FakeMesh.new(chain) {
+  Radios.radios[0].staged = "feed"
+  Radios.radios[1].staged = "bad"
+  Radios.radios[2].is_new = true
+  expect survey(job_for(chain)) == [:on_old("1.0", true), :on_old("1.0", false), :silent]
+
+  Radios.radios[0].is_new = true
+  Radios.radios[1].is_new = true
+  expect survey(job_for(chain)) == [:on_new, :on_new, :on_new]
+}
+
+test "a radio that hangs is given up on" with Radios = FakeMesh.new(chain, [("b", :hangs)]) {
+  expect who_answers(job_for(chain)) == "a"
+  expect Sim.now() < 120_000
+}
+
+test "a radio is asked again once its relay is back"
+    with Radios = FakeMesh.new(chain, [("b", :down(0, 3000))]) {
+  expect who_answers(job_for(chain)) == "a b c"
+}
+
+test "a relay that answers and then goes down doesn't vouch for the radio behind it"
+    with Radios = FakeMesh.new(chain, [("b", :down(1000, 999_000)), ("c", :down(0, 1500))]) {
+  expect who_answers(job_for(chain)) == "a"
+}
+
+test "radios are asked at the same time, up to the limit" {
+  sim.set_max_delay(0ms)
+  names = List.filled_by(16, n => "r{n}")
+  map = names.map(name => "gateway {name}").join("\n")
+  with Radios = FakeMesh.new(map, names.map(name => (name[..], :slow))) { _ = survey(job_for(map)) }
+
+  expect 20_000 <= Sim.now() < 21_000
+}
+
+test "a watch lasts as long as radios keep coming back"
+    with Radios = FakeMesh.new(chain, [("b", :down(0, 100_000)), ("c", :down(0, 200_000))]) {
+  watch(job_for(chain), [1, 2], reply => reply is not :silent)
+  expect 200_000 <= Sim.now() < 205_000
+}
+
+test "a canceled survey reports nothing" with Radios = FakeMesh.new(chain, [("b", :hangs)]) {
+  expect tasks.limit_waits(5s, () => survey(job_for(chain))) fails Interrupted {}
+}
