@@ -8,7 +8,7 @@ pub data DriverError { message: Text }
 
 // Callers set the time limits. A call that isn't confirmed may still have taken effect.
 pub port Radios {
-  status(name: Str) readonly within forever -> answered(Status) | silent | broken(DriverError)
+  status(name: Str) within forever -> answered(Status) | silent | broken(DriverError)
   stage(name: Str) within forever -> confirmed | unconfirmed | broken(DriverError)
   switch(name: Str) within forever -> confirmed | unconfirmed | broken(DriverError)
 }

@@ -1,0 +1,64 @@
+// Reaches the radios by running the operator's driver program, once for each call.
+import exec { any_argument }
+import system
+import ./radios { DriverError, Radios, Status }
+
+pub data Driver { program: Setting, image: Path }
+
+pub Driver is Radios {
+  fn status(self, name: Str) -> Radios.status {
+    command: Command = "{@program} status {any_argument(name)}"
+    output = run(command, :default) catch error { return :broken(error) }
+    if parse_status(output else return :silent) is some(status) { return :answered(status) }
+    Log.line("{name}: the driver's status isn't `VERSION` or `VERSION SHA256`")
+    :silent
+  }
+
+  fn stage(self, name: Str) -> Radios.stage {
+    command: Command = "{@program} copy {any_argument(name)} {any_argument(@image)}"
+    output = run(command, :discard) catch error { return :broken(error) }
+    if output is none { :unconfirmed } else { :confirmed }
+  }
+
+  fn switch(self, name: Str) -> Radios.switch {
+    command: Command = "{@program} switch {any_argument(name)}"
+    output = run(command, :discard) catch error { return :broken(error) }
+    if output is none { :unconfirmed } else { :confirmed }
+  }
+}
+
+// A status is two words. This only stops a radio that's gone wrong from filling the memory.
+const max_status_bytes = 1 << 16
+
+// Returns the output of a run that succeeded, or none if the driver didn't get through.
+fn run(command: Command, output: exec.Stdio) -> List<u8>? {
+  options = exec.Start { output, error: :inherit }
+  ended = exec.run(command, options, max_output_bytes: max_status_bytes) catch e {
+    match e.result.status {
+      :timed_out | :canceled | :too_large | :exited(_) | :killed(_) => return none
+      :not_runnable | :needs_terminal | :failed(_) => {
+        fail DriverError { message: "can't run the driver: {e}" }
+      }
+    }
+  }
+
+  // These are a shell's codes for a command that it couldn't start.
+  if ended.status is :exited(126 | 127) {
+    fail DriverError { message: "the driver couldn't start one of its commands" }
+  }
+
+  copy ended.output_if_ok()
+}
+
+fn parse_status(output: [u8]) -> Status? {
+  match (try output.utf8()).words().list() {
+    [version] if is_version(version) => Status { version, staged: none }
+    [version, sha256] if is_version(version) => Status { version, staged: sha256.lower_ascii() }
+    else => none
+  }
+}
+
+// A version goes in the report, so a radio mustn't be able to put control characters in it.
+pub fn is_version(word: Str) -> Bool {
+  not word.is_empty() and word.bytes.all(byte => byte is '!'..='~')
+}

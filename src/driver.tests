@@ -1,0 +1,47 @@
+import exec { FakeExec, FakeStreams, Script, Scripts }
+import sim
+import tasks
+
+with Exec, Scripts = FakeExec.new(), Net = FakeStreams.new()
+
+const driver = Driver { program: "/opt/driver", image: "image.bin" }
+
+fn status_with(script: Script) -> Radios.status {
+  Exec.register("/opt/driver", script)
+  with Radios = driver { tasks.limit_waits(20s, () => Radios.status("barn")) }
+}
+
+test "each call is one run of the driver" {
+  expect status_with(Script { steps: [:stdout("1.0 FEED\n")] })
+    == :answered(Status { version: "1.0", staged: "feed" })
+
+  with Radios = driver {
+    expect Radios.stage("barn") is :confirmed
+    expect Radios.switch("barn") is :confirmed
+  }
+
+  expect Exec.calls.map(call => call[1..].join(" "))
+    == ["status barn", "copy barn image.bin", "switch barn"]
+}
+
+test "a run that fails confirms nothing, whatever it printed" {
+  expect status_with(Script { code: 255, steps: [:stdout("2.0\n")] }) is :silent
+  with Radios = driver {
+    expect Radios.stage("barn") is :unconfirmed
+    expect Radios.switch("barn") is :unconfirmed
+  }
+}
+
+test "a garbled status isn't an answer" {
+  output = each("", "a b c", "\u{1b}[2J")
+  expect status_with(Script { steps: [:stdout(output)] }) is :silent
+}
+
+test "a driver that hangs is stopped" {
+  expect status_with(Script { steps: [:stdout("2.0\n"), :sleep(1h)] }) is :silent | :timed_out
+  expect Sim.now() < 25_000
+}
+
+test "a driver that can't run isn't taken for a silent radio" {
+  expect status_with(each(Script { runnable: false }, Script { code: 127 })) is :broken(_)
+}

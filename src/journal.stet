@@ -1,0 +1,50 @@
+// The record of orders. A radio that has switched is silent until its relays follow, so without
+// this a second run couldn't tell it from one that's down.
+import io
+import json { Json }
+
+pub type Order =
+  | unsent
+  | in_doubt  // It may have been sent, but the radio hasn't confirmed it.
+  | obeyed    // The radio confirmed it, or has been seen on the new firmware.
+
+pub data Journal {
+  version: Text,
+  orders: Map<Text, Order> = Map(),
+
+  // False from just before a wave's orders until its radios have had time to reboot. Meanwhile, one
+  // that answers on the old firmware may be about to go down.
+  is_settled: Bool = true,
+}
+
+pub Journal is Json { is_saved = true }
+
+pub data JournalError { message: Text }
+
+pub fn Journal.order_of(self, name: Str) -> Order { @orders.get(name) else :unsent }
+
+// Keeps other workers out of the folder until it's dropped.
+pub fn lock(folder: Path) -> io.Lock {
+  io.make_folders(folder)
+  io.lock("{folder}/", wait: 0s) catch io.Error { reason: :busy, .. } {
+    fail JournalError { message: "another upgrade is using the state folder" }
+  }
+}
+
+pub fn load(folder: Path, version: Str) -> Journal {
+  saved = io.read("{folder}/orders.json") catch io.Error { reason: :missing, .. } {
+    return Journal { version }
+  }
+
+  journal = json.decode_saved<Journal>(saved) catch e {
+    fail JournalError { message: "the state folder's orders.json is damaged: {e}" }
+  }
+
+  if journal.version != version {
+    fail JournalError { message: "the state folder belongs to the upgrade to {journal.version}" }
+  }
+
+  journal
+}
+
+pub fn Journal.save(self, folder: Path) { io.save("{folder}/orders.json", json.encode(self)) }

@@ -1,0 +1,34 @@
+import system { FakeDisk }
+
+with Fs, Disk, FileInfo, FileControl = FakeDisk.new()
+
+test "a new folder has no orders, and saved ones are read back" {
+  _lock = lock("state")
+  var journal = load("state", "2.0")
+  expect journal.order_of("barn") is :unsent and journal.is_settled
+
+  journal.orders["barn"] = :in_doubt
+  journal.orders["mill"] = :obeyed
+  journal.is_settled = false
+  journal.save("state")
+  expect load("state", "2.0") == journal
+}
+
+test "another upgrade's orders aren't taken for this one's" {
+  _lock = lock("state")
+  Journal { version: "2.0" }.save("state")
+  expect load("state", "3.0") fails JournalError {
+    message: "the state folder belongs to the upgrade to 2.0",
+  }
+}
+
+test "a damaged journal isn't taken for an empty one" {
+  _lock = lock("state")
+  io.save("state/orders.json", each("", `{"version":"2.0","orders":{"barn":"maybe"}}`))
+  expect load("state", "2.0") fails JournalError { .. }
+}
+
+test "two workers can't share a folder" {
+  _lock = lock("state")
+  expect lock("state") fails JournalError { message: "another upgrade is using the state folder" }
+}
