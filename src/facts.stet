@@ -1,0 +1,81 @@
+// What's known of each radio after a survey, and what follows from it.
+import ./journal { Order }
+import ./mesh { Mesh, Radio }
+import ./survey { Reply }
+import ./waves { Standing }
+
+pub data Facts {
+  reply: Reply,
+  order: Order = :unsent,
+  is_left: Bool = false,      // The operator has given it up.
+  has_refused: Bool = false,  // It has had all the orders that it's going to get.
+}
+
+pub fn Facts.standing(self) -> Standing {
+  // Silence alone never ends a radio's claim to a route.
+  claim if @reply is not :on_new and @order is not :obeyed and not @is_left { result.is_awaiting }
+  claim if @reply is :on_old(_, _) and not @is_left { result.is_awaiting }
+  claim if result.is_relay { @reply is :on_old(_, _) }
+  claim if result is :ready { @reply is :on_old(_, true) and not @is_left }
+
+  match @reply {
+    :on_new => :upgraded
+    _ if @is_left => :excused
+    :on_old(_, has_firmware) => if has_firmware and not @has_refused { :ready } else { :stuck }
+    :silent => if @order is :obeyed { :excused } else { :silent }
+  }
+}
+
+pub table Verdict | heading: Str {
+  upgraded        | "Upgraded"
+  not_switched    | "Still on the old firmware"
+  missing         | "Missing"
+  unknown         | "Unknown"
+}
+
+// A silent radio is missing only if it would have been heard on whichever firmware it's running.
+pub fn verdict(mesh: Mesh, facts: [Facts], radio: Radio) -> Verdict {
+  require facts.size == mesh.size(), radio < mesh.size()
+  claim (result is :upgraded) == (facts[radio].reply is :on_new)
+  claim (result is :not_switched) == (facts[radio].reply is :on_old(_, _))
+
+  // A radio that's hidden behind silent ones is never blamed.
+  claim if facts[radio].reply is :silent
+      and not mesh.is_gateway[radio]
+      and every relay in mesh.neighbors[radio] { facts[relay].reply is :silent } {
+    result is :unknown
+  }
+
+  // Nor is one that may have switched, while none of its neighbors has.
+  claim if result is :missing and facts[radio].order is not :unsent and not mesh.is_gateway[radio] {
+    any relay in mesh.neighbors[radio] { facts[relay].reply is :on_new }
+  }
+
+  // A radio that took its order and stays silent beside an upgraded neighbor isn't let off.
+  claim if facts[radio].reply is :silent
+      and facts[radio].order is :obeyed
+      and any relay in mesh.neighbors[radio] { facts[relay].reply is :on_new } {
+    result is :missing
+  }
+
+  match facts[radio].reply {
+    :on_new => :upgraded
+    :on_old(_, _) => :not_switched
+    :silent => {
+      has_old_link = mesh.neighbors[radio].any(relay => facts[relay].reply is :on_old(_, _))
+      has_new_link = mesh.neighbors[radio].any(relay => facts[relay].reply is :on_new)
+      would_be_heard = match facts[radio].order {
+        :unsent => has_old_link
+        :in_doubt => has_old_link and has_new_link
+        :obeyed => has_new_link
+      }
+
+      if mesh.is_gateway[radio] or would_be_heard { :missing } else { :unknown }
+    }
+  }
+}
+
+// Whether every radio that the operator hasn't given up is upgraded.
+pub fn is_complete(facts: [Facts]) -> Bool {
+  facts.all(radio => radio.reply is :on_new or radio.is_left)
+}
