@@ -1,0 +1,58 @@
+import ./mesh
+
+const upgraded = Facts { reply: :on_new, order: :obeyed }
+const dark = Facts { reply: :silent, order: :obeyed }
+const ready = Facts { reply: :on_old("1.0", true) }
+
+// The facts are those of the radios a, b, c and so on.
+fn report_of(map: Str, facts: [Facts]) -> Text { report(mesh.parse(map), facts).trim() }
+
+test "a roof that uncovers the same radios as an earlier one can wait" {
+  map = "gateway a\nlink a b\nlink a c\nlink a d\nlink b e\nlink c e\nlink e f\nlink d g"
+  expect report_of(map, [upgraded, dark, dark, dark, dark, dark, dark]) == """
+    Upgraded: 1
+      a
+    Still on the old firmware: 0
+    Missing: 3
+      b: took its order, and doesn't answer
+      c: took its order, and doesn't answer
+      d: took its order, and doesn't answer
+    Unknown: 3
+      e: took its order, and may only be out of reach
+      f: took its order, and may only be out of reach
+      g: took its order, and may only be out of reach
+    Roofs to visit first:
+      1. b: could bring back 2 unknown radios
+      2. d: could bring back 1 unknown radio
+      3. c
+    """
+}
+
+test "a radio that holds up the upgrade comes before any other" {
+  map = "gateway a\nlink a b\nlink a c\ngateway d\nlink d e"
+  expect report_of(map, [ready, Facts { ..ready, has_refused: true }, dark, dark, dark]) == """
+    Upgraded: 0
+    Still on the old firmware: 2
+      a: runs 1.0, and is kept as a route to b
+      b: runs 1.0, and didn't switch when told to
+    Missing: 1
+      d: took its order, and doesn't answer
+    Unknown: 2
+      c: took its order, and may only be out of reach
+      e: took its order, and may only be out of reach
+    Roofs to visit first:
+      1. b: holds up the upgrade
+      2. d: could bring back 1 unknown radio
+    Run again when those are mended, or go on without them by adding --leave b
+    """
+}
+
+test "a radio that answers by no known route is pointed out" {
+  expect report_of("gateway a\nlink a b\nlink b c", [ready, dark, ready])
+    .contains("c: runs 1.0, and answers by no known route")
+}
+
+test "a gateway that's left behind is visited for the radios that it cuts off" {
+  expect report_of("gateway a\nlink a b", [Facts { ..ready, is_left: true }, dark])
+    .ends_with("1. a: could bring back 1 unknown radio")
+}

@@ -1,0 +1,91 @@
+// Chooses the roofs that are worth a visit, and their order.
+import graph { Graph }
+import ./facts { Facts, verdict }
+import ./mesh { Mesh, Radio }
+
+pub data Visit {
+  radio: Radio,
+  is_holding_up: Bool,  // The upgrade can't go on until it's mended or given up.
+  uncovers: Int,        // The unknown radios behind it that aren't behind an earlier roof.
+}
+
+// Lists the radios that hold up the upgrade first. Among those, and then among the rest, each roof
+// is the one that could bring the most unknown radios back in touch.
+pub fn visits(mesh: Mesh, facts: [Facts]) -> List<Visit> {
+  is_roof = List.filled_by(mesh.size(), radio => needs_visit(mesh, facts, radio))
+  is_hidden =
+    List.filled_by(mesh.size(), radio => facts[radio].reply is :silent and not is_roof[radio])
+  var pockets = Pockets.new(mesh, is_hidden), listed = List<Visit>()
+  is_unfinished = facts.any(radio => radio.standing() is :ready)
+  for is_holding_up in [true, false] {
+    var roofs = mesh.select(radio => {
+      is_roof[radio]
+        and is_holding_up == (is_unfinished and facts[radio].standing() is :stuck | :silent)
+    })
+
+    while roofs.find_max_by(radio => (pockets.size_behind(mesh, radio), -radio)) is some(best) {
+      uncovers = pockets.size_behind(mesh, roofs[best])
+      if uncovers == 0 { break }
+      radio = roofs.remove(best)
+      pockets.cover(mesh, radio)
+      listed.push(Visit { radio, is_holding_up, uncovers })
+    }
+
+    for radio in roofs { listed.push(Visit { radio, is_holding_up, uncovers: 0 }) }
+  }
+
+  listed
+}
+
+fn needs_visit(mesh: Mesh, facts: [Facts], radio: Radio) -> Bool {
+  require facts.size == mesh.size(), radio < mesh.size()
+
+  // Nobody is sent up to a radio that's only hidden, or that's upgraded.
+  claim if result and facts[radio].reply is :silent {
+    mesh.is_gateway[radio]
+      or any relay in mesh.neighbors[radio] { facts[relay].reply is not :silent }
+  }
+
+  claim if facts[radio].reply is :on_new { not result }
+
+  linked = mesh.neighbors[radio]
+  match verdict(mesh, facts, radio) {
+    :upgraded => false
+    :missing => true
+    :not_switched => {
+      facts[radio].standing() is :stuck
+        or (facts[radio].is_left and linked.any(next => facts[next].reply is :silent))
+    }
+    // One that took its order only needs its relays to follow.
+    :unknown =>
+      facts[radio].order is not :obeyed and linked.any(next => facts[next].reply is not :silent)
+  }
+}
+
+// Groups of hidden radios that are linked to each other. A group's size drops to 0 once a roof next
+// to it is on the list.
+type Pockets { labels: List<u32>, sizes: List<Int> }
+
+fn Pockets.new(mesh: Mesh, is_hidden: [Bool]) -> Pockets {
+  links = Graph.filled_by(mesh.size(), (edit graph, radio) => {
+    for next in mesh.neighbors[radio] {
+      if is_hidden[radio] and is_hidden[next] { graph.add(next) }
+    }
+  })
+
+  labels = links.connected_components().labels
+  var sizes = List.filled(mesh.size(), 0)
+  for radio, label in labels {
+    if is_hidden[radio] { sizes[label] += 1 }
+  }
+
+  Pockets { labels, sizes }
+}
+
+fn Pockets.size_behind(self, mesh: Mesh, radio: Radio) -> Int {
+  Set.of(mesh.neighbors[radio].map(next => @labels[next])).keys().sum(label => @sizes[label])
+}
+
+fn Pockets.cover(edit self, mesh: Mesh, radio: Radio) {
+  for next in mesh.neighbors[radio] { @sizes[@labels[next]] = 0 }
+}
