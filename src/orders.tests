@@ -1,0 +1,44 @@
+import sim
+import system { FakeDisk }
+import ./fake_mesh { FakeMesh, job_for }
+import ./journal
+import ./radios { DriverError }
+
+const star = "gateway a\nlink a b\nlink a c"
+
+with Fs, Disk, FileInfo, FileControl = FakeDisk.new(), Radios = FakeMesh.new(star)
+
+fn switch_the_edges() {
+  for edit radio in Radios.radios { radio.staged = "feed" }
+  var orders = Journal { version: "2.0" }
+  switch_wave(job_for(star), [:ready, :ready, :ready], [1, 2], edit orders, ".")
+}
+
+fn saved(name: Str) -> journal.Order { journal.load(".", "2.0").order_of(name) }
+
+test "only a confirmed order counts as obeyed" {
+  Radios.radios[2].quirk = :never_confirms
+  switch_the_edges()
+  expect [saved("a"), saved("b"), saved("c")] == [:unsent, :obeyed, :in_doubt]
+  expect journal.load(".", "2.0").is_settled and Sim.now() >= 120_000
+}
+
+test "an order that isn't confirmed is sent again" {
+  Radios.switch.answer_next(:unconfirmed)
+  switch_the_edges()
+  expect saved("b") is :obeyed and saved("c") is :obeyed
+}
+
+test "confirmations are kept even if the driver breaks" {
+  Radios.switch.answer_next(:broken(DriverError { message: "gone" }))
+  expect switch_the_edges() fails DriverError { .. }
+  expect [saved("b"), saved("c")].count(order => order is :obeyed) == 1
+  expect not journal.load(".", "2.0").is_settled
+}
+
+test "a cancel lets the wave's orders finish" {
+  Radios.radios[1].quirk = :slow
+  expect tasks.limit_waits(1s, switch_the_edges) fails survey.Interrupted {}
+  expect saved("b") is :obeyed and saved("c") is :obeyed
+  expect not journal.load(".", "2.0").is_settled
+}
