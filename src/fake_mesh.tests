@@ -1,4 +1,5 @@
 // A simulated mesh, in which a call only gets through over radios that are up on the same firmware.
+// It fails the test if an order strands a radio, or goes to one that has no intact copy.
 import sim
 import ./job { Firmware, Job, Pace }
 import ./mesh { Mesh }
@@ -6,8 +7,10 @@ import ./radios { Radios, Status }
 
 pub const pace = Pace { parallel: 8, tries: 3, timeout: 20s, copy_timeout: 10m, wait: 2m }
 
-pub fn job_for(map: Str) -> Job {
-  Job { mesh: mesh.parse(map), firmware: Firmware { version: "2.0", sha256: "feed" }, pace }
+pub fn job_for(map: Str, leave: [Str] = []) -> Job {
+  town = mesh.parse(map)
+  is_left = job.left_behind(town, leave.filter_map(name => town.find(name)))
+  Job { mesh: town, firmware: Firmware { version: "2.0", sha256: "feed" }, pace, is_left }
 }
 
 // A radio goes down this long after its order, and then stays down for the length of a reboot.
@@ -31,6 +34,8 @@ pub data FakeRadio {
   is_new: Bool = false,
   obeyed_at: Int? = none,  // set until the reboot is over
   is_bricked: Bool = false,
+  is_awaiting: Bool = true,  // False from its order until it's next heard on the old firmware.
+  is_left: Bool = false,
   copies: Int = 0,
   reboots: Int = 0,
 }
@@ -90,7 +95,9 @@ fn FakeMesh.reach(edit self, name: Str) -> Size? {
 
 pub FakeMesh is Radios {
   fn status(edit self, name: Str) -> Radios.status {
-    radio = @radios[@reach(name) else return :silent]
+    target = @reach(name) else return :silent
+    edit radio = @radios[target]
+    if not radio.is_new and radio.obeyed_at is none { radio.is_awaiting = true }
     :answered(Status { version: if radio.is_new { "2.0" } else { "1.0" }, staged: radio.staged })
   }
 
@@ -105,9 +112,17 @@ pub FakeMesh is Radios {
 
   fn switch(edit self, name: Str) -> Radios.switch {
     target = @reach(name) else return :unconfirmed
-    edit radio = @radios[target]
-    if radio.quirk is :ignores_orders { return :unconfirmed }
-    radio.obeyed_at = radio.obeyed_at else Sim.now()
-    if radio.quirk is :never_confirms { :unconfirmed } else { :confirmed }
+    if @radios[target].is_new or @radios[target].quirk is :ignores_orders { return :unconfirmed }
+    expect @radios[target].staged == "feed" and not @radios[target].is_left
+
+    had_routes = @awaiting_with_routes()
+    @radios[target].is_awaiting = false
+    @radios[target].obeyed_at = @radios[target].obeyed_at else Sim.now()
+    expect @awaiting_with_routes() == had_routes.filter(radio => radio != target)
+    if @radios[target].quirk is :never_confirms { :unconfirmed } else { :confirmed }
   }
+}
+
+fn FakeMesh.awaiting_with_routes(self) -> List<Size> {
+  @connected(radio => radio.is_awaiting and not radio.is_left).sorted()
 }

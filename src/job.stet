@@ -1,5 +1,6 @@
 // What the operator asked for.
-import ./mesh { Mesh }
+import ./mesh { Mesh, Radio }
+import ./routes
 
 pub type Count = Int where it >= 1
 
@@ -16,4 +17,13 @@ pub data Pace {
 // The pause before something is tried again.
 pub fn Pace.pause(self) -> Duration { @wait / 60 }
 
-pub data Job { mesh: Mesh, firmware: Firmware, pace: Pace }
+pub data Job { mesh: Mesh, firmware: Firmware, pace: Pace, is_left: List<Bool> }
+
+// To leave a radio on the old firmware is also to leave those that have no route without it, since
+// they could never be reached on the new one.
+pub fn left_behind(mesh: Mesh, given_up: [Radio]) -> List<Bool> {
+  var is_kept = List.filled(mesh.size(), true)
+  for radio in given_up { is_kept[radio] = false }
+  tree = routes.shortest(mesh, is_kept)
+  List.filled_by(mesh.size(), radio => not is_kept[radio] or tree[radio] is none)
+}

@@ -1,0 +1,120 @@
+// The upgrade itself. Each round starts with a fresh survey, and then copies, switches or waits.
+import system
+import tasks
+import ./facts { Facts, verdict }
+import ./job { Job }
+import ./journal { Journal }
+import ./mesh { Radio }
+import ./orders
+import ./radios { Radios }
+import ./survey { Reply }
+import ./waves { Standing }
+
+// What this run has tried on a radio. Each has a limit, so the rounds come to an end.
+type Attempts {
+  copies: Int = 0,  // since its last order
+  waves: Int = 0,
+  was_awaited: Bool = false,  // since the last wave
+}
+
+// Goes as far as it safely can, and returns the last that was seen of each radio.
+pub fn upgrade(job: Job, folder: Path) -> List<Facts> {
+  _lock = journal.lock(folder)
+  var record = journal.load(folder, job.firmware.version)
+  mesh = job.mesh
+  if not record.is_settled {
+    Log.line("waiting for the orders of an earlier run to take effect")
+    ordered = mesh.select(radio => record.order_of(mesh.names[radio]) is not :unsent)
+    orders.settle(job, ordered, edit record, folder)
+  }
+
+  var attempts = List.filled(mesh.size(), Attempts {})
+  loop {
+    facts = observe(job, attempts, edit record, folder)
+    lacking =
+      mesh.select(radio => needs_copy(facts[radio]) and attempts[radio].copies < job.pace.tries)
+    if not lacking.is_empty() {
+      if lacking.any(radio => attempts[radio].copies > 0) { survey.pause(job) }
+      copy_firmware(job, lacking)
+      for radio in lacking { attempts[radio].copies += 1 }
+      continue
+    }
+
+    standings = facts.map(radio => radio.standing())
+    wave = waves.next_wave(mesh, standings)
+    if not wave.is_empty() and may_switch(facts) {
+      Log.line("switching {system.unquoted_line(mesh.name_list(wave))}")
+      orders.switch_wave(job, standings, wave, edit record, folder)
+      for radio in wave {
+        attempts[radio] = Attempts { waves: attempts[radio].waves + 1 }
+      }
+
+      for edit tried in attempts { tried.was_awaited = false }
+      continue
+    }
+
+    absent =
+      mesh.select(radio => is_expected(job, facts, radio) and not attempts[radio].was_awaited)
+    if absent.is_empty() { return facts }
+    Log.line("waiting for {system.unquoted_line(mesh.name_list(absent))}")
+    survey.watch(job, absent, reply => reply is not :silent)
+    for radio in absent { attempts[radio].was_awaited = true }
+  }
+}
+
+// Surveys the mesh, and corrects the journal by what the radios say.
+fn observe(job: Job, attempts: [Attempts], edit record: Journal, folder: Path) -> List<Facts> {
+  claim if succeeds { result.size == job.mesh.size() }
+
+  replies = survey.survey(job)
+  earlier = copy record
+  for radio, name in job.mesh.names {
+    match replies[radio] {
+      :on_new => record.orders[name] = :obeyed
+      :on_old(_, _) => _ = record.orders.swap_remove(name)
+      :silent => {}
+    }
+  }
+
+  if record != earlier { record.save(folder) }
+  List.filled_by(job.mesh.size(), radio => {
+    order = record.order_of(job.mesh.names[radio])
+    Facts {
+      reply: replies[radio],
+      order,
+      is_left: job.is_left[radio] and order is not :obeyed,
+      has_refused: attempts[radio].waves >= job.pace.tries,
+    }
+  })
+}
+
+fn needs_copy(facts: Facts) -> Bool {
+  facts.reply is :on_old(_, false) and not facts.is_left and not facts.has_refused
+}
+
+// Whether a copy arrived intact is for the next survey to say.
+fn copy_firmware(job: Job, radios: [Radio]) {
+  Log.line("copying the firmware to {radios.size.with_noun("radio", "radios")}")
+  _ = tasks.map(radios, max_tasks: job.pace.parallel, radio => {
+    answer = tasks.limit_waits(job.pace.copy_timeout, () => Radios.stage(job.mesh.names[radio]))
+    if tasks.is_canceled() { fail survey.Interrupted {} }
+    if answer is :broken(error) { fail error }
+  })
+}
+
+// A mesh that's still whole isn't split unless every radio is ready. Once some have been cut off,
+// going on with the part that can be finished brings them back.
+fn may_switch(facts: [Facts]) -> Bool {
+  facts.any(radio => radio.reply is :silent and radio.order is :obeyed)
+    or not facts.any(radio => radio.standing() is :stuck | :silent)
+}
+
+// Whether a silent radio is worth waiting for. One that has switched can't be heard before its
+// relays, so it's only waited for once they're back.
+fn is_expected(job: Job, facts: [Facts], radio: Radio) -> Bool {
+  facts[radio].reply is :silent and match facts[radio].order {
+    :unsent => not facts[radio].is_left
+    :in_doubt => true
+    :obeyed => verdict(job.mesh, facts, radio) is :missing
+  }
+}
