@@ -3,6 +3,7 @@ import sim
 import system { FakeDisk }
 import ./facts { Verdict }
 import ./fake_mesh { FakeMesh, Quirk, job_for }
+import ./radios { DriverError }
 
 //   a - b - d - e
 //   |       |
@@ -98,6 +99,23 @@ test "a gateway whose confirmation is lost is simply seen to return" {
   expect run() == "NNNNN"
 }
 
+test "a copy counts if the radio has it, whatever the driver said" {
+  Radios.stage.answer_next(each(:confirmed, :unconfirmed))  // The fake doesn't get this one.
+  expect run() == "NNNNN" and Radios.stage.calls.size == 6
+}
+
+test "a broken driver ends the run, and no radio is blamed" {
+  error = DriverError { message: "gone" }
+  match each(0..3) {
+    0 => Radios.status.answer_next(:broken(error))
+    1 => Radios.stage.answer_next(:broken(error))
+    else => Radios.switch.answer_next(:broken(error))
+  }
+
+  expect run() fails DriverError { .. }
+  expect run() == "NNNNN"
+}
+
 fn run_for(limit: Duration) {
   _ = tasks.limit_waits(limit, () => run()) catch e {
     expect e is survey.Interrupted(_) | io.Error { reason: :canceled, .. }
@@ -109,4 +127,86 @@ test "a run that's stopped at any time can be finished by the next" {
   run_for(1s * each(0, 5, 100, 125, 245, 365, 400))
   expect run() == "NNNNN"
   expect Radios.switch.calls.size == 5
+}
+
+// A radio of a generated mesh. Its links go to earlier radios, so it always has a route.
+data Roof { links: (u8, u8), is_gateway: Bool, quirk: u8, outage_at: u8 }
+type Roofs = List<Roof> where 1 <= it.size <= 8
+
+fn set_up_generated(roofs: Roofs) -> Text {
+  var map = "gateway r0\n"
+  for at in 1..roofs.size {
+    map += "link r{at} r{Int(roofs[at].links.0) % at}\nlink r{at} r{at - 1 - Int(roofs[at].links.1) % at}\n"
+    if roofs[at].is_gateway and at % 2 == 1 { map += "gateway r{at}\n" }
+  }
+
+  set_up(map, [])
+  for at, roof in roofs {
+    from_ms = Int(roof.outage_at) * 3000
+    Radios.radios[at].quirk = match roof.quirk % 16 {
+      1 => :bricks
+      2 => :falls_back(1)
+      3 => :ignores_orders
+      4 => :never_confirms
+      5 => :garbles(2)
+      6 => :down(from_ms, for_good)
+      7 => :down(from_ms, from_ms + 300_000)
+      else => :healthy
+    }
+  }
+
+  map
+}
+
+// The radios whose orders are in doubt although they did switch, which only a person can tell.
+fn unconfirmed() -> List<Text> {
+  record = journal.load("state", "2.0")
+  Radios.mesh
+    .select(radio => {
+      record.order_of(Radios.mesh.names[radio]) is :in_doubt
+        and not Radios.radios[radio].is_awaiting
+    })
+    .map(radio => Radios.mesh.names[radio])
+}
+
+fn expect_truthful(letters: Str) {
+  for radio, kind in letters.bytes {
+    actual = Radios.radios[radio]
+    if kind == 'N' { expect actual.is_new }
+    if kind == 'o' { expect not actual.is_new }
+    if kind == '!' { expect actual.quirk is :bricks | :down(_, _) }
+  }
+}
+
+// The fake checks each order as it arrives.
+test "on any mesh the report is true, and the upgrade ends once the roofs are mended" (
+  roofs: Roofs,
+) {
+  set_time_limit(120s)
+  map = set_up_generated(roofs)
+  expect_truthful(run(map))
+
+  for edit radio in Radios.radios {
+    radio.quirk = :healthy
+    radio.is_bricked = false
+  }
+
+  given_up = unconfirmed()
+  expect run(map, given_up.map(name => name[..])) == "N".repeat(roofs.size)
+}
+
+test "lost calls, a failing disk and crashes strand nobody, and lose no order" {
+  set_time_limit(120s)
+  simulate(() => sim.with_crashes(() => {
+    _ = run() catch _ { "" }  // It may fail, but the rules still have to hold.
+  }))
+
+  Disk.restart(Sim.below(9))
+  record = journal.load("state", "2.0")
+  for radio, name in Radios.mesh.names {
+    if not Radios.radios[radio].is_awaiting { expect record.order_of(name) is not :unsent }
+  }
+
+  given_up = unconfirmed()
+  expect run(town, given_up.map(name => name[..])) == "NNNNN"
 }
