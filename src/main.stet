@@ -1,17 +1,56 @@
 // meshup: upgrades a mesh of rooftop radios over the mesh itself, without stranding any of them.
 import cli
+import codec
 import io
+import sha256 { Sha256 }
+import sockets
 import system
+import ./driver { Driver }
+import ./facts
+import ./job { Count, Firmware, Job, Pace }
+import ./journal
 import ./mesh { Mesh }
+import ./orders
+import ./radios { DriverError, Radios }
+import ./report
+import ./survey
+import ./upgrade
 import ./waves
+
+// Every order goes through the function that has to be shown a safe wave.
+claim never uses Radios.switch except [orders.switch_wave]
 
 // Upgrades a mesh's radios from the far edges inward.
 data Options { command: Command }
 
 type Command =
   | plan(map: cli.File)  // print the order of an upgrade, without contacting any radio
+  // copy the firmware, switch the radios and report
+  | upgrade(map: cli.File, image: cli.File, Upgrade)
+
+type Version = Text where driver.is_version(it), "must be one word of ASCII"
+type Span = Duration where it > 0s, "must be more than 0s"
+
+data Upgrade {
+  to: Version,               // the version that a radio reports once it's upgraded
+  driver: cli.Setting,       // the program that talks to a radio
+  state: cli.File,           // the folder that records this upgrade's orders
+  leave: List<Text>,         // give up on this radio, and on those that have no route without it
+  parallel: Count = 32,      // how many radios to contact at once
+  tries: Count = 3,          // how often to try a question, a copy or an order
+  timeout: Span = 20s,       // the time limit for a question or an order
+  copy_timeout: Span = 15m,  // the time limit for a copy
+  wait: Span = 5m,           // the longest that a radio takes to come back after its order
+}
 
 Options is cli.Cli { command as "COMMAND" }
+
+Upgrade is cli.Cli {
+  to as "--to VERSION",
+  driver as "--driver PROGRAM",
+  state as "--state FOLDER",
+  leave as "--leave NAME"
+}
 
 // A reason that the command can't go on, in words for the operator.
 data Problem { message: Text }
@@ -30,18 +69,70 @@ fn print_plan(map: cli.File) -> u8 {
   0
 }
 
+fn digest_of(image: Path) -> Text {
+  var hash = Sha256.new()
+  io.open(image).read_with(chunk => hash.add(chunk))
+  if hash.size() == 0 { fail Problem { message: "the firmware image is empty" } }
+  codec.hex(hash.digest())
+}
+
+fn read_job(map: cli.File, image: cli.File, options: Upgrade) -> Job {
+  town = read_map(map)
+  given_up = options.leave.map(name => {
+    town.find(name) else fail Problem { message: "--leave names {name}, which isn't on the map" }
+  })
+
+  Job {
+    mesh: town,
+    firmware: Firmware { version: options.to, sha256: digest_of(image.path()) },
+    pace: Pace {
+      parallel: options.parallel,
+      tries: options.tries,
+      timeout: options.timeout,
+      copy_timeout: options.copy_timeout,
+      wait: options.wait,
+    },
+    is_left: job.left_behind(town, given_up),
+  }
+}
+
+fn run_upgrade(map: cli.File, image: cli.File, options: Upgrade) -> u8 {
+  request = read_job(map, image, options)
+  seen = with Radios = Driver { program: options.driver.setting(), image: image.path() } {
+    upgrade.upgrade(request, options.state.path())
+  }
+
+  io.write_stdout(report.report(request.mesh, seen))
+  if facts.is_complete(seen) { 0 } else { 1 }
+}
+
+fn complain(message: Str) -> u8 { io.report(2, "meshup: {system.unquoted_line(message)}") }
+
 fn run(command: Command) -> u8 {
-  match command {
-    :plan(map) => print_plan(map)
+  {
+    match command {
+      :plan(map) => print_plan(map)
+      :upgrade(map, image, options) => run_upgrade(map, image, options)
+    }
+  } catch e {
+    match e {
+      survey.Interrupted(_) | io.Error { reason: :canceled, .. } =>
+        complain("stopped; run the same command to go on")
+      Problem(problem) => complain(problem.message)
+      DriverError(error) => complain(error.message)
+      journal.JournalError(error) => complain(error.message)
+      io.Error(error) => complain("{error}")
+    }
   }
 }
 
 fn main() -> u8 {
   options = cli.read<Options>("meshup") catch e { return cli.report(e) }
-  run(options.command) catch e {
-    match e {
-      Problem(problem) => io.report(2, "meshup: {system.unquoted_line(problem.message)}")
-      io.Error(error) => io.report(2, "meshup: {error}")
-    }
-  }
+
+  // A wave's orders are finished and recorded before a signal ends the run. Each has its own time
+  // limit, and a second Ctrl-C doesn't wait.
+  (exit_code, received) =
+    sockets.until_signal([:int, :term, :hup], forever, () => run(options.command))
+  if received is some(signal) { Signals.exit_with_signal(signal) }
+  exit_code
 }
