@@ -94,7 +94,7 @@ fn needs_copy(facts: Facts) -> Bool {
 
 // Whether a copy arrived intact is for the next survey to say.
 fn copy_firmware(job: Job, radios: [Radio]) {
-  Log.line("copying the firmware to {radios.size.with_noun("radio", "radios")}")
+  Log.line("copying the firmware to {radios.size} of {job.mesh.size()} radios")
   _ = tasks.map(radios, max_tasks: job.pace.parallel, radio => {
     answer = tasks.limit_waits(job.pace.copy_timeout, () => Radios.stage(job.mesh.names[radio]))
     if tasks.is_canceled() { fail survey.Interrupted {} }
