@@ -49,10 +49,11 @@ pub fn next_wave(mesh: Mesh, standings: [Standing]) -> List<Radio> {
   tree = old_routes(mesh, standings)
   if not off_map(standings, tree).is_empty() { return [] }
 
-  is_needed = needed(mesh, standings, tree)
   returns = routes_back(mesh, standings, holds(mesh, standings, tree))
   free = mesh.select(radio => {
-    standings[radio] is :ready and not is_needed[radio] and returns[radio] is not none
+    standings[radio] is :ready
+      and not is_needed(mesh, standings, tree, radio)
+      and returns[radio] is not none
   })
 
   farthest = free.map(radio => hops_to(tree, radio)).max() else 0
@@ -92,19 +93,9 @@ fn hops_to(tree: [Route?], radio: Radio) -> Size {
   tree[radio]?.hops else panic("every radio that answers has a route")
 }
 
-// Flags the radios that are the last relay to one that awaits its order. Nobody can tell which of
-// a silent radio's links will work, so all of its neighbors are needed.
-fn needed(mesh: Mesh, standings: [Standing], tree: [Route?]) -> List<Bool> {
-  require standings.size == mesh.size(), tree.size == mesh.size()
-  claim result.size == mesh.size()
-  claim every relay in 0..mesh.size() {
-    result[relay] == is_needed_by_any(mesh, standings, tree, relay)
-  }
-
-  List.filled_by(mesh.size(), relay => is_needed_by_any(mesh, standings, tree, relay))
-}
-
-fn is_needed_by_any(mesh: Mesh, standings: [Standing], tree: [Route?], relay: Radio) -> Bool {
+// Whether a radio is the last relay to one that awaits its order. Nobody can tell which of a silent
+// radio's links will work, so all of its neighbors are needed.
+fn is_needed(mesh: Mesh, standings: [Standing], tree: [Route?], relay: Radio) -> Bool {
   mesh.neighbors[relay].any(radio => {
     standings[radio] is :silent or (standings[radio].is_relay and tree[radio]?.via == relay)
   })
