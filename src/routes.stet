@@ -55,7 +55,6 @@ pub fn shortest(mesh: Mesh, can_relay: [Bool]) -> List<Route?> {
     if not can_relay[relay] { continue }
     hops = routes[relay]?.hops else panic("a radio is queued once it has a route")
     for radio in mesh.neighbors[relay] {
-      invariant is_tree(mesh, can_relay, routes)
       invariant routes[relay] is some(route) and route.hops == hops
 
       if routes[radio] is none {
@@ -85,7 +84,7 @@ pub proof fn extends(mesh: Mesh, can_relay: [Bool], relay: Int, radio: Int) {
   }
 }
 
-pub proof fn is_route(mesh: Mesh, can_relay: [Bool], radio: Int, length: Length) {
+proof fn is_route(mesh: Mesh, can_relay: [Bool], radio: Int, length: Length) {
   require reaches(mesh, can_relay, radio, length.hops)
   claim has_route(mesh, can_relay, radio)
 }

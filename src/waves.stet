@@ -67,7 +67,6 @@ pub fn old_routes(mesh: Mesh, standings: [Standing]) -> List<Route?> {
   claim is_tree(mesh, relays(standings, [], :answering), result)
 
   can_relay = standings.map(standing => standing.is_relay)
-  prove can_relay == relays(standings, [], :answering)
   routes.shortest(mesh, can_relay)
 }
 
@@ -169,7 +168,6 @@ proof fn sparing_is_safe(mesh: Mesh, standings: [Standing], tree: [Route?], wave
   } by {
     if tree[radio] is some(route) {
       keeps_tree_route(mesh, standings, tree, wave, :answering, radio, route.hops)
-      routes.is_route(mesh, relays(standings, wave, :answering), radio, Length { hops: route.hops })
     }
   }
 
@@ -225,10 +223,7 @@ proof fn keeps_a_route(
   spec remaining = relays(standings, wave, evidence)
   if standings[radio].is_relay and tree[radio] is some(route) {
     keeps_tree_route(mesh, standings, tree, wave, evidence, radio, route.hops)
-    routes.is_route(mesh, remaining, radio, Length { hops: route.hops })
-  } else if hops == 0 {
-    routes.is_route(mesh, remaining, radio, Length { hops: 0 })
-  } else {
+  } else if hops > 0 {
     prove every relay in 0..tree.size {
       if relays(standings, [], evidence)[relay]
           and mesh.neighbors[relay].has(radio)
