@@ -56,3 +56,9 @@ test "a gateway that's left behind is visited for the radios that it cuts off" {
   expect report_of("gateway a\nlink a b", [Facts { ..ready, is_left: true }, dark])
     .ends_with("1. a: could bring back 1 unknown radio")
 }
+
+test "a radio without the firmware holds up the upgrade even if no other is ready" {
+  facts = [Facts { reply: :on_old("1.0", false) }, Facts { reply: :silent }]
+  expect report_of("gateway a\nlink a b", facts)
+    .contains("1. a: holds up the upgrade\n  2. b: holds up the upgrade\n")
+}

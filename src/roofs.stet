@@ -16,7 +16,7 @@ pub fn visits(mesh: Mesh, facts: [Facts]) -> List<Visit> {
   is_hidden =
     List.filled_by(mesh.size(), radio => facts[radio].reply is :silent and not is_roof[radio])
   var pockets = Pockets.new(mesh, is_hidden), listed = List<Visit>()
-  is_unfinished = facts.any(radio => radio.standing() is :ready)
+  is_unfinished = facts.any(radio => radio.standing().is_relay)
   for is_holding_up in [true, false] {
     var roofs = mesh.select(radio => {
       is_roof[radio]
