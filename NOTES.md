@@ -16,3 +16,24 @@
 4. No radio is told to switch until it has shown that it holds an intact copy of the firmware.
 5. A radio is listed as upgraded only if it has answered on the new version.
 6. A worker that is stopped and started again never forgets an order that it may have sent.
+
+## Other rules
+- A mesh that's whole isn't split: while no radio is cut off by its own switch, no order goes out
+  unless every radio that awaits one is ready.
+- Once some are cut off, a radio that holds things up stops only the radios on its route and those
+  that couldn't come back without them. A silent one holds all of its neighbors and their routes.
+- While a radio answers on the old firmware by no route that the map knows, nothing is switched.
+- A silent radio is missing if it's a gateway, or if a neighbor answers on the firmware that it
+  should be running. If its order is in doubt, that takes a neighbor on each firmware.
+- Every version but `--to` counts as old, and all old versions are taken to link. Every radio gets
+  the same image.
+- A radio that comes back on the old firmware gets a new copy and a new order, in up to `--tries`
+  waves of each run.
+- `--leave` lasts for one run, and doesn't excuse a radio that has confirmed its order.
+- Roofs that hold up the upgrade are listed first. After that, each roof is the one with the most
+  unknown radios behind it that no earlier roof has, and ties go by name.
+- A map is refused if a radio has no route to a gateway, or if two names differ only in case. A name
+  has ASCII letters, digits and `. _ - :`, and begins with a letter or a digit.
+- A state folder belongs to one `--to` version, and to one running worker.
+- A driver that can't be started, or exits with 126 or 127, ends the run and isn't blamed on a radio.
+  A status that can't be read is logged, and counts as no answer.
