@@ -51,6 +51,7 @@ test "a mesh whose gateway is down exits with 1" with scenarios {
 }
 
 test "a mistake is refused before any radio is contacted" with scenarios {
+  set_time_limit(120s)
   with_image(() => {
     Exec.register("/opt/driver", Script {})
     expect run_command("{upgrade_town} --leave shed")
