@@ -2,6 +2,8 @@
 import exec { Script }
 import server/scenarios { CommandResult, run_command, write_file }
 
+with scenarios
+
 const town = "gateway hall\nlink hall barn\nlink hall mill\nlink barn silo\nlink mill silo\n"
 
 fn with_tool(scene: fn()) {
@@ -12,7 +14,7 @@ fn refusal(message: Str) -> CommandResult {
   CommandResult { exit_code: 2, stderr: "meshup: {message}\n" }
 }
 
-test "plan prints the waves, or what's wrong with the map" with scenarios {
+test "plan prints the waves, or what's wrong with the map" {
   with_tool(() => {
     expect run_command("plan town")
       == CommandResult { stdout: "wave 1: silo\nwave 2: barn mill\nwave 3: hall\n" }
@@ -31,7 +33,7 @@ fn with_image(scene: fn()) {
   })
 }
 
-test "a mesh that's all upgraded exits with 0" with scenarios {
+test "a mesh that's all upgraded exits with 0" {
   with_image(() => {
     Exec.register("/opt/driver", Script { steps: [:stdout("2.0\n")] })
     result = run_command(upgrade_town)
@@ -41,7 +43,7 @@ test "a mesh that's all upgraded exits with 0" with scenarios {
   })
 }
 
-test "a mesh whose gateway is down exits with 1" with scenarios {
+test "a mesh whose gateway is down exits with 1" {
   with_image(() => {
     Exec.register("/opt/driver", Script { code: 255 })
     result = run_command(upgrade_town)
@@ -50,7 +52,7 @@ test "a mesh whose gateway is down exits with 1" with scenarios {
   })
 }
 
-test "a mistake is refused before any radio is contacted" with scenarios {
+test "a mistake is refused before any radio is contacted" {
   set_time_limit(120s)
   with_image(() => {
     Exec.register("/opt/driver", Script {})
@@ -63,5 +65,82 @@ test "a mistake is refused before any radio is contacted" with scenarios {
     write_file("image", "")
     expect run_command(upgrade_town) == refusal("the firmware image is empty")
     expect Exec.calls.is_empty()
+  })
+}
+
+// The SHA-256 of the image that `with_image` writes.
+const image_sha256 = "c3bf47ea1f4a4a605470313cacb3a44f4a461f68c6faeab07e737610cb5ac835"
+
+// Makes the driver's status for one radio print this, or fail.
+fn set_status(name: Str, output: Str?) {
+  script = if output is some(text) { Script { steps: [:stdout(text)] } } else { Script { code: 1 } }
+  Exec.register("/opt/driver", script, ["status", name])
+}
+
+fn runs_of(action: Str) -> Int { Exec.calls.count(call => call[1] == action) }
+
+test "an upgrade that's finished but for the radios left behind exits with 0" {
+  run_as_written()
+  with_image(() => {
+    Exec.register("/opt/driver", Script { steps: [:stdout("2.0\n")] })
+    for name in ["barn", "mill", "silo"] { set_status(name, none) }
+    expect run_command("{upgrade_town} --leave barn").exit_code == 1
+
+    // The silo has no route without both, so it's left with them.
+    result = run_command("{upgrade_town} --leave barn --leave mill")
+    expect result.exit_code == 0
+    expect result.stdout.contains("  silo: was left behind, and may only be out of reach\n")
+  })
+}
+
+test "only a radio that shows the image's own checksum is switched" {
+  run_as_written()
+  with_image(() => {
+    Exec.register("/opt/driver", Script { steps: [:stdout("1.0 {image_sha256}\n")] })
+    set_status("mill", "1.0 {image_sha256.replace("c", "d")}\n")
+    expect run_command("{upgrade_town} --tries 2").exit_code == 1
+    expect runs_of("copy") == 2 and runs_of("switch") == 0
+
+    set_status("mill", "1.0 {image_sha256}\n")
+    _ = run_command("{upgrade_town} --tries 1")
+    expect Exec.calls.filter(call => call[1] == "switch").map(call => call[2]) == ["silo"]
+  })
+}
+
+// How long an upgrade of the town takes when each run of the driver for `action` hangs.
+fn time_with_hanging(action: Str, status: Str, options: Str) -> Duration {
+  Exec.register("/opt/driver", Script { steps: [:stdout(status)] })
+  Exec.register("/opt/driver", Script { steps: [:sleep(24h)] }, [action])
+  start = Clock.monotonic()
+  expect run_command("{upgrade_town} --tries 1 {options}").exit_code == 1
+  Clock.monotonic() - start
+}
+
+test "copies are limited by --copy-timeout, and go --parallel at a time" {
+  run_as_written()
+  with_image(() => {
+    (parallel, rounds) = each((1, 4), (2, 2), (4, 1))
+    options = "--timeout 10s --copy-timeout 100s --parallel {parallel}"
+    expect 100s * rounds <= time_with_hanging("copy", "1.0", options) < 100s * rounds + 5s
+  })
+}
+
+test "an order is limited by --timeout, and then watched for --wait" {
+  run_as_written()
+  with_image(() => {
+    options = "--timeout 10s --copy-timeout 100s --wait 30s"
+    expect 40s <= time_with_hanging("switch", "1.0 {image_sha256}", options) < 45s
+  })
+}
+
+test "a driver that can't be started ends the run, whichever call finds out" {
+  run_as_written()
+  with_image(() => {
+    (action, status) = each(("status", "1.0"), ("copy", "1.0"), ("switch", "1.0 {image_sha256}"))
+    Exec.register("/opt/driver", Script { steps: [:stdout(status)] })
+    Exec.register("/opt/driver", Script { code: each(126, 127) }, [action])
+    result = run_command(upgrade_town)
+    expect result.exit_code == 2 and result.stdout == ""
+    expect result.stderr.ends_with("meshup: the driver couldn't start one of its commands\n")
   })
 }
