@@ -1,6 +1,6 @@
 import sim
 import system { FakeDisk }
-import ./fake_mesh { FakeMesh, job_for }
+import ./fake_mesh { FakeMesh, FakeRadio, job_for }
 import ./journal
 import ./radios { DriverError }
 
@@ -41,4 +41,27 @@ test "a cancel lets the wave's orders finish" {
   expect tasks.limit_waits(1s, switch_the_edges) fails survey.Interrupted {}
   expect saved("b") is :obeyed and saved("c") is :obeyed
   expect not journal.load(".", "2.0").is_settled
+}
+
+test "a wave's orders go out at the same time, up to the limit" {
+  sim.set_max_delay(0ms)
+  names = List.filled_by(16, n => "r{n}")
+  map = names.map(name => "gateway {name}").join("\n")
+  fake = FakeMesh.new(map, names.map(name => (name[..], :slow)))
+  Radios.mesh = fake.mesh
+  Radios.radios = fake.radios.map(radio => FakeRadio { ..radio, staged: "feed" })
+
+  // The cancel skips the watch, which leaves just the time that the orders take.
+  var orders = Journal { version: "2.0" }
+  expect tasks.limit_waits(1s, () => {
+    switch_wave(
+      job_for(map),
+      List.filled(16, :ready),
+      fake.mesh.select(_ => true),
+      edit orders,
+      ".",
+    )
+  }) fails survey.Interrupted {}
+
+  expect Radios.switch.calls.size == 16 and 20_000 <= Sim.now() < 21_000
 }

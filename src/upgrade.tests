@@ -2,7 +2,7 @@ import io
 import sim
 import system { FakeDisk }
 import ./facts { Verdict }
-import ./fake_mesh { FakeMesh, Quirk, job_for }
+import ./fake_mesh { FakeMesh, FakeRadio, Quirk, job_for }
 import ./radios { DriverError }
 
 //   a - b - d - e
@@ -97,6 +97,49 @@ test "an order that isn't confirmed keeps its route, until the operator gives it
 test "a gateway whose confirmation is lost is simply seen to return" {
   set_up(town, [("a", :never_confirms)])
   expect run() == "NNNNN"
+}
+
+// Starts from a run that had these radios confirm their orders.
+fn record_obeyed(names: [Str]) {
+  io.make_folders("state")
+  Journal { version: "2.0", orders: Map.of(names, name => (copy name, journal.Order.obeyed)) }.save(
+    "state"
+  )
+}
+
+test "a radio that fell back keeps its route in the next run, even if it's silent by then" {
+  record_obeyed(["d", "e"])
+  Radios.radios[4] = FakeRadio { quirk: :healthy, is_new: true, is_awaiting: false }
+
+  // d is back on the old firmware. No wave follows, so nothing else saves the journal.
+  Radios.radios[3].quirk = :garbles(3)
+  expect run() == "oooo?"
+
+  Radios.radios[3].quirk = :down(0, for_good)
+  expect run() == "ooo!?" and orders_sent() == ""
+}
+
+test "a radio that was seen on the new firmware isn't waited for as if it had no order" {
+  set_up(two_gateways, [("a", :garbles(3))])
+  Radios.radios[4] = FakeRadio { quirk: :healthy, is_new: true, is_awaiting: false }
+  expect run(two_gateways) == "ooooN"
+
+  Radios.radios[4].quirk = :down(0, for_good)
+  expect run(two_gateways) == "NNNN!"
+}
+
+test "--leave doesn't excuse a radio that has confirmed its order" {
+  set_up(town, [("d", :bricks)])
+  expect run() == "NNN!?"
+  seen = upgrade(job_for(town, leave: ["d"]), "state")
+  expect not seen.any(radio => radio.is_left) and not facts.is_complete(seen)
+}
+
+test "a radio that's left behind gets no copy and no order, and isn't waited for" {
+  set_up(town, [("b", each(Quirk.healthy, :down(0, for_good)))])
+  expect run(leave: ["b"]) == "N?NNN"
+  expect Radios.stage(name: "b") never called and orders_sent() == "edca"
+  expect Sim.now() < 4 * 120_000
 }
 
 test "a copy counts if the radio has it, whatever the driver said" {
