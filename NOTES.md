@@ -28,7 +28,9 @@
 - Every version but `--to` counts as old, and all old versions are taken to link. Every radio gets
   the same image.
 - A radio that comes back on the old firmware gets a new copy and a new order, in up to `--tries`
-  waves of each run.
+  waves of each run. One such answer is enough for it to keep its route, even if it's then silent.
+  That leaves out an answer during its own wave's `--wait`, when it may be about to go down, and one
+  in a survey or a wait that's stopped before its end.
 - `--leave` lasts for one run, and doesn't excuse a radio that has confirmed its order.
 - Roofs that hold up the upgrade are listed first. After that, each roof is the one with the most
   unknown radios behind it that no earlier roof has, and ties go by name.

@@ -20,6 +20,7 @@ const reboot_ms = 60_000
 pub type Quirk =
   | healthy
   | down(from_ms: Int, until_ms: Int)
+  | only_up(from_ms: Int, until_ms: Int)
   | hangs            // It never answers, and nothing tells the caller so.
   | slow             // Each answer takes ten seconds.
   | garbles(Int)     // This many copies arrive damaged.
@@ -63,6 +64,7 @@ fn FakeRadio.finish_reboot(edit self) {
 
 fn FakeRadio.is_up(self) -> Bool {
   if @quirk is :down(from, until) and from <= Sim.now() < until { return false }
+  if @quirk is :only_up(from, until) and not (from <= Sim.now() < until) { return false }
   if @obeyed_at is some(at) and Sim.now() >= at + notice_ms { return false }
   not @is_bricked and @quirk is not :hangs
 }

@@ -57,7 +57,8 @@ pub fn switch_wave(
 // Gives radios that have had an order the time to reboot. Most can't be heard until their relays
 // follow, but one that comes back on the old firmware can, and it needs those relays again.
 pub fn settle(job: Job, radios: [Radio], edit journal: Journal, folder: Path) {
-  survey.watch(job, radios, reply => reply is :on_new)
+  // An answer on the old firmware says nothing yet, since the radio may be about to go down.
+  _ = survey.watch(job, radios, reply => reply is :on_new)
   journal.is_settled = true
   journal.save(folder)
 }

@@ -3,8 +3,10 @@ import ./fake_mesh { FakeMesh, job_for }
 
 const chain = "gateway a\nlink a b\nlink b c"
 
+fn replies_to(job: Job) -> List<Reply> { survey(job).map(heard => heard.reply) }
+
 fn who_answers(job: Job) -> Text {
-  replies = survey(job)
+  replies = replies_to(job)
   job.mesh.name_list(job.mesh.select(radio => replies[radio] is not :silent))
 }
 
@@ -12,11 +14,11 @@ test "a survey tells the versions and the copies apart" with Radios = FakeMesh.n
   Radios.radios[0].staged = "feed"
   Radios.radios[1].staged = "bad"
   Radios.radios[2].is_new = true
-  expect survey(job_for(chain)) == [:on_old("1.0", true), :on_old("1.0", false), :silent]
+  expect replies_to(job_for(chain)) == [:on_old("1.0", true), :on_old("1.0", false), :silent]
 
   Radios.radios[0].is_new = true
   Radios.radios[1].is_new = true
-  expect survey(job_for(chain)) == [:on_new, :on_new, :on_new]
+  expect replies_to(job_for(chain)) == [:on_new, :on_new, :on_new]
 }
 
 test "a radio that hangs is given up on" with Radios = FakeMesh.new(chain, [("b", :hangs)]) {
@@ -45,7 +47,7 @@ test "radios are asked at the same time, up to the limit" {
 
 test "a watch lasts as long as radios keep coming back"
     with Radios = FakeMesh.new(chain, [("b", :down(0, 100_000)), ("c", :down(0, 200_000))]) {
-  watch(job_for(chain), [1, 2], reply => reply is not :silent)
+  _ = watch(job_for(chain), [1, 2], reply => reply is not :silent)
   expect 200_000 <= Sim.now() < 205_000
 }
 

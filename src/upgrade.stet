@@ -7,7 +7,7 @@ import ./journal { Journal }
 import ./mesh { Radio }
 import ./orders
 import ./radios { Radios }
-import ./survey { Reply }
+import ./survey { Heard }
 import ./waves { Standing }
 
 // What this run has tried on a radio. Each has a limit, so the rounds come to an end.
@@ -57,7 +57,8 @@ pub fn upgrade(job: Job, folder: Path) -> List<Facts> {
       mesh.select(radio => is_expected(job, facts, radio) and not attempts[radio].was_awaited)
     if absent.is_empty() { return facts }
     Log.line("waiting for {system.unquoted_line(mesh.name_list(absent))}")
-    survey.watch(job, absent, reply => reply is not :silent)
+    heard = survey.watch(job, absent, reply => reply is not :silent)
+    correct_journal(job, heard, edit record, folder)
     for radio in absent { attempts[radio].was_awaited = true }
   }
 }
@@ -66,10 +67,24 @@ pub fn upgrade(job: Job, folder: Path) -> List<Facts> {
 fn observe(job: Job, attempts: [Attempts], edit record: Journal, folder: Path) -> List<Facts> {
   claim if succeeds { result.size == job.mesh.size() }
 
-  replies = survey.survey(job)
+  heard = survey.survey(job)
+  correct_journal(job, heard, edit record, folder)
+  List.filled_by(job.mesh.size(), radio => {
+    order = record.order_of(job.mesh.names[radio])
+    Facts {
+      reply: heard[radio].reply,
+      order,
+      is_left: job.is_left[radio] and order is not :obeyed,
+      has_refused: attempts[radio].waves >= job.pace.tries,
+    }
+  })
+}
+
+// A radio that has answered on the old firmware awaits an order, even if it's silent again by now.
+fn correct_journal(job: Job, heard: [Heard], edit record: Journal, folder: Path) {
   earlier = copy record
   for radio, name in job.mesh.names {
-    match replies[radio] {
+    match heard[radio].last_answer {
       :on_new => record.orders[name] = :obeyed
       :on_old(_, _) => _ = record.orders.swap_remove(name)
       :silent => {}
@@ -77,15 +92,6 @@ fn observe(job: Job, attempts: [Attempts], edit record: Journal, folder: Path) -
   }
 
   if record != earlier { record.save(folder) }
-  List.filled_by(job.mesh.size(), radio => {
-    order = record.order_of(job.mesh.names[radio])
-    Facts {
-      reply: replies[radio],
-      order,
-      is_left: job.is_left[radio] and order is not :obeyed,
-      has_refused: attempts[radio].waves >= job.pace.tries,
-    }
-  })
 }
 
 fn needs_copy(facts: Facts) -> Bool {

@@ -119,6 +119,23 @@ test "a radio that fell back keeps its route in the next run, even if it's silen
   expect run() == "ooo!?" and orders_sent() == ""
 }
 
+test "a radio that fell back keeps its route, even if it's silent by the end of the same survey" {
+  record_obeyed(["d", "e"])
+  Radios.radios[4] = FakeRadio { quirk: :healthy, is_new: true, is_awaiting: false }
+  Radios.radios[3].quirk = :down(2000, for_good)
+  expect run() == "ooo!?" and orders_sent() == ""
+}
+
+test "a radio that fell back keeps its route, even if it's only heard while it's waited for" {
+  // d took its order and is missing beside c. Its old route, over b, is held until e is back.
+  map = "gateway a\nlink a b\nlink b d\ngateway c\nlink c d\nlink b e"
+  set_up(map, [("d", :only_up(30_000, 40_000)), ("e", :down(0, 60_000))])
+  record_obeyed(["c", "d"])
+  Radios.radios[2] = FakeRadio { quirk: :healthy, is_new: true, is_awaiting: false }
+  Radios.radios[3].is_awaiting = false
+  expect run(map) == "ooN!o" and orders_sent() == ""
+}
+
 test "a radio that was seen on the new firmware isn't waited for as if it had no order" {
   set_up(two_gateways, [("a", :garbles(3))])
   Radios.radios[4] = FakeRadio { quirk: :healthy, is_new: true, is_awaiting: false }
