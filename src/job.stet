@@ -22,8 +22,18 @@ pub data Job { mesh: Mesh, firmware: Firmware, pace: Pace, is_left: List<Bool> }
 // To leave a radio on the old firmware is also to leave those that have no route without it, since
 // they could never be reached on the new one.
 pub fn left_behind(mesh: Mesh, given_up: [Radio]) -> List<Bool> {
+  claim result.size == mesh.size() and every radio in 0..mesh.size() {
+    result[radio]
+      == (given_up.has(radio) or not routes.has_route(mesh, routes.all_but(mesh, given_up), radio))
+  }
+
   var is_kept = List.filled(mesh.size(), true)
-  for radio in given_up { is_kept[radio] = false }
+  for at, radio in given_up {
+    invariant is_kept == routes.all_but(mesh, given_up[..at])
+
+    is_kept[radio] = false
+  }
+
   tree = routes.shortest(mesh, is_kept)
   List.filled_by(mesh.size(), radio => not is_kept[radio] or tree[radio] is none)
 }

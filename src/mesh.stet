@@ -1,5 +1,5 @@
 // The link map: which radios there are, which pairs can hear each other, and which are gateways.
-import graph { Graph }
+import ./routes
 
 // A radio is known by its position in a Mesh, where the radios are sorted by name.
 pub type Radio = Size
@@ -36,6 +36,8 @@ pub fn Mesh.name_list(self, radios: [Radio]) -> Text {
 
 // Reads lines of the forms `gateway NAME` and `link NAME NAME`. A # starts a comment.
 pub fn parse(text: Str) -> Mesh {
+  claim if succeeds { routes.is_connected(result) }
+
   var spellings = Map<Text, Text>(), gateways = Set<Text>(), links = List<(Text, Text)>()
   for index, line in text.trim_prefix("\u{feff}").lines() {
     words = line.cut('#').0.words().list()
@@ -102,6 +104,9 @@ fn assemble(names: [Text], gateways: Set<Text>, links: [(Text, Text)]) -> Mesh {
 }
 
 fn first_isolated(mesh: Mesh) -> Radio? {
-  links = Graph.of(mesh.neighbors, (edit graph, linked) => for radio in linked { graph.add(radio) })
-  links.descendants(mesh.is_gateway).find(false)
+  claim (result is none) == routes.is_connected(mesh)
+
+  can_relay = List.filled(mesh.size(), true)
+  prove can_relay == routes.all_but(mesh, [])
+  routes.shortest(mesh, can_relay).find_where(route => route is none)
 }

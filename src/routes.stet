@@ -20,6 +20,15 @@ pub spec fn has_route(mesh: Mesh, can_relay: [Bool], radio: Int) -> Bool {
   any length: Length { reaches(mesh, can_relay, radio, length.hops) }
 }
 
+// Whether each radio has a route while all of them relay.
+pub spec fn is_connected(mesh: Mesh) -> Bool {
+  every radio in 0..mesh.size() { has_route(mesh, all_but(mesh, []), radio) }
+}
+
+pub spec fn all_but(mesh: Mesh, radios: [Radio]) -> [Bool] {
+  range_list(0, mesh.size()).map(radio => not radios.has(radio))
+}
+
 // The last link of a radio's route. A gateway has no `via`.
 pub data Route { hops: Size, via: Radio? }
 
@@ -40,22 +49,48 @@ pub spec fn is_tree(mesh: Mesh, can_relay: [Bool], routes: [Route?]) -> Bool {
   }
 }
 
+// Whether this is the length of the radio's shortest route.
+pub spec fn is_distance(mesh: Mesh, can_relay: [Bool], radio: Int, hops: Int) -> Bool {
+  reaches(mesh, can_relay, radio, hops) and every length: Length {
+    if reaches(mesh, can_relay, radio, length.hops) { hops <= length.hops }
+  }
+}
+
+// Whether each radio that has any route has its shortest one here, and the others have none.
+pub spec fn are_shortest(mesh: Mesh, can_relay: [Bool], routes: [Route?]) -> Bool {
+  every radio in 0..routes.size {
+    match routes[radio] {
+      some(route) => is_distance(mesh, can_relay, radio, route.hops)
+      none => not has_route(mesh, can_relay, radio)
+    }
+  }
+}
+
 // Finds a shortest route to each radio that has one.
 pub fn shortest(mesh: Mesh, can_relay: [Bool]) -> List<Route?> {
   require can_relay.size == mesh.size()
   claim is_tree(mesh, can_relay, result)
+  claim are_shortest(mesh, can_relay, result)
 
   var routes = mesh.is_gateway.map(is_gateway => start(is_gateway))
   var queue = mesh.select(radio => mesh.is_gateway[radio]), done = 0
   while done < queue.size {
     invariant is_tree(mesh, can_relay, routes)
+    invariant is_queue(mesh, routes, queue)
+    invariant every at in 0..done { is_followed(mesh, can_relay, routes, queue[at]) }
+    invariant every at in done..queue.size { is_within(routes, length_of(routes, queue[at]) + 1) }
 
     relay = queue[done]
     done += 1
     if not can_relay[relay] { continue }
     hops = routes[relay]?.hops else panic("a radio is queued once it has a route")
-    for radio in mesh.neighbors[relay] {
+    for link, radio in mesh.neighbors[relay] {
       invariant routes[relay] is some(route) and route.hops == hops
+      invariant is_tree(mesh, can_relay, routes)
+      invariant is_queue(mesh, routes, queue) and is_within(routes, hops + 1)
+      invariant done <= queue.size and queue[done - 1] == relay
+      invariant every at in 0..done - 1 { is_followed(mesh, can_relay, routes, queue[at]) }
+      invariant every earlier in mesh.neighbors[relay][..link] { routes[earlier] is not none }
 
       if routes[radio] is none {
         routes[radio] = Route { hops: hops + 1, via: relay }
@@ -64,6 +99,7 @@ pub fn shortest(mesh: Mesh, can_relay: [Bool]) -> List<Route?> {
     }
   }
 
+  proof search_is_complete(mesh, can_relay, routes)
   routes
 }
 
@@ -87,4 +123,101 @@ pub proof fn extends(mesh: Mesh, can_relay: [Bool], relay: Int, radio: Int) {
 proof fn is_route(mesh: Mesh, can_relay: [Bool], radio: Int, length: Length) {
   require reaches(mesh, can_relay, radio, length.hops)
   claim has_route(mesh, can_relay, radio)
+}
+
+spec fn length_of(routes: [Route?], radio: Int) -> Int {
+  if routes.get(radio) is some(some(route)) { route.hops } else { -1 }
+}
+
+spec fn is_within(routes: [Route?], hops: Int) -> Bool {
+  every radio in 0..routes.size { length_of(routes, radio) <= hops }
+}
+
+// Whether the queue has just the radios that have a route so far, nearest first.
+spec fn is_queue(mesh: Mesh, routes: [Route?], queue: [Radio]) -> Bool {
+  every radio in queue { length_of(routes, radio) >= 0 }
+    and every radio in 0..mesh.size() {
+      (length_of(routes, radio) < 0 or queue.has(radio))
+        and (not mesh.is_gateway[radio] or length_of(routes, radio) == 0)
+    }
+    and every later in 0..queue.size {
+      every at in 0..later {
+        length_of(routes, queue[at]) <= length_of(routes, queue[later])
+      }
+    }
+}
+
+// Whether none of a relay's links would give a radio a first route, or a shorter one.
+spec fn is_followed(mesh: Mesh, can_relay: [Bool], routes: [Route?], relay: Int) -> Bool {
+  0 <= relay < mesh.size()
+    and can_relay.size == mesh.size()
+    and if can_relay[relay] {
+      every radio in mesh.neighbors[relay] {
+        0 <= length_of(routes, radio) <= length_of(routes, relay) + 1
+      }
+    } else {
+      true
+    }
+}
+
+// What's true when the search ends.
+spec fn is_finished(mesh: Mesh, can_relay: [Bool], routes: [Route?]) -> Bool {
+  is_tree(mesh, can_relay, routes) and every radio in 0..mesh.size() {
+    (not mesh.is_gateway[radio] or length_of(routes, radio) == 0)
+      and (length_of(routes, radio) < 0 or is_followed(mesh, can_relay, routes, radio))
+  }
+}
+
+proof fn search_is_complete(mesh: Mesh, can_relay: [Bool], routes: [Route?]) {
+  require is_finished(mesh, can_relay, routes)
+  claim are_shortest(mesh, can_relay, routes)
+
+  prove every radio in 0..routes.size {
+    if routes[radio] is some(route) { reaches(mesh, can_relay, radio, route.hops) }
+  } by {
+    if routes[radio] is some(route) {
+      tree_route_is_real(mesh, can_relay, routes, radio, route.hops)
+    }
+  }
+
+  prove every radio in 0..routes.size {
+    every length: Length {
+      if reaches(mesh, can_relay, radio, length.hops) {
+        0 <= length_of(routes, radio) <= length.hops
+      }
+    }
+  } by {
+    none_is_shorter(mesh, can_relay, routes, radio, length.hops)
+  }
+}
+
+proof fn tree_route_is_real(
+  mesh: Mesh,
+  can_relay: [Bool],
+  routes: [Route?],
+  radio: Int,
+  hops: Int,
+) {
+  require is_tree(mesh, can_relay, routes), 0 <= radio < routes.size
+  require routes[radio] is some(route) and route.hops == hops
+  claim reaches(mesh, can_relay, radio, hops)
+  decreases hops
+
+  if routes[radio]?.via is some(relay) {
+    tree_route_is_real(mesh, can_relay, routes, relay, hops - 1)
+  }
+}
+
+proof fn none_is_shorter(mesh: Mesh, can_relay: [Bool], routes: [Route?], radio: Int, hops: Int) {
+  require is_finished(mesh, can_relay, routes), reaches(mesh, can_relay, radio, hops)
+  claim 0 <= length_of(routes, radio) <= hops
+  decreases hops
+
+  if hops > 0 {
+    prove every relay in 0..mesh.size() {
+      if reaches(mesh, can_relay, relay, hops - 1) { 0 <= length_of(routes, relay) <= hops - 1 }
+    } by {
+      none_is_shorter(mesh, can_relay, routes, relay, hops - 1)
+    }
+  }
 }
