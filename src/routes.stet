@@ -56,6 +56,15 @@ pub spec fn is_distance(mesh: Mesh, can_relay: [Bool], radio: Int, hops: Int) ->
   }
 }
 
+// Whether `near` has a route that's shorter than any of `far`'s.
+pub spec fn is_farther(mesh: Mesh, can_relay: [Bool], far: Int, near: Int) -> Bool {
+  any short: Length {
+    reaches(mesh, can_relay, near, short.hops) and every long: Length {
+      if reaches(mesh, can_relay, far, long.hops) { short.hops < long.hops }
+    }
+  }
+}
+
 // Whether each radio that has any route has its shortest one here, and the others have none.
 pub spec fn are_shortest(mesh: Mesh, can_relay: [Bool], routes: [Route?]) -> Bool {
   every radio in 0..routes.size {
@@ -120,12 +129,68 @@ pub proof fn extends(mesh: Mesh, can_relay: [Bool], relay: Int, radio: Int) {
   }
 }
 
+pub proof fn compare(mesh: Mesh, can_relay: [Bool], routes: [Route?], far: Int, near: Int) {
+  require are_shortest(mesh, can_relay, routes)
+  require length_of(routes, far) >= 0, length_of(routes, near) >= 0
+  claim is_farther(mesh, can_relay, far, near) == (length_of(routes, near) < length_of(routes, far))
+
+  spec long = Length { hops: length_of(routes, far) }
+  spec short = Length { hops: length_of(routes, near) }
+  prove is_distance(mesh, can_relay, far, long.hops)
+    and is_distance(mesh, can_relay, near, short.hops)
+}
+
+// A route only depends on the relays that are nearer than its end.
+pub proof fn carries_over(mesh: Mesh, first: [Bool], second: [Bool], radio: Int, hops: Int) {
+  require reaches(mesh, first, radio, hops), second.size == mesh.size()
+  require every relay in 0..mesh.size() {
+    every length: Length {
+      if first[relay] and length.hops < hops and reaches(mesh, first, relay, length.hops) {
+        second[relay]
+      }
+    }
+  }
+
+  claim reaches(mesh, second, radio, hops)
+  decreases hops
+
+  if hops > 0 {
+    spec shorter = Length { hops: hops - 1 }
+    prove every relay in 0..mesh.size() {
+      if first[relay] and reaches(mesh, first, relay, shorter.hops) {
+        second[relay] and reaches(mesh, second, relay, hops - 1)
+      }
+    } by {
+      carries_over(mesh, first, second, relay, hops - 1)
+    }
+  }
+}
+
+pub proof fn more_relays_help(mesh: Mesh, few: [Bool], more: [Bool]) {
+  require few.size == mesh.size(), more.size == mesh.size()
+  claim if every relay in 0..mesh.size() { not few[relay] or more[relay] } {
+    every radio in 0..mesh.size() {
+      if has_route(mesh, few, radio) { has_route(mesh, more, radio) }
+    }
+  }
+
+  if every relay in 0..mesh.size() { not few[relay] or more[relay] } {
+    prove every radio in 0..mesh.size() {
+      every length: Length {
+        if reaches(mesh, few, radio, length.hops) { has_route(mesh, more, radio) }
+      }
+    } by {
+      carries_over(mesh, few, more, radio, length.hops)
+    }
+  }
+}
+
 proof fn is_route(mesh: Mesh, can_relay: [Bool], radio: Int, length: Length) {
   require reaches(mesh, can_relay, radio, length.hops)
   claim has_route(mesh, can_relay, radio)
 }
 
-spec fn length_of(routes: [Route?], radio: Int) -> Int {
+pub spec fn length_of(routes: [Route?], radio: Int) -> Int {
   if routes.get(radio) is some(some(route)) { route.hops } else { -1 }
 }
 

@@ -1,6 +1,6 @@
 // Chooses the radios that switch next. A wave is a set of radios that get their orders together.
 import ./mesh { Mesh, Radio }
-import ./routes { Length, Route, has_route, is_tree }
+import ./routes { Length, Route, are_shortest, has_route, is_farther, is_tree, length_of }
 
 // `is_awaiting`: it may still need an order. `is_relay`: it's known to carry old-firmware traffic.
 pub table Standing | is_awaiting: Bool | is_relay: Bool {
@@ -35,6 +35,23 @@ pub spec fn strands_nobody(mesh: Mesh, standings: [Standing], wave: [Radio]) -> 
   }
 }
 
+// Whether each radio that awaits its order is ready for it, and has a route.
+pub spec fn is_all_ready(mesh: Mesh, standings: [Standing]) -> Bool {
+  every radio, standing in standings {
+    standing is not :stuck | :silent
+      and (standing is not :ready or has_route(mesh, relays(standings, [], :answering), radio))
+  }
+}
+
+// Whether a radio is ready, and no other that's ready is farther from the gateways.
+pub spec fn is_at_far_edge(mesh: Mesh, standings: [Standing], radio: Int) -> Bool {
+  standings.get(radio) == :ready and every other, standing in standings {
+    if standing is :ready {
+      not is_farther(mesh, relays(standings, [], :answering), other, radio)
+    }
+  }
+}
+
 // The farthest radios that no other radio needs. It's empty if nothing can be switched now.
 pub fn next_wave(mesh: Mesh, standings: [Standing]) -> List<Radio> {
   require standings.size == mesh.size()
@@ -44,6 +61,13 @@ pub fn next_wave(mesh: Mesh, standings: [Standing]) -> List<Radio> {
   // Whatever the wave's other radios do, each one's order has relays that answer to carry it.
   claim every radio in result {
     has_route(mesh, relays(standings, result, :answering), radio)
+  }
+
+  // Unless a radio holds things up, there is a wave, and it's the whole of the far edge.
+  claim if is_all_ready(mesh, standings) {
+    result.is_empty() == not standings.has(:ready) and every radio in 0..standings.size {
+      result.has(radio) == is_at_far_edge(mesh, standings, radio)
+    }
   }
 
   tree = old_routes(mesh, standings)
@@ -56,15 +80,44 @@ pub fn next_wave(mesh: Mesh, standings: [Standing]) -> List<Radio> {
       and returns[radio] is not none
   })
 
+  prove if is_all_ready(mesh, standings) {
+    every radio, standing in standings {
+      if standing is :ready { returns[radio] is not none }
+    }
+  }
+
+  prove every radio in 0..standings.size {
+    free.has(radio)
+      == (standings[radio] is :ready
+        and not is_needed(mesh, standings, tree, radio)
+        and returns[radio] is not none)
+  }
+
   farthest = free.map(radio => hops_to(tree, radio)).max() else 0
   wave = free.filter(radio => hops_to(tree, radio) == farthest)
   proof sparing_is_safe(mesh, standings, tree, wave)
+  prove if is_all_ready(mesh, standings) {
+    wave.is_empty() == not standings.has(:ready) and every radio in 0..standings.size {
+      wave.has(radio) == is_at_far_edge(mesh, standings, radio)
+    }
+  } by {
+    farthest_is_free(mesh, standings, tree, free, farthest)
+    if wave.first() is some(last) {
+      prove every radio in 0..standings.size {
+        wave.has(radio) == is_at_far_edge(mesh, standings, radio)
+      } by {
+        is_far_edge(mesh, standings, tree, radio, last)
+      }
+    }
+  }
+
   wave
 }
 
 pub fn old_routes(mesh: Mesh, standings: [Standing]) -> List<Route?> {
   require standings.size == mesh.size()
   claim is_tree(mesh, relays(standings, [], :answering), result)
+  claim are_shortest(mesh, relays(standings, [], :answering), result)
 
   can_relay = standings.map(standing => standing.is_relay)
   routes.shortest(mesh, can_relay)
@@ -74,10 +127,8 @@ pub fn old_routes(mesh: Mesh, standings: [Standing]) -> List<Route?> {
 // be what it depends on.
 pub fn off_map(standings: [Standing], tree: [Route?]) -> List<Radio> {
   require standings.size == tree.size
-  claim if result.is_empty() {
-    every radio in 0..tree.size {
-      if standings[radio].is_relay { tree[radio] is not none }
-    }
+  claim result.is_empty() == every radio in 0..tree.size {
+    if standings[radio].is_relay { tree[radio] is not none }
   }
 
   var radios = List<Radio>()
@@ -102,6 +153,10 @@ fn is_needed(mesh: Mesh, standings: [Standing], tree: [Route?], relay: Radio) ->
 
 // For each radio that has to stay on the old firmware, one stuck or silent radio that it stays for.
 pub fn holds(mesh: Mesh, standings: [Standing], tree: [Route?]) -> List<Radio?> {
+  claim if every standing in standings { standing is not :stuck | :silent } {
+    result == List.filled(mesh.size(), none)
+  }
+
   var held_for: List<Radio?> = List.filled(mesh.size(), none)
   for radio, standing in standings {
     match standing {
@@ -127,20 +182,51 @@ fn hold_route(edit held_for: [Radio?], tree: [Route?], last: Radio, waiting: Rad
 // The routes that the new firmware can be expected to have. To switch a radio that has none would
 // only cut it off until the radios in its way are released.
 fn routes_back(mesh: Mesh, standings: [Standing], held_for: [Radio?]) -> List<Route?> {
+  require standings.size == mesh.size()
+  claim result.size == mesh.size()
+  claim if (every held in held_for { held is none }) and not standings.has(:stuck) {
+    every radio in 0..mesh.size() {
+      if has_route(mesh, relays(standings, [], :answering), radio) { result[radio] is not none }
+    }
+  }
+
   will_relay = List.filled_by(mesh.size(), radio => {
     standings[radio] is :upgraded or (standings[radio] is :ready and held_for[radio] is none)
   })
 
+  proof routes.more_relays_help(mesh, relays(standings, [], :answering), will_relay)
   routes.shortest(mesh, will_relay)
 }
 
 // The waves of an upgrade in which nothing goes wrong.
 pub fn rehearse(mesh: Mesh) -> List<List<Radio>> {
+  claim if routes.is_connected(mesh) {
+    every radio in 0..mesh.size() {
+      any wave in result { wave.has(radio) }
+    }
+  }
+
   var standings = List.filled(mesh.size(), Standing.ready), waves = List<List<Radio>>()
+  prove relays(standings, [], :answering) == routes.all_but(mesh, [])
   loop {
+    invariant standings.size == mesh.size()
+    invariant if routes.is_connected(mesh) { is_all_ready(mesh, standings) }
+    invariant every radio in 0..mesh.size() {
+      standings[radio] is :ready or any done in waves { done.has(radio) }
+    }
+
     wave = next_wave(mesh, standings)
     if wave.is_empty() { return waves }
-    for radio in wave { standings[radio] = :excused }
+    spec earlier = standings
+    for at, radio in wave {
+      invariant standings.size == earlier.size and every other in 0..standings.size {
+        standings[other] == if wave[..at].has(other) { :excused } else { earlier[other] }
+      }
+
+      standings[radio] = :excused
+    }
+
+    prove relays(standings, [], :answering) == relays(earlier, wave, :answering)
     waves.push(wave)
   }
 }
@@ -233,6 +319,84 @@ proof fn keeps_a_route(
     } by {
       keeps_a_route(mesh, standings, tree, wave, evidence, relay, hops - 1)
       routes.extends(mesh, remaining, relay, radio)
+    }
+  }
+}
+
+// While every radio is ready, one is only needed as the relay to another that's farther out. So the
+// farthest of those that are free is the farthest of all.
+proof fn farthest_is_free(
+  mesh: Mesh,
+  standings: [Standing],
+  tree: [Route?],
+  free: [Radio],
+  farthest: Int,
+) {
+  require is_tree(mesh, relays(standings, [], :answering), tree), standings.size == mesh.size()
+  require every radio in free { length_of(tree, radio) <= farthest }
+  require every radio in 0..standings.size {
+    if standings[radio] is :ready and not free.has(radio) {
+      any next in mesh.neighbors[radio] { standings[next] is :ready and tree[next]?.via == radio }
+    }
+  }
+
+  claim every radio in 0..standings.size {
+    if standings[radio] is :ready {
+      not free.is_empty()
+        and length_of(tree, radio) <= farthest
+        and (length_of(tree, radio) < farthest or free.has(radio))
+    }
+  }
+
+  prove every radio in 0..standings.size {
+    if standings[radio] is :ready and not free.has(radio) {
+      any next in 0..standings.size {
+        standings[next] is :ready and length_of(tree, next) > length_of(tree, radio)
+      }
+    }
+  }
+
+  spec last = farthest_ready(standings, tree, standings.size)
+  prove if last >= 0 { free.has(last) }
+}
+
+// The farthest ready radio among the first `count`, or -1 if there's none.
+spec fn farthest_ready(standings: [Standing], tree: [Route?], count: Int) -> Int {
+  require 0 <= count <= standings.size
+  claim result == -1 or (0 <= result < count and standings[result] is :ready)
+  claim every radio in 0..count {
+    if standings[radio] is :ready {
+      result >= 0 and length_of(tree, radio) <= length_of(tree, result)
+    }
+  }
+
+  if count == 0 { return -1 }
+  best = farthest_ready(standings, tree, count - 1)
+  is_better = best < 0 or length_of(tree, count - 1) > length_of(tree, best)
+  if standings[count - 1] is :ready and is_better { count - 1 } else { best }
+}
+
+proof fn is_far_edge(mesh: Mesh, standings: [Standing], tree: [Route?], radio: Int, last: Int) {
+  require standings.size == mesh.size(), tree.size == mesh.size(), 0 <= radio < tree.size
+  require are_shortest(mesh, relays(standings, [], :answering), tree)
+  require 0 <= last < tree.size, standings[last] is :ready
+  require every other in 0..tree.size {
+    if standings[other] is :ready { 0 <= length_of(tree, other) <= length_of(tree, last) }
+  }
+
+  claim is_at_far_edge(mesh, standings, radio)
+    == (standings[radio] is :ready and length_of(tree, radio) == length_of(tree, last))
+
+  spec can_relay = relays(standings, [], :answering)
+  if standings[radio] is :ready {
+    routes.compare(mesh, can_relay, tree, last, radio)
+    prove every other in 0..tree.size {
+      if standings[other] is :ready {
+        is_farther(mesh, can_relay, other, radio)
+          == (length_of(tree, radio) < length_of(tree, other))
+      }
+    } by {
+      routes.compare(mesh, can_relay, tree, other, radio)
     }
   }
 }

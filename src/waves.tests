@@ -58,6 +58,18 @@ fn reachable(town: Mesh, can_relay: fn(Radio) -> Bool) -> List<Bool> {
   is_reached
 }
 
+// Each radio's distance from a gateway, by the same kind of model.
+fn distances(town: Mesh) -> List<Int> {
+  var hops = town.is_gateway.map(is_gateway => if is_gateway { 0 } else { Int(town.size()) })
+  for _ in 0..town.size() {
+    for relay, linked in town.neighbors {
+      for radio in linked { hops[radio] = min(hops[radio], hops[relay] + 1) }
+    }
+  }
+
+  hops
+}
+
 // The mesh whose links and gateways are the bits of these numbers, if each radio has a route.
 fn small_mesh(size: Int, link_bits: Int, gateway_bits: Int) -> Mesh? {
   var map = "", bit = 0
@@ -88,5 +100,16 @@ test "every mesh of up to five radios is switched in full, each radio once and i
 
       expect not is_gone.has(false)
     }
+  }
+}
+
+test "a plan has one wave for each distance from the gateways, the farthest first" {
+  gateway_bits = each(1, 3, 20)
+  for link_bits in 0..1024 {
+    town = small_mesh(5, link_bits, gateway_bits) else continue
+    hops = distances(town)
+    rings =
+      List.filled_by((hops.max() else 0) + 1, ring => town.select(radio => hops[radio] == ring))
+    expect rehearse(town) == rings.reversed()
   }
 }
