@@ -7,9 +7,41 @@ import ./radios { Radios, Status }
 pub type Reply = silent | on_old(version: Text, has_firmware: Bool) | on_new
 
 // A radio can be asked several times, and can answer and then fall silent.
-pub data Heard {
-  reply: Reply = :silent,        // to the latest question
-  last_answer: Reply = :silent,  // This is only silent if it never answered.
+pub type Heard {
+  pub readonly reply: Reply = :silent,        // to the latest question
+  pub readonly last_answer: Reply = :silent,  // This is only silent if it never answered.
+}
+  claim @reply is :silent or @reply == @last_answer
+
+fn Heard.add(edit self, reply: Reply) {
+  claim @reply == reply
+  claim @last_answer == if reply is :silent { old @last_answer } else { reply }
+
+  @reply = reply
+  if reply is not :silent { @last_answer = reply }
+}
+
+// Whether this radio has itself given a status that means this reply. Silence needs none.
+pub spec fn has_said(job: Job, radio: Int, reply: Reply) -> Bool {
+  reply is :silent
+    or any Radios.status(name) returned :answered(status) {
+      job.mesh.names.get(radio) == name and means(job.firmware, status, reply)
+    }
+}
+
+pub spec fn means(firmware: Firmware, status: Status, reply: Reply) -> Bool {
+  match reply {
+    :silent => false
+    :on_new => status.version == firmware.version
+    :on_old(version, has_firmware) => status.version == version
+      and version != firmware.version
+      and has_firmware == (status.staged == firmware.sha256)
+  }
+}
+
+pub spec fn is_truthful(job: Job, heard: [Heard]) -> Bool {
+  heard.size == job.mesh.size()
+    and every radio in 0..heard.size { has_said(job, radio, heard[radio].last_answer) }
 }
 
 // The work was canceled, so a silence since then says nothing about a radio.
@@ -27,7 +59,7 @@ pub fn reply_for(firmware: Firmware, status: Status) -> Reply {
 // relay was down when it was asked. To rule that out, wherever a silent radio is next to one that
 // answers, the neighbor is heard both before and after the silence.
 pub fn survey(job: Job) -> List<Heard> {
-  claim if succeeds { result.size == job.mesh.size() }
+  claim if succeeds { is_truthful(job, result) }
 
   mesh = job.mesh
   var heard = List.filled(mesh.size(), Heard {})
@@ -62,6 +94,8 @@ pub fn survey(job: Job) -> List<Heard> {
 // Keeps asking until every one of these radios has given a reply that `is_back` accepts, or none of
 // them has for as long as a reboot can take.
 pub fn watch(job: Job, radios: [Radio], is_back: fn(Reply) -> Bool) -> List<Heard> {
+  claim if succeeds { is_truthful(job, result) }
+
   var heard = List.filled(job.mesh.size(), Heard {})
   var away = copy radios, deadline = Clock.monotonic() + job.pace.wait
   while not away.is_empty() and Clock.monotonic() < deadline {
@@ -82,14 +116,22 @@ pub fn pause(job: Job) {
 }
 
 fn ask_all(job: Job, radios: [Radio], tries: Int, edit heard: [Heard]) {
-  replies = tasks.map(radios, max_tasks: job.pace.parallel, radio => ask(job, radio, tries))
-  for at, radio in radios {
-    heard[radio].reply = replies[at]
-    if replies[at] is not :silent { heard[radio].last_answer = replies[at] }
+  claim heard.size == (old heard).size
+  claim if succeeds {
+    every radio in 0..heard.size {
+      heard[radio].last_answer == (old heard)[radio].last_answer
+        or has_said(job, radio, heard[radio].last_answer)
+    }
   }
+
+  replies = tasks.map(radios, max_tasks: job.pace.parallel, radio => ask(job, radio, tries))
+  prove every at in 0..radios.size { has_said(job, radios[at], replies[at]) }
+  for at, radio in radios { heard[radio].add(replies[at]) }
 }
 
 fn ask(job: Job, radio: Radio, tries: Int) -> Reply {
+  claim if succeeds { has_said(job, radio, result) }
+
   for attempt in 0..tries {
     if attempt > 0 { pause(job) }
     answer = tasks.limit_waits(job.pace.timeout, () => Radios.status(job.mesh.names[radio]))
