@@ -39,6 +39,15 @@ pub spec fn means(firmware: Firmware, status: Status, reply: Reply) -> Bool {
   }
 }
 
+// Whether each radio that has answered any question is known to have.
+pub spec fn misses_no_answer(job: Job, heard: [Heard]) -> Bool {
+  every Radios.status(name) returned answer {
+    answer is not :answered(_) or any radio in 0..heard.size {
+      job.mesh.names.get(radio) == name and heard[radio].last_answer is not :silent
+    }
+  }
+}
+
 pub spec fn is_truthful(job: Job, heard: [Heard]) -> Bool {
   heard.size == job.mesh.size()
     and every radio in 0..heard.size { has_said(job, radio, heard[radio].last_answer) }
@@ -59,7 +68,7 @@ pub fn reply_for(firmware: Firmware, status: Status) -> Reply {
 // relay was down when it was asked. To rule that out, wherever a silent radio is next to one that
 // answers, the neighbor is heard both before and after the silence.
 pub fn survey(job: Job) -> List<Heard> {
-  claim if succeeds { is_truthful(job, result) }
+  claim if succeeds { is_truthful(job, result) and misses_no_answer(job, result) }
 
   mesh = job.mesh
   var heard = List.filled(mesh.size(), Heard {})
@@ -94,7 +103,7 @@ pub fn survey(job: Job) -> List<Heard> {
 // Keeps asking until every one of these radios has given a reply that `is_back` accepts, or none of
 // them has for as long as a reboot can take.
 pub fn watch(job: Job, radios: [Radio], is_back: fn(Reply) -> Bool) -> List<Heard> {
-  claim if succeeds { is_truthful(job, result) }
+  claim if succeeds { is_truthful(job, result) and misses_no_answer(job, result) }
 
   var heard = List.filled(job.mesh.size(), Heard {})
   var away = copy radios, deadline = Clock.monotonic() + job.pace.wait
@@ -117,6 +126,11 @@ pub fn pause(job: Job) {
 
 fn ask_all(job: Job, radios: [Radio], tries: Int, edit heard: [Heard]) {
   claim heard.size == (old heard).size
+  claim if succeeds { misses_no_answer(job, heard) }
+  claim every radio in 0..heard.size {
+    (old heard)[radio].last_answer is :silent or heard[radio].last_answer is not :silent
+  }
+
   claim if succeeds {
     every radio in 0..heard.size {
       heard[radio].last_answer == (old heard)[radio].last_answer
@@ -126,11 +140,29 @@ fn ask_all(job: Job, radios: [Radio], tries: Int, edit heard: [Heard]) {
 
   replies = tasks.map(radios, max_tasks: job.pace.parallel, radio => ask(job, radio, tries))
   prove every at in 0..radios.size { has_said(job, radios[at], replies[at]) }
-  for at, radio in radios { heard[radio].add(replies[at]) }
+  prove every Radios.status(name) returned answer {
+    answer is not :answered(_) or any at in 0..radios.size {
+      job.mesh.names.get(radios[at]) == name and replies[at] is not :silent
+    }
+  }
+
+  for at, radio in radios {
+    invariant every done in 0..at {
+      radios[done] < heard.size
+        and (replies[done] is :silent or heard[radios[done]].last_answer is not :silent)
+    }
+
+    heard[radio].add(replies[at])
+  }
 }
 
 fn ask(job: Job, radio: Radio, tries: Int) -> Reply {
   claim if succeeds { has_said(job, radio, result) }
+  claim if succeeds {
+    every Radios.status(name) returned answer {
+      job.mesh.names.get(radio) == name and (answer is not :answered(_) or result is not :silent)
+    }
+  }
 
   for attempt in 0..tries {
     if attempt > 0 { pause(job) }
