@@ -47,4 +47,15 @@ pub fn load(folder: Path, version: Str) -> Journal {
   journal
 }
 
-pub fn Journal.save(self, folder: Path) { io.save("{folder}/orders.json", json.encode(self)) }
+pub fn Journal.save(self, folder: Path) {
+  claim if succeeds {
+    any io.save(_, contents, durable) returned _ { durable and contents == json.encode(self).bytes }
+  }
+
+  io.save("{folder}/orders.json", json.encode(self))
+}
+
+// Whether this is the journal that was saved last.
+pub spec fn was_saved(journal: Journal) -> Bool {
+  last Journal.save(saved, _) returned _ and identical(saved, journal)
+}

@@ -13,6 +13,14 @@ pub type Mesh {
   claim every linked in @neighbors {
     every radio in linked { radio < @names.size }
   }
+  // The driver and the journal know a radio by its name alone.
+  claim are_distinct(@names)
+
+spec fn are_distinct(names: [Text]) -> Bool {
+  every later in 0..names.size {
+    every earlier in 0..later { names[earlier] != names[later] }
+  }
+}
 
 pub data MapError { message: Text }
 
@@ -40,6 +48,8 @@ pub fn parse(text: Str) -> Mesh {
 
   var spellings = Map<Text, Text>(), gateways = Set<Text>(), links = List<(Text, Text)>()
   for index, line in text.trim_prefix("\u{feff}").lines() {
+    invariant every key, spelled in spellings { key == spelled.lower_ascii() }
+
     words = line.cut('#').0.words().list()
     if words.is_empty() { continue }
     match words {
@@ -50,6 +60,8 @@ pub fn parse(text: Str) -> Mesh {
     }
 
     for name in words[1..] {
+      invariant every key, spelled in spellings { key == spelled.lower_ascii() }
+
       if not is_name(name) {
         fail at_line(
           index,
@@ -84,6 +96,8 @@ fn is_name(word: Str) -> Bool {
 }
 
 fn assemble(names: [Text], gateways: Set<Text>, links: [(Text, Text)]) -> Mesh {
+  proved require are_distinct(names)
+
   var positions = Map<Text, Radio>()
   for radio, name in names { positions[name] = radio }
 

@@ -1,7 +1,7 @@
 // Sends a wave its orders. This is the only place where a radio is told to switch.
 import tasks
 import ./job { Job }
-import ./journal { Journal }
+import ./journal { Journal, was_saved }
 import ./mesh { Radio }
 import ./radios { Radios }
 import ./survey
@@ -28,6 +28,10 @@ pub fn switch_wave(
     }
   }
 
+  // No order is forgotten, and one only counts as obeyed if that radio has confirmed it.
+  claim before Journal.save(saved, _) { follows_from(old journal, job, wave, saved) }
+  claim if succeeds { journal.is_settled and was_saved(journal) }
+
   names = wave.map(radio => job.mesh.names[radio])
   for at, name in names {
     invariant every done in names[..at] { journal.orders.get(done) == :in_doubt }
@@ -39,24 +43,61 @@ pub fn switch_wave(
   journal.save(folder)
 
   // To stop halfway would leave the rest of the wave in doubt.
-  tasks.uncanceled(forever, () => {
-    answers = tasks.map(names, max_tasks: job.pace.parallel, name => send_order(job, name))
-    for at, answer in answers {
-      if answer is :confirmed { journal.orders[names[at]] = :obeyed }
-    }
-
-    journal.save(folder)
-    for answer in answers {
-      if answer is :broken(error) { fail error }
-    }
-  })
-
+  tasks.uncanceled(forever, () => send_orders(job, names, edit journal, folder))
   settle(job, wave, edit journal, folder)
+}
+
+fn send_orders(job: Job, names: [Text], edit journal: Journal, folder: Path) {
+  claim before Journal.save(saved, _) { adds_confirmations(old journal, names, saved) }
+  claim if succeeds { adds_confirmations(old journal, names, journal) }
+
+  answers = tasks.map(names, max_tasks: job.pace.parallel, name => send_order(job, name))
+  prove every at in 0..names.size {
+    if answers[at] is :confirmed { has_confirmed(names[at]) }
+  }
+
+  for at, answer in answers {
+    invariant adds_confirmations(old journal, names, journal)
+
+    if answer is :confirmed { journal.orders[names[at]] = :obeyed }
+  }
+
+  journal.save(folder)
+  for answer in answers {
+    if answer is :broken(error) { fail error }
+  }
+}
+
+spec fn has_confirmed(name: Str) -> Bool {
+  any Radios.switch(told) returned :confirmed { told == name }
+}
+
+spec fn adds_confirmations(earlier: Journal, names: [Text], later: Journal) -> Bool {
+  every name: Text {
+    later.order_of(name) == earlier.order_of(name)
+      or (names.has(name) and later.order_of(name) is :obeyed and has_confirmed(name))
+  }
+}
+
+spec fn follows_from(earlier: Journal, job: Job, wave: [Radio], later: Journal) -> Bool {
+  every name: Text {
+    if any radio in wave { job.mesh.names.get(radio) == name } {
+      later.order_of(name) is :in_doubt or (later.order_of(name) is :obeyed and has_confirmed(name))
+    } else {
+      later.order_of(name) == earlier.order_of(name)
+    }
+  }
 }
 
 // Gives radios that have had an order the time to reboot. Most can't be heard until their relays
 // follow, but one that comes back on the old firmware can, and it needs those relays again.
 pub fn settle(job: Job, radios: [Radio], edit journal: Journal, folder: Path) {
+  claim before Journal.save(saved, _) {
+    survey.watch returned _ and identical(saved.orders, (old journal).orders)
+  }
+
+  claim if succeeds { journal.is_settled and was_saved(journal) }
+
   // An answer on the old firmware says nothing yet, since the radio may be about to go down.
   _ = survey.watch(job, radios, reply => reply is :on_new)
   journal.is_settled = true
@@ -65,6 +106,8 @@ pub fn settle(job: Job, radios: [Radio], edit journal: Journal, folder: Path) {
 
 // An order is repeated promptly, while a radio whose confirmation was lost may still be up.
 fn send_order(job: Job, name: Str) -> Radios.switch {
+  claim if result is :confirmed { has_confirmed(name) }
+
   for attempt in 0..job.pace.tries {
     if attempt > 0 { _ = tasks.sleep(job.pace.pause()) }
     answer = tasks.limit_waits(job.pace.timeout, () => Radios.switch(name))

@@ -3,7 +3,7 @@ import system
 import tasks
 import ./facts { Facts, verdict }
 import ./job { Job }
-import ./journal { Journal }
+import ./journal { Journal, was_saved }
 import ./mesh { Radio }
 import ./orders
 import ./radios { Radios }
@@ -65,6 +65,8 @@ pub fn upgrade(job: Job, folder: Path) -> List<Facts> {
 
 // Surveys the mesh, and corrects the journal by what the radios say.
 fn observe(job: Job, attempts: [Attempts], edit record: Journal, folder: Path) -> List<Facts> {
+  proved require record.is_settled
+  claim record.is_settled
   claim if succeeds { result.size == job.mesh.size() }
 
   heard = survey.survey(job)
@@ -82,6 +84,16 @@ fn observe(job: Job, attempts: [Attempts], edit record: Journal, folder: Path) -
 
 // A radio that has answered on the old firmware awaits an order, even if it's silent again by now.
 fn correct_journal(job: Job, heard: [Heard], edit record: Journal, folder: Path) {
+  // Until the radios have had time to reboot, such an answer would mean nothing.
+  proved require record.is_settled
+  claim record.is_settled
+  claim if succeeds { is_corrected(job, heard, old record, record) }
+
+  // Any change is saved.
+  claim if succeeds {
+    if Journal.save called { was_saved(record) } else { record == old record }
+  }
+
   earlier = copy record
   for radio, name in job.mesh.names {
     match heard[radio].last_answer {
@@ -92,6 +104,20 @@ fn correct_journal(job: Job, heard: [Heard], edit record: Journal, folder: Path)
   }
 
   if record != earlier { record.save(folder) }
+}
+
+// An order is only dropped for a radio that has answered on the old firmware.
+spec fn is_corrected(job: Job, heard: [Heard], earlier: Journal, later: Journal) -> Bool {
+  every radio, name in job.mesh.names {
+    match heard.get(radio)?.last_answer else :silent {
+      :on_new => later.order_of(name) is :obeyed
+      :on_old(_, _) => later.order_of(name) is :unsent
+      :silent => later.order_of(name) == earlier.order_of(name)
+    }
+  }
+    and every name: Text {
+      job.mesh.names.has(name) or later.order_of(name) == earlier.order_of(name)
+    }
 }
 
 fn needs_copy(facts: Facts) -> Bool {
