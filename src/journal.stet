@@ -59,3 +59,10 @@ pub fn Journal.save(self, folder: Path) {
 pub spec fn was_saved(journal: Journal) -> Bool {
   last Journal.save(saved, _) returned _ and identical(saved, journal)
 }
+
+// This is `==`, in a form that a proof can carry from one journal to the next.
+pub spec fn are_alike(a: Journal, b: Journal) -> Bool {
+  a.version == b.version
+    and a.is_settled == b.is_settled
+    and every name: Text { a.orders.get(name) == b.orders.get(name) }
+}

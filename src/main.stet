@@ -20,6 +20,9 @@ import ./waves
 // Every order goes through the function that has to be shown a safe wave.
 claim never uses Radios.switch except [orders.switch_wave]
 
+// That's only called by the function whose claims tie a wave to the radios' answers.
+claim never uses orders.switch_wave except [upgrade.upgrade]
+
 // Upgrades a mesh's radios from the far edges inward.
 data Options { command: Command }
 

@@ -3,7 +3,7 @@ import system
 import tasks
 import ./facts { Facts, verdict }
 import ./job { Job }
-import ./journal { Journal, was_saved }
+import ./journal { Journal, Order, are_alike, was_saved }
 import ./mesh { Radio }
 import ./orders
 import ./radios { Radios }
@@ -19,6 +19,42 @@ type Attempts {
 
 // Goes as far as it safely can, and returns the last that was seen of each radio.
 pub fn upgrade(job: Job, folder: Path) -> List<Facts> {
+  // A wave is judged by the last survey, and by the journal that's on the disk.
+  claim before orders.switch_wave(given, standings, _, record, _) {
+    identical(given.mesh, job.mesh)
+      and is_on_disk(record)
+      and is_judged_fairly(job, record, standings)
+  }
+
+  // That survey was made after the last wave, and after the watch on its radios.
+  claim before orders.switch_wave(_, _, _, record, _) {
+    record.is_settled and after orders.switch_wave returned _ { survey.survey called }
+  }
+
+  // A mesh that's whole isn't split unless every radio that awaits its order is ready.
+  claim before orders.switch_wave(_, standings, _, record, _) {
+    last survey.survey returned heard
+      and ((every standing in standings { standing is not :stuck | :silent })
+        or any radio, name in job.mesh.names {
+          heard.get(radio)?.reply == :silent and record.order_of(name) is :obeyed
+        })
+  }
+
+  // A radio is only told to switch once it has shown the image's checksum.
+  claim before Radios.switch(name) {
+    any Radios.status(asked) returned :answered(status) {
+      asked == name
+        and status.staged == job.firmware.sha256
+        and status.version != job.firmware.version
+    }
+  }
+
+  // What's reported comes from the last survey.
+  claim if succeeds { last observe returned seen and identical(seen, result) }
+
+  // Each of these has its own claims about what it saves.
+  claim never uses Journal.save except [orders.switch_wave, orders.settle, correct_journal]
+
   _lock = journal.lock(folder)
   var record = journal.load(folder, job.firmware.version)
   mesh = job.mesh
@@ -30,6 +66,8 @@ pub fn upgrade(job: Job, folder: Path) -> List<Facts> {
 
   var attempts = List.filled(mesh.size(), Attempts {})
   loop {
+    invariant record.is_settled and is_on_disk(record)
+
     facts = observe(job, attempts, edit record, folder)
     lacking =
       mesh.select(radio => needs_copy(facts[radio]) and attempts[radio].copies < job.pace.tries)
@@ -63,11 +101,52 @@ pub fn upgrade(job: Job, folder: Path) -> List<Facts> {
   }
 }
 
+spec fn is_on_disk(record: Journal) -> Bool {
+  if Journal.save called {
+    last Journal.save(saved, _) returned _ and are_alike(saved, record)
+  } else {
+    last journal.load returned loaded and are_alike(loaded, record)
+  }
+}
+
+spec fn is_judged_fairly(job: Job, record: Journal, standings: [Standing]) -> Bool {
+  last survey.survey returned heard
+    and heard.size == job.mesh.size()
+    and standings.size == heard.size
+    and every radio, name in job.mesh.names {
+      is_fair(standings[radio], heard[radio], record.order_of(name), job.is_left.get(radio) == true)
+    }
+}
+
+// A radio is owed a route unless it has switched or is left behind, and can only give one if it has
+// just answered on the old firmware.
+spec fn is_fair(standing: Standing, heard: Heard, order: Order, is_left: Bool) -> Bool {
+  has_switched = heard.last_answer is :on_new or (heard.last_answer is :silent and order is :obeyed)
+  (standing is :ready | :stuck | :silent) == not (has_switched or is_left)
+    and (standing is :ready | :stuck) == (heard.reply is :on_old(_, _) and not is_left)
+    and (standing is not :ready or heard.reply is :on_old(_, true))
+}
+
 // Surveys the mesh, and corrects the journal by what the radios say.
 fn observe(job: Job, attempts: [Attempts], edit record: Journal, folder: Path) -> List<Facts> {
   proved require record.is_settled
   claim record.is_settled
   claim if succeeds { result.size == job.mesh.size() }
+  claim if succeeds {
+    if Journal.save called { was_saved(record) } else { are_alike(record, old record) }
+  }
+
+  claim if succeeds {
+    last survey.survey returned heard
+      and survey.is_truthful(job, heard)
+      and is_corrected(job, heard, old record, record)
+      and every radio, name in job.mesh.names {
+        result[radio].reply == heard[radio].reply
+          and result[radio].order == record.order_of(name)
+          and result[radio].is_left
+            == (job.is_left.get(radio) == true and result[radio].order is not :obeyed)
+      }
+  }
 
   heard = survey.survey(job)
   correct_journal(job, heard, edit record, folder)
@@ -91,7 +170,7 @@ fn correct_journal(job: Job, heard: [Heard], edit record: Journal, folder: Path)
 
   // Any change is saved.
   claim if succeeds {
-    if Journal.save called { was_saved(record) } else { record == old record }
+    if Journal.save called { was_saved(record) } else { are_alike(record, old record) }
   }
 
   earlier = copy record
