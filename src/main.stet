@@ -100,6 +100,22 @@ fn read_job(map: cli.File, image: cli.File, options: Upgrade) -> Job {
 }
 
 fn run_upgrade(map: cli.File, image: cli.File, options: Upgrade) -> u8 {
+  // It prints the report on what the upgrade last saw, and nothing else.
+  claim if succeeds {
+    last upgrade.upgrade(done, _) returned seen
+      and last report.report(town, shown) returned text
+      and identical(town, done.mesh)
+      and shown == seen
+      and io.printed() == text.bytes
+  }
+
+  // It exits with 0 just if each radio has answered on the new version or was left behind.
+  claim if succeeds {
+    last upgrade.upgrade returned seen
+      and result
+        == if every radio in seen { radio.reply is :on_new or radio.is_left } { 0 } else { 1 }
+  }
+
   request = read_job(map, image, options)
   seen = with Radios = Driver { program: options.driver.setting(), image: image.path() } {
     upgrade.upgrade(request, options.state.path())

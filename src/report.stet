@@ -4,30 +4,72 @@ import ./mesh { Mesh, Radio }
 import ./roofs { Visit }
 import ./waves
 
+// A radio's line in the report, and the list that it goes in.
+data Entry { name: Text, verdict: Verdict, note: Text }
+
 pub fn report(mesh: Mesh, facts: [Facts]) -> Text {
+  // It begins with the four lists, and each radio is in just the one for its verdict.
+  claim any entries: List<Entry> {
+    are_for_each_radio(mesh, facts, entries) and four_lists(entries).is_prefix_of(result.bytes)
+  }
+
+  entries = entries_for(mesh, facts)
+  var text = ""
+  for kind in Verdict.all { text += list_of(entries, kind) }
+  prove text.bytes == four_lists(entries)
+  text + advice(mesh, roofs.visits(mesh, facts))
+}
+
+spec fn are_for_each_radio(mesh: Mesh, facts: [Facts], entries: [Entry]) -> Bool {
+  entries.size == mesh.size() and facts.size == mesh.size() and every radio, entry in entries {
+    entry.name == mesh.names[radio] and entry.verdict == verdict(mesh, facts, radio)
+  }
+}
+
+spec fn four_lists(entries: [Entry]) -> [u8] {
+  printed_list("Upgraded", entries.filter(entry => entry.verdict == :upgraded))
+    + printed_list(
+      "Still on the old firmware",
+      entries.filter(entry => entry.verdict == :not_switched),
+    )
+    + printed_list("Missing", entries.filter(entry => entry.verdict == :missing))
+    + printed_list("Unknown", entries.filter(entry => entry.verdict == :unknown))
+}
+
+spec fn printed_list(heading: Str, entries: [Entry]) -> [u8] {
+  "{heading}: {entries.size}\n".bytes
+    + entries.flat_map(entry => "  {entry.name}{entry.note}\n".bytes)
+}
+
+fn entries_for(mesh: Mesh, facts: [Facts]) -> List<Entry> {
+  require facts.size == mesh.size()
+  claim are_for_each_radio(mesh, facts, result)
+
   standings = facts.map(radio => radio.standing())
   tree = waves.old_routes(mesh, standings)
   held_for = waves.holds(mesh, standings, tree)
-
-  var text = ""
-  for kind in Verdict.all {
-    radios = mesh.select(radio => verdict(mesh, facts, radio) == kind)
-    text += "{kind.heading}: {radios.size}\n"
-    for radio in radios {
-      note = match facts[radio].reply {
-        :on_new => ""
-        :silent => ": {why_silent(facts[radio], kind)}"
-        :on_old(version, _) => {
-          waiting = held_for[radio].map(other => mesh.names[other])
-          ": runs {version}, {why_old(facts[radio], tree[radio] is not none, waiting)}"
-        }
+  List.filled_by(mesh.size(), radio => {
+    kind = verdict(mesh, facts, radio)
+    note = match facts[radio].reply {
+      :on_new => ""
+      :silent => ": {why_silent(facts[radio], kind)}"
+      :on_old(version, _) => {
+        waiting = held_for[radio].map(other => mesh.names[other])
+        ": runs {version}, {why_old(facts[radio], tree[radio] is not none, waiting)}"
       }
-
-      text += "  {mesh.names[radio]}{note}\n"
     }
-  }
 
-  text + advice(mesh, roofs.visits(mesh, facts))
+    Entry { name: mesh.names[radio], verdict: kind, note }
+  })
+}
+
+fn list_of(entries: [Entry], kind: Verdict) -> Text {
+  claim result.bytes == printed_list(kind.heading, entries.filter(entry => entry.verdict == kind))
+
+  listed = entries.filter(entry => entry.verdict == kind)
+  var text = "{kind.heading}: {listed.size}\n"
+  for entry in listed { text += "  {entry.name}{entry.note}\n" }
+  text
 }
 
 fn why_old(facts: Facts, has_route: Bool, held_for: Text?) -> Text {
