@@ -33,7 +33,7 @@ test "a run that fails confirms nothing, whatever it printed" {
 }
 
 test "a garbled status isn't an answer" {
-  output = each("", "a b c", "\u{1b}[2J")
+  output = each("", "a b c", "\u{1b}[2J", "\u{1b}[2J feed", "2".repeat(70_000))
   expect status_with(Script { steps: [:stdout(output)] }) is :silent
 }
 

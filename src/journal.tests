@@ -28,6 +28,11 @@ test "a damaged journal isn't taken for an empty one" {
   expect load("state", "2.0") fails JournalError { .. }
 }
 
+test "a journal that can't be read isn't taken for an empty one" {
+  io.make_folders("state/orders.json")
+  expect load("state", "2.0") fails io.Error { reason: :is_folder, .. }
+}
+
 test "two workers can't share a folder" {
   _lock = lock("state")
   expect lock("state") fails JournalError { message: "another upgrade is using the state folder" }

@@ -107,6 +107,17 @@ test "only a radio that shows the image's own checksum is switched" {
   })
 }
 
+test "the checksum covers all of a large image" {
+  run_as_written()
+  with_tool(() => {
+    write_file("image", "firmware".repeat(40_000))
+    status = "1.0 ea38430508ee17d3939a480dba6f74597a28778d9421c911ead94ca524cfdf0b"
+    Exec.register("/opt/driver", Script { steps: [:stdout(status)] })
+    _ = run_command("{upgrade_town} --tries 1 --wait 1s")
+    expect runs_of("copy") == 0 and runs_of("switch") == 1
+  })
+}
+
 // How long an upgrade of the town takes when each run of the driver for `action` hangs.
 fn time_with_hanging(action: Str, status: Str, options: Str) -> Duration {
   Exec.register("/opt/driver", Script { steps: [:stdout(status)] })

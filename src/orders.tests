@@ -29,6 +29,12 @@ test "an order that isn't confirmed is sent again" {
   expect saved("b") is :obeyed and saved("c") is :obeyed
 }
 
+test "an order gets through after a short outage" {
+  Radios.radios[1].quirk = :down(0, 3000)
+  switch_the_edges()
+  expect saved("b") is :obeyed
+}
+
 test "confirmations are kept even if the driver breaks" {
   Radios.switch.answer_next(:broken(DriverError { message: "gone" }))
   expect switch_the_edges() fails DriverError { .. }

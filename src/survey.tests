@@ -1,5 +1,6 @@
 import sim
 import ./fake_mesh { FakeMesh, job_for }
+import ./job { Pace }
 
 const chain = "gateway a\nlink a b\nlink b c"
 
@@ -36,6 +37,20 @@ test "a relay that answers and then goes down doesn't vouch for the radio behind
   expect who_answers(job_for(chain)) == "a"
 }
 
+test "a gateway is asked again" with Radios = FakeMesh.new(chain, [("a", :down(0, 1000))]) {
+  expect who_answers(job_for(chain)) == "a b c"
+}
+
+test "a relay that misses one question still vouches for the radio behind it"
+    with Radios = FakeMesh.new(chain, [("b", :down(3000, 5000)), ("c", :down(0, 999_000))]) {
+  expect who_answers(job_for(chain)) == "a b"
+}
+
+test "when a relay goes down during a survey, its own relay is asked again too"
+    with Radios = FakeMesh.new(chain, [("a", :down(1000, 999_000)), ("c", :down(0, 999_000))]) {
+  expect who_answers(job_for(chain)) == ""
+}
+
 test "radios are asked at the same time, up to the limit" {
   sim.set_max_delay(0ms)
   names = List.filled_by(16, n => "r{n}")
@@ -52,5 +67,6 @@ test "a watch lasts as long as radios keep coming back"
 }
 
 test "a canceled survey reports nothing" with Radios = FakeMesh.new(chain, [("b", :hangs)]) {
-  expect tasks.limit_waits(5s, () => survey(job_for(chain))) fails Interrupted {}
+  job = Job { ..job_for(chain), pace: Pace { ..fake_mesh.pace, tries: each(1, 3) } }
+  expect tasks.limit_waits(5s, () => survey(job)) fails Interrupted {}
 }

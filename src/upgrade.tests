@@ -3,6 +3,7 @@ import sim
 import system { FakeDisk }
 import ./facts { Verdict }
 import ./fake_mesh { FakeMesh, FakeRadio, Quirk, job_for }
+import ./job { Pace }
 import ./radios { DriverError }
 
 //   a - b - d - e
@@ -69,6 +70,16 @@ test "nothing is switched while a radio is down, unless it's left behind" {
   set_up(town, [("d", :down(0, for_good))])
   expect run() == "ooo!?" and orders_sent() == ""
   expect run(leave: ["d"]) == "NNN??"
+}
+
+test "a mesh isn't split while a radio is down, even if it's at another gateway" {
+  map = "gateway a\nlink a b\ngateway c"
+  set_up(map, [("c", :down(0, for_good))])
+  io.make_folders("state")
+  Journal { version: "2.0", orders: Map.of_pairs([("c", each(Order.unsent, :in_doubt))]) }.save(
+    "state"
+  )
+  expect run(map) == "oo!" and orders_sent() == ""
 }
 
 test "a relay that's briefly down is waited for" {
@@ -157,6 +168,44 @@ test "a radio that's left behind gets no copy and no order, and isn't waited for
   expect run(leave: ["b"]) == "N?NNN"
   expect Radios.stage(name: "b") never called and orders_sent() == "edca"
   expect Sim.now() < 4 * 120_000
+}
+
+test "each order has its own copies, and a radio that has had all its orders gets no more" {
+  set_up("gateway a", [("a", :falls_back(9))])
+  Radios.stage.answer_next(:unconfirmed)
+  expect run("gateway a") == "o"
+  expect orders_sent() == "aaa" and Radios.stage.calls.size == 4
+}
+
+test "a radio that's late from its reboot is waited for, even if it was before its order too" {
+  set_up("gateway a", [("a", each(Quirk.never_confirms, :down(0, 20_000)))])
+  job = Job { ..job_for("gateway a"), pace: Pace { ..fake_mesh.pace, wait: 50s } }
+  expect upgrade(job, "state")[0].reply is :on_new
+}
+
+test "a radio that has switched isn't waited for until its relays have" {
+  record_obeyed(["e"])
+  Radios.radios[4] = FakeRadio { quirk: :healthy, is_new: true, is_awaiting: false }
+  Radios.radios[3].quirk = :garbles(3)
+  expect run() == "oooo?" and Sim.now() < 60_000
+}
+
+test "a radio that's about to go down for an earlier run's order isn't taken to have fallen back" {
+  (order, letters, sent) = each((Order.in_doubt, "oooo?", 0), (:obeyed, "NNNNN", 4))
+  io.make_folders("state")
+  Journal { version: "2.0", orders: Map.of_pairs([("e", order)]), is_settled: false }.save("state")
+  Radios.radios[4] = FakeRadio { quirk: :healthy, staged: "feed", obeyed_at: 0, is_awaiting: false }
+  expect run() == letters and Radios.switch.calls.size == sent
+  expect Radios.switch(name: "e") never called
+}
+
+test "of the workers that share a state folder, only one goes to work" {
+  outcomes = tasks.map([0s, 0s, 200s], delay => {
+    _ = tasks.sleep(delay)
+    run() catch journal.JournalError(_) { "refused" }
+  })
+
+  expect outcomes.sorted() == ["NNNNN", "refused", "refused"] and Radios.switch.calls.size == 5
 }
 
 test "a copy counts if the radio has it, whatever the driver said" {

@@ -40,6 +40,23 @@ test "a silent radio keeps all of its neighbors" {
   expect wave_of(two_gateways, [:ready, :ready, :silent, :ready, :ready]) == ""
 }
 
+test "a radio can count on coming back over an upgraded relay, but not over one that's away" {
+  map = "gateway a\nlink a b\nlink b c\nlink c d\ngateway d"
+  expect wave_of(map, [:ready, :stuck, :ready, :upgraded]) == "c"
+  expect wave_of(map, [:ready, :stuck, :ready, :excused]) == ""
+}
+
+test "a silent radio holds the routes of its neighbors on the old firmware, and no others" {
+  map = "gateway a\nlink a b\nlink b c\nlink a d"
+  expect wave_of(map, [:ready, :ready, :silent, :ready]) == ""
+  expect wave_of(map, [:ready, :upgraded, :silent, :ready]) == "d"
+}
+
+test "waves still go from the far edge inward while a radio holds things up" {
+  map = "gateway a\nlink a b\nlink b c\nlink a d\ngateway e"
+  expect wave_of(map, [:ready, :ready, :ready, :ready, :stuck]) == "c"
+}
+
 test "nothing is switched while a radio answers over a route that isn't on the map" {
   expect wave_of(two_gateways, [:ready, :excused, :ready, :excused, :ready]) == ""
 }
