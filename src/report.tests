@@ -62,3 +62,21 @@ test "a radio without the firmware holds up the upgrade even if no other is read
   expect report_of("gateway a\nlink a b", facts)
     .contains("1. a: holds up the upgrade\n  2. b: holds up the upgrade\n")
 }
+
+// What the report says of b, which is beside a gateway on the old firmware.
+fn note_on(facts: Facts) -> Text {
+  line = report_of("gateway a\nlink a b", [ready, facts])
+      .lines()
+      .first_where(line => line.starts_with("  b: "))
+    else ""
+  line.trim_prefix("  b: ")
+}
+
+test note_on {
+  ready                                      => "runs 1.0, and is ready to switch"
+  Facts { reply: :on_old("0.9", false) }     => "runs 0.9, and has no intact copy of the firmware"
+  Facts { ..ready, is_left: true }           => "runs 1.0, and was left behind"
+  Facts { reply: :silent }                   => "hasn't had its order, and doesn't answer"
+  Facts { reply: :silent, is_left: true }    => "was left behind, and doesn't answer"
+  Facts { reply: :silent, order: :in_doubt } => "may have had its order, and may only be out of reach"
+}
