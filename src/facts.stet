@@ -16,7 +16,7 @@ pub fn Facts.standing(self) -> Standing {
   claim if @reply is not :on_new and @order is not :obeyed and not @is_left { result.is_awaiting }
   claim if @reply is :on_old(_, _) and not @is_left { result.is_awaiting }
   claim if result.is_relay { @reply is :on_old(_, _) }
-  claim if result is :ready { @reply is :on_old(_, true) and not @is_left }
+  claim (result is :ready) == (@reply is :on_old(_, true) and not @is_left and not @has_refused)
 
   match @reply {
     :on_new => :upgraded
@@ -49,6 +49,11 @@ pub fn verdict(mesh: Mesh, facts: [Facts], radio: Radio) -> Verdict {
   // Nor is one that may have switched, while none of its neighbors has.
   claim if result is :missing and facts[radio].order is not :unsent and not mesh.is_gateway[radio] {
     any relay in mesh.neighbors[radio] { facts[relay].reply is :on_new }
+  }
+
+  // Nor is one that may not have, while none of its neighbors is on the old firmware.
+  claim if result is :missing and facts[radio].order is not :obeyed and not mesh.is_gateway[radio] {
+    any relay in mesh.neighbors[radio] { facts[relay].reply is :on_old(_, _) }
   }
 
   // A radio that took its order and stays silent beside an upgraded neighbor isn't let off.
