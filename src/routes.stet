@@ -129,17 +129,6 @@ pub proof fn extends(mesh: Mesh, can_relay: [Bool], relay: Int, radio: Int) {
   }
 }
 
-pub proof fn compare(mesh: Mesh, can_relay: [Bool], routes: [Route?], far: Int, near: Int) {
-  require are_shortest(mesh, can_relay, routes)
-  require length_of(routes, far) >= 0, length_of(routes, near) >= 0
-  claim is_farther(mesh, can_relay, far, near) == (length_of(routes, near) < length_of(routes, far))
-
-  spec long = Length { hops: length_of(routes, far) }
-  spec short = Length { hops: length_of(routes, near) }
-  prove is_distance(mesh, can_relay, far, long.hops)
-    and is_distance(mesh, can_relay, near, short.hops)
-}
-
 // A route only depends on the relays that are nearer than its end.
 pub proof fn carries_over(mesh: Mesh, first: [Bool], second: [Bool], radio: Int, hops: Int) {
   require reaches(mesh, first, radio, hops), second.size == mesh.size()

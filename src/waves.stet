@@ -74,43 +74,10 @@ pub fn next_wave(mesh: Mesh, standings: [Standing]) -> List<Radio> {
   if not off_map(standings, tree).is_empty() { return [] }
 
   returns = routes_back(mesh, standings, holds(mesh, standings, tree))
-  free = mesh.select(radio => {
-    standings[radio] is :ready
-      and not is_needed(mesh, standings, tree, radio)
-      and returns[radio] is not none
-  })
-
-  prove if is_all_ready(mesh, standings) {
-    every radio, standing in standings {
-      if standing is :ready { returns[radio] is not none }
-    }
-  }
-
-  prove every radio in 0..standings.size {
-    free.has(radio)
-      == (standings[radio] is :ready
-        and not is_needed(mesh, standings, tree, radio)
-        and returns[radio] is not none)
-  }
-
-  farthest = free.map(radio => hops_to(tree, radio)).max() else 0
-  wave = free.filter(radio => hops_to(tree, radio) == farthest)
+  free = free_radios(mesh, standings, tree, returns)
+  wave = farthest_of(tree, free)
   proof sparing_is_safe(mesh, standings, tree, wave)
-  prove if is_all_ready(mesh, standings) {
-    wave.is_empty() == not standings.has(:ready) and every radio in 0..standings.size {
-      wave.has(radio) == is_at_far_edge(mesh, standings, radio)
-    }
-  } by {
-    farthest_is_free(mesh, standings, tree, free, farthest)
-    if wave.first() is some(last) {
-      prove every radio in 0..standings.size {
-        wave.has(radio) == is_at_far_edge(mesh, standings, radio)
-      } by {
-        is_far_edge(mesh, standings, tree, radio, last)
-      }
-    }
-  }
-
+  proof if is_all_ready(mesh, standings) { finds_far_edge(mesh, standings, tree, free, wave) }
   wave
 }
 
@@ -139,6 +106,36 @@ pub fn off_map(standings: [Standing], tree: [Route?]) -> List<Radio> {
   radios
 }
 
+// The ready radios that no other needs, and that have a route to come back by.
+fn free_radios(
+  mesh: Mesh,
+  standings: [Standing],
+  tree: [Route?],
+  returns: [Route?],
+) -> List<Radio> {
+  require standings.size == mesh.size(), tree.size == mesh.size(), returns.size == mesh.size()
+  claim every radio in result { radio < mesh.size() }
+  claim every radio in 0..mesh.size() {
+    result.has(radio)
+      == (standings[radio] is :ready
+        and is_spare(mesh, standings, tree, radio)
+        and returns[radio] is not none)
+  }
+
+  mesh.select(radio => {
+    standings[radio] is :ready
+      and not is_needed(mesh, standings, tree, radio)
+      and returns[radio] is not none
+  })
+}
+
+fn farthest_of(tree: [Route?], radios: [Radio]) -> List<Radio> {
+  claim are_farthest(tree, radios, result)
+
+  farthest = radios.map(radio => hops_to(tree, radio)).max() else 0
+  radios.filter(radio => hops_to(tree, radio) == farthest)
+}
+
 fn hops_to(tree: [Route?], radio: Radio) -> Size {
   tree[radio]?.hops else panic("every radio that answers has a route")
 }
@@ -146,6 +143,9 @@ fn hops_to(tree: [Route?], radio: Radio) -> Size {
 // Whether a radio is the last relay to one that awaits its order. Nobody can tell which of a silent
 // radio's links will work, so all of its neighbors are needed.
 fn is_needed(mesh: Mesh, standings: [Standing], tree: [Route?], relay: Radio) -> Bool {
+  require standings.size == mesh.size(), tree.size == mesh.size(), relay < mesh.size()
+  claim result == not is_spare(mesh, standings, tree, relay)
+
   mesh.neighbors[relay].any(radio => {
     standings[radio] is :silent or (standings[radio].is_relay and tree[radio]?.via == relay)
   })
@@ -207,10 +207,7 @@ pub fn rehearse(mesh: Mesh) -> List<List<Radio>> {
   }
 
   var standings = List.filled(mesh.size(), Standing.ready), waves = List<List<Radio>>()
-  prove relays(standings, [], :answering) == routes.all_but(mesh, [])
   loop {
-    invariant standings.size == mesh.size()
-    invariant if routes.is_connected(mesh) { is_all_ready(mesh, standings) }
     invariant every radio in 0..mesh.size() {
       standings[radio] is :ready or any done in waves { done.has(radio) }
     }
@@ -238,10 +235,26 @@ spec fn spares(mesh: Mesh, standings: [Standing], tree: [Route?], wave: [Radio])
     and every radio in 0..tree.size {
       if standings[radio].is_relay { tree[radio] is not none }
     }
-    and every relay in wave {
-      relay < tree.size and every radio in mesh.neighbors[relay] {
-        standings[radio] is not :silent
-          and not (standings[radio].is_relay and tree[radio]?.via == relay)
+    and every relay in wave { is_spare(mesh, standings, tree, relay) }
+}
+
+spec fn is_spare(mesh: Mesh, standings: [Standing], tree: [Route?], relay: Int) -> Bool {
+  standings.size == mesh.size()
+    and tree.size == mesh.size()
+    and 0 <= relay < tree.size
+    and every radio in mesh.neighbors[relay] {
+      standings[radio] is not :silent
+        and not (standings[radio].is_relay and tree[radio]?.via == relay)
+    }
+}
+
+spec fn are_farthest(tree: [Route?], radios: [Radio], chosen: [Radio]) -> Bool {
+  chosen.is_empty() == radios.is_empty()
+    and every radio in chosen { radios.has(radio) }
+    and every last in chosen {
+      every radio in radios {
+        length_of(tree, radio) <= length_of(tree, last)
+          and (length_of(tree, radio) < length_of(tree, last) or chosen.has(radio))
       }
     }
 }
@@ -323,6 +336,38 @@ proof fn keeps_a_route(
   }
 }
 
+proof fn finds_far_edge(
+  mesh: Mesh,
+  standings: [Standing],
+  tree: [Route?],
+  free: [Radio],
+  wave: [Radio],
+) {
+  require standings.size == mesh.size(), is_all_ready(mesh, standings)
+  require is_tree(mesh, relays(standings, [], :answering), tree),
+    are_shortest(mesh, relays(standings, [], :answering), tree)
+  require every radio in free { radio < mesh.size() }, are_farthest(tree, free, wave)
+  require every radio in 0..mesh.size() {
+    free.has(radio) == (standings[radio] is :ready and is_spare(mesh, standings, tree, radio))
+  }
+
+  claim wave.is_empty() == not standings.has(:ready)
+  claim every radio in 0..standings.size {
+    wave.has(radio) == is_at_far_edge(mesh, standings, radio)
+  }
+
+  if wave.first() is some(last) {
+    farthest_is_free(mesh, standings, tree, free, length_of(tree, last))
+    prove every radio in 0..standings.size {
+      wave.has(radio) == is_at_far_edge(mesh, standings, radio)
+    } by {
+      is_far_edge(mesh, standings, tree, radio, last)
+    }
+  } else {
+    farthest_is_free(mesh, standings, tree, free, 0)
+  }
+}
+
 // While every radio is ready, one is only needed as the relay to another that's farther out. So the
 // farthest of those that are free is the farthest of all.
 proof fn farthest_is_free(
@@ -386,17 +431,4 @@ proof fn is_far_edge(mesh: Mesh, standings: [Standing], tree: [Route?], radio: I
 
   claim is_at_far_edge(mesh, standings, radio)
     == (standings[radio] is :ready and length_of(tree, radio) == length_of(tree, last))
-
-  spec can_relay = relays(standings, [], :answering)
-  if standings[radio] is :ready {
-    routes.compare(mesh, can_relay, tree, last, radio)
-    prove every other in 0..tree.size {
-      if standings[other] is :ready {
-        is_farther(mesh, can_relay, other, radio)
-          == (length_of(tree, radio) < length_of(tree, other))
-      }
-    } by {
-      routes.compare(mesh, can_relay, tree, other, radio)
-    }
-  }
 }
