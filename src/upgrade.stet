@@ -49,6 +49,9 @@ pub fn upgrade(job: Job, folder: Path) -> List<Facts> {
     }
   }
 
+  // The journal is only corrected by what the radios have said, in a survey or in a wait.
+  claim before correct_journal(_, heard, _, _) { survey.is_truthful(job, heard) }
+
   // What's reported comes from the last survey.
   claim if succeeds { last observe returned seen and identical(seen, result) }
 
