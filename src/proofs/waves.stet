@@ -131,11 +131,6 @@ proof fn finds_far_edge(
 
   if wave.first() is some(last) {
     farthest_is_free(mesh, standings, tree, free, length_of(tree, last))
-    prove every radio in 0..standings.size {
-      wave.has(radio) == is_at_far_edge(mesh, standings, radio)
-    } by {
-      is_far_edge(mesh, standings, tree, radio, last)
-    }
   } else {
     farthest_is_free(mesh, standings, tree, free, 0)
   }
@@ -192,16 +187,4 @@ spec fn farthest_ready(standings: [Standing], tree: [Route?], count: Int) -> Int
   best = farthest_ready(standings, tree, count - 1)
   is_better = best < 0 or length_of(tree, count - 1) > length_of(tree, best)
   if standings[count - 1] is :ready and is_better { count - 1 } else { best }
-}
-
-proof fn is_far_edge(mesh: Mesh, standings: [Standing], tree: [Route?], radio: Int, last: Int) {
-  require standings.size == mesh.size(), tree.size == mesh.size(), 0 <= radio < tree.size
-  require are_shortest(mesh, relays(standings, [], :answering), tree)
-  require 0 <= last < tree.size, standings[last] is :ready
-  require every other in 0..tree.size {
-    if standings[other] is :ready { 0 <= length_of(tree, other) <= length_of(tree, last) }
-  }
-
-  claim is_at_far_edge(mesh, standings, radio)
-    == (standings[radio] is :ready and length_of(tree, radio) == length_of(tree, last))
 }
