@@ -170,6 +170,29 @@ test "a radio that's left behind gets no copy and no order, and isn't waited for
   expect Sim.now() < 4 * 120_000
 }
 
+// In this ring d switches first, which leaves c with just its route over b.
+const ring = "gateway a\nlink a b\nlink b c\nlink c d\nlink d e\nlink e f\nlink f a"
+
+fn set_up_ring_after_first_wave() {
+  set_up(ring, [])
+  record_obeyed(["d"])
+  Radios.radios[3] = FakeRadio { quirk: :healthy, is_new: true, is_awaiting: false }
+}
+
+test "a radio gets its order over one that's left behind, if its other routes have switched" {
+  set_up_ring_after_first_wave()
+  expect run(ring, leave: ["b"]) == "N?NNNN" and orders_sent() == "cefa"
+}
+
+test "a silent radio keeps its last route, even if that's over one that's left behind" {
+  set_up_ring_after_first_wave()
+  Radios.radios[2].quirk = :down(0, for_good)
+  expect run(ring, leave: ["b"]) == "oo!?oo" and orders_sent() == ""
+
+  Radios.radios[2].quirk = :healthy
+  expect run(ring, leave: ["b"]) == "N?NNNN"
+}
+
 test "each order has its own copies, and a radio that has had all its orders gets no more" {
   set_up("gateway a", [("a", :falls_back(9))])
   Radios.stage.answer_next(:unconfirmed)
