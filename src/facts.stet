@@ -20,9 +20,9 @@ pub fn Facts.standing(self) -> Standing {
 
   match @reply {
     :on_new => :upgraded
-    _ if @is_left => :excused
+    :on_old(_, _) if @is_left => :left
     :on_old(_, has_firmware) => if has_firmware and not @has_refused { :ready } else { :stuck }
-    :silent => if @order is :obeyed { :excused } else { :silent }
+    :silent => if @is_left or @order is :obeyed { :excused } else { :silent }
   }
 }
 

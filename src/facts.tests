@@ -8,7 +8,7 @@ test standing_of {
   Facts { reply: on_old }                                   => :ready
   Facts { reply: on_old, has_refused: true }                => :stuck
   Facts { reply: :on_old("1.0", false) }                    => :stuck
-  Facts { reply: on_old, is_left: true }                    => :excused
+  Facts { reply: on_old, is_left: true }                    => :left
   Facts { reply: :silent }                                  => :silent
   Facts { reply: :silent, order: :in_doubt }                => :silent
   Facts { reply: :silent, order: :in_doubt, is_left: true } => :excused

@@ -127,6 +127,7 @@ spec fn is_fair(standing: Standing, heard: Heard, order: Order, is_left: Bool) -
   has_switched = heard.last_answer is :on_new or (heard.last_answer is :silent and order is :obeyed)
   (standing is :ready | :stuck | :silent) == not (has_switched or is_left)
     and (standing is :ready | :stuck) == (heard.reply is :on_old(_, _) and not is_left)
+    and (standing is :left) == (heard.reply is :on_old(_, _) and is_left)
     and (standing is not :ready or heard.reply is :on_old(_, true))
 }
 

@@ -4,22 +4,29 @@ part proofs/waves
 import ./mesh { Mesh, Radio }
 import ./routes { Length, Route, are_shortest, has_route, is_farther, is_tree, length_of }
 
-// `is_awaiting`: it may still need an order. `is_relay`: it's known to carry old-firmware traffic.
+// `is_awaiting`: it may still need an order. `is_relay`: it's trusted to carry old-firmware
+// traffic.
 pub table Standing | is_awaiting: Bool | is_relay: Bool {
   ready            | true              | true  // It answers on the old firmware, and holds the new one.
   stuck            | true              | true  // It answers on the old firmware, but can't be told to switch.
   silent           | true              | false  // It doesn't answer, and isn't known to have had its order.
   upgraded         | false             | false  // It answers on the new firmware.
-  excused          | false             | false  // It took its order and isn't back, or the operator left it behind.
+  left             | false             | false  // It answers on the old firmware, but the operator left it behind.
+  excused          | false             | false  // It doesn't answer, and took its order or was left behind.
 }
 
-// Whose word is taken for a route: only radios that answer, or also silent ones, which may return.
-pub type Evidence = answering | mapped
+// Whose word is taken for a route. Each case adds to the one before it.
+pub type Evidence =
+  | answering  // the radios that answer and await their orders
+  | with_left  // those that answer but are left behind
+  | mapped     // silent ones that await their orders, since they may return
 
 // The radios that can carry an order once `wave` has gone.
 pub spec fn relays(standings: [Standing], wave: [Radio], evidence: Evidence) -> [Bool] {
   range_list(0, standings.size).map(radio => {
-    (standings[radio] is :ready | :stuck or (evidence is :mapped and standings[radio] is :silent))
+    (standings[radio] is :ready | :stuck
+        or (evidence is :with_left | :mapped and standings[radio] is :left)
+        or (evidence is :mapped and standings[radio] is :silent))
       and not wave.has(radio)
   })
 }
@@ -166,7 +173,7 @@ pub fn holds(mesh: Mesh, standings: [Standing], tree: [Route?]) -> List<Radio?> 
       :silent => for relay in mesh.neighbors[radio] {
         if standings[relay].is_relay { hold_route(edit held_for, tree, relay, radio) }
       }
-      :ready | :upgraded | :excused => {}
+      :ready | :upgraded | :left | :excused => {}
     }
   }
 

@@ -1,3 +1,4 @@
+import ./job
 import ./mesh
 
 fn waves_of(map: Str) -> List<Text> {
@@ -116,6 +117,36 @@ test "every mesh of up to five radios is switched in full, each radio once and i
       }
 
       expect not is_gone.has(false)
+    }
+  }
+}
+
+// Switches waves until none is chosen or `limit` have gone, and checks each by the plain model.
+fn switch_waves(town: Mesh, edit standings: [Standing], limit: Int) {
+  for _ in 0..limit {
+    wave = next_wave(town, standings)
+    if wave.is_empty() { return }
+    is_reached =
+      reachable(town, radio => standings[radio] is :ready | :left and not wave.has(radio))
+    expect town.select(radio => standings[radio] is :ready and not is_reached[radio]).is_empty()
+    for radio in wave { standings[radio] = :excused }
+  }
+}
+
+test "whichever radio is left behind after whichever wave, the rest are switched in safety" {
+  run_as_written()
+  (gateway_bits, waves_done) = (each(1, 3, 20), each(0..3))
+  for link_bits in 0..1024 {
+    town = small_mesh(5, link_bits, gateway_bits) else continue
+    for given_up in 0..town.size() {
+      var standings = List.filled(town.size(), Standing.ready)
+      switch_waves(town, edit standings, waves_done)
+      for radio, is_left in job.left_behind(town, [given_up]) {
+        if is_left and standings[radio] is :ready { standings[radio] = :left }
+      }
+
+      switch_waves(town, edit standings, town.size())
+      expect not standings.has(:ready)
     }
   }
 }
