@@ -32,6 +32,8 @@
   That leaves out an answer during its own wave's `--wait`, when it may be about to go down, and one
   in a survey or a wait that's stopped before its end.
 - `--leave` lasts for one run, and doesn't excuse a radio that has confirmed its order.
+- A radio that's left behind still relays orders while it answers, but only to radios that have no
+  other route. While it's silent, no route over it is kept.
 - Roofs that hold up the upgrade are listed first. After that, each roof is the one with the most
   unknown radios behind it that no earlier roof has, and ties go by name.
 - A map is refused if a radio has no route to a gateway, or if two names differ only in case. A name

@@ -120,11 +120,16 @@ pub FakeMesh is Radios {
     had_routes = @awaiting_with_routes()
     @radios[target].is_awaiting = false
     @radios[target].obeyed_at = @radios[target].obeyed_at else Sim.now()
-    expect @awaiting_with_routes() == had_routes.filter(radio => radio != target)
+    expect @awaiting_with_routes() == had_routes.filter(((radio, _)) => radio != target)
     if @radios[target].quirk is :never_confirms { :unconfirmed } else { :confirmed }
   }
 }
 
-fn FakeMesh.awaiting_with_routes(self) -> List<Size> {
-  @connected(radio => radio.is_awaiting and not radio.is_left).sorted()
+// Each comes with whether it has a route that doesn't use a radio that's left behind.
+fn FakeMesh.awaiting_with_routes(self) -> List<(Size, Bool)> {
+  trusted = @connected(radio => radio.is_awaiting and not radio.is_left)
+  @connected(radio => radio.is_awaiting and (not radio.is_left or radio.is_up()))
+    .filter(radio => not @radios[radio].is_left)
+    .sorted()
+    .map(radio => (radio, trusted.has(radio)))
 }

@@ -69,7 +69,7 @@ pub fn next_wave(mesh: Mesh, standings: [Standing]) -> List<Radio> {
 
   // Whatever the wave's other radios do, each one's order has relays that answer to carry it.
   claim every radio in result {
-    has_route(mesh, relays(standings, result, :answering), radio)
+    has_route(mesh, relays(standings, result, :with_left), radio)
   }
 
   // Unless a radio holds things up, there is a wave, and it's the whole of the far edge.
@@ -82,20 +82,34 @@ pub fn next_wave(mesh: Mesh, standings: [Standing]) -> List<Radio> {
   tree = old_routes(mesh, standings)
   if not off_map(standings, tree).is_empty() { return [] }
 
-  returns = routes_back(mesh, standings, holds(mesh, standings, tree))
-  free = free_radios(mesh, standings, tree, returns)
+  is_needed = needed_relays(mesh, standings, tree)
+  free = free_radios(mesh, standings, tree, is_needed)
   wave = farthest_of(tree, free)
-  proof sparing_is_safe(mesh, standings, tree, wave)
-  proof if is_all_ready(mesh, standings) { finds_far_edge(mesh, standings, tree, free, wave) }
+
+  spec trusted = routes_over(mesh, standings, :answering)
+  spec detours = routes_over(mesh, standings, :with_left)
+  proof sparing_is_safe(mesh, standings, Trees { trusted, detours, tree }, is_needed, wave)
+  proof if is_all_ready(mesh, standings) { finds_far_edge(mesh, standings, trusted, free, wave) }
   wave
 }
 
+// Each radio's route on the old firmware. A radio that's left behind may be about to fail, so it's
+// only a relay to those that have no other.
 pub fn old_routes(mesh: Mesh, standings: [Standing]) -> List<Route?> {
   require standings.size == mesh.size()
-  claim is_tree(mesh, relays(standings, [], :answering), result)
-  claim are_shortest(mesh, relays(standings, [], :answering), result)
 
-  can_relay = standings.map(standing => standing.is_relay)
+  trusted = routes_over(mesh, standings, :answering)
+  detours = routes_over(mesh, standings, :with_left)
+  List.filled_by(mesh.size(), radio => trusted[radio] else detours[radio])
+}
+
+fn routes_over(mesh: Mesh, standings: [Standing], evidence: Evidence) -> List<Route?> {
+  require standings.size == mesh.size(), evidence is not :mapped
+  claim is_tree(mesh, relays(standings, [], evidence), result)
+  claim are_shortest(mesh, relays(standings, [], evidence), result)
+
+  can_relay =
+    standings.map(standing => standing.is_relay or (evidence is :with_left and standing is :left))
   routes.shortest(mesh, can_relay)
 }
 
@@ -115,27 +129,29 @@ pub fn off_map(standings: [Standing], tree: [Route?]) -> List<Radio> {
   radios
 }
 
-// The ready radios that no other needs, and that have a route to come back by.
+// The ready radios that no other needs. While one holds things up, they also have to have a route
+// to come back by.
 fn free_radios(
   mesh: Mesh,
   standings: [Standing],
   tree: [Route?],
-  returns: [Route?],
+  is_needed: [Bool],
 ) -> List<Radio> {
-  require standings.size == mesh.size(), tree.size == mesh.size(), returns.size == mesh.size()
-  claim every radio in result { radio < mesh.size() }
-  claim every radio in 0..mesh.size() {
-    result.has(radio)
-      == (standings[radio] is :ready
-        and is_spare(mesh, standings, tree, radio)
-        and returns[radio] is not none)
+  require standings.size == mesh.size(), is_needed.size == mesh.size()
+  claim every radio in result {
+    radio < mesh.size() and standings[radio] is :ready and not is_needed[radio]
   }
 
-  mesh.select(radio => {
-    standings[radio] is :ready
-      and not is_needed(mesh, standings, tree, radio)
-      and returns[radio] is not none
-  })
+  claim if every standing in standings { standing is not :stuck | :silent } {
+    every radio in 0..mesh.size() {
+      result.has(radio) == (standings[radio] is :ready and not is_needed[radio])
+    }
+  }
+
+  spare = mesh.select(radio => standings[radio] is :ready and not is_needed[radio])
+  if not standings.any(standing => standing is :stuck | :silent) { return spare }
+  returns = routes_back(mesh, standings, holds(mesh, standings, tree))
+  spare.filter(radio => returns[radio] is not none)
 }
 
 fn farthest_of(tree: [Route?], radios: [Radio]) -> List<Radio> {
@@ -149,31 +165,51 @@ fn hops_to(tree: [Route?], radio: Radio) -> Size {
   tree[radio]?.hops else panic("every radio that answers has a route")
 }
 
-// Whether a radio is the last relay to one that awaits its order. Nobody can tell which of a silent
+// Whether each radio relays for one that awaits its order. Nobody can tell which of a silent
 // radio's links will work, so all of its neighbors are needed.
-fn is_needed(mesh: Mesh, standings: [Standing], tree: [Route?], relay: Radio) -> Bool {
-  require standings.size == mesh.size(), tree.size == mesh.size(), relay < mesh.size()
-  claim result == not is_spare(mesh, standings, tree, relay)
+fn needed_relays(mesh: Mesh, standings: [Standing], tree: [Route?]) -> List<Bool> {
+  require standings.size == mesh.size(), tree.size == mesh.size()
+  claim covers_routes(mesh, standings, tree, result, [])
+  claim if is_plain(standings, tree) { are_last_relays(standings, tree, result) }
 
-  mesh.neighbors[relay].any(radio => {
-    standings[radio] is :silent or (standings[radio].is_relay and tree[radio]?.via == relay)
-  })
-}
+  var is_needed = mesh.neighbors.map(linked => linked.any(radio => standings[radio] is :silent))
+  var pending = mesh.select(radio => needs_route(standings[radio], is_needed[radio]))
+  while pending.pop() is some(radio) {
+    invariant covers_routes(mesh, standings, tree, is_needed, pending)
+    invariant if is_plain(standings, tree) {
+      are_last_relays(standings, tree, is_needed)
+        and every waiting in pending { standings.get(waiting) == :ready }
+    }
 
-// For each radio that has to stay on the old firmware, one stuck or silent radio that it stays for.
-pub fn holds(mesh: Mesh, standings: [Standing], tree: [Route?]) -> List<Radio?> {
-  claim if every standing in standings { standing is not :stuck | :silent } {
-    result == List.filled(mesh.size(), none)
+    relay = tree[radio]?.via else continue
+    if standings[relay] is :left and not is_needed[relay] { pending.push(relay) }
+    is_needed[relay] = true
   }
 
+  is_needed
+}
+
+// One that's left behind only needs its route while it's needed itself.
+fn needs_route(standing: Standing, is_needed: Bool) -> Bool {
+  standing.is_relay or (standing is :left and is_needed)
+}
+
+// For each radio that has to stay on the old firmware, one radio that it stays for. That one is
+// stuck or silent, or is behind a radio that's left, and so can't come back the way it's reached.
+pub fn holds(mesh: Mesh, standings: [Standing], tree: [Route?]) -> List<Radio?> {
   var held_for: List<Radio?> = List.filled(mesh.size(), none)
   for radio, standing in standings {
     match standing {
       :stuck => hold_route(edit held_for, tree, radio, radio)
       :silent => for relay in mesh.neighbors[radio] {
-        if standings[relay].is_relay { hold_route(edit held_for, tree, relay, radio) }
+        if standings[relay] is :ready | :stuck | :left {
+          hold_route(edit held_for, tree, relay, radio)
+        }
       }
-      :ready | :upgraded | :left | :excused => {}
+      :ready => if tree[radio]?.via is some(relay) and standings[relay] is :left {
+        hold_route(edit held_for, tree, relay, radio)
+      }
+      :upgraded | :left | :excused => {}
     }
   }
 
@@ -191,19 +227,10 @@ fn hold_route(edit held_for: [Radio?], tree: [Route?], last: Radio, waiting: Rad
 // The routes that the new firmware can be expected to have. To switch a radio that has none would
 // only cut it off until the radios in its way are released.
 fn routes_back(mesh: Mesh, standings: [Standing], held_for: [Radio?]) -> List<Route?> {
-  require standings.size == mesh.size()
-  claim result.size == mesh.size()
-  claim if (every held in held_for { held is none }) and not standings.has(:stuck) {
-    every radio in 0..mesh.size() {
-      if has_route(mesh, relays(standings, [], :answering), radio) { result[radio] is not none }
-    }
-  }
-
   will_relay = List.filled_by(mesh.size(), radio => {
     standings[radio] is :upgraded or (standings[radio] is :ready and held_for[radio] is none)
   })
 
-  proof routes.more_relays_help(mesh, relays(standings, [], :answering), will_relay)
   routes.shortest(mesh, will_relay)
 }
 

@@ -62,6 +62,22 @@ test "nothing is switched while a radio answers over a route that isn't on the m
   expect wave_of(two_gateways, [:ready, :excused, :ready, :excused, :ready]) == ""
 }
 
+test "a radio that's left behind is only a relay to those that have no other" {
+  map = "gateway a\nlink a b\nlink b c\nlink c d\nlink d e\nlink e f\nlink f a"
+  expect wave_of(map, [:ready, :left, :ready, :ready, :ready, :ready]) == "c"
+  expect wave_of(map, [:ready, :left, :ready, :excused, :excused, :excused]) == "c"
+}
+
+test "no radio counts on coming back over the route to one that's left behind and still needed" {
+  map = "gateway a\nlink a b\nlink b c\nlink a d\nlink c e\nlink e d\ngateway f"
+  expect wave_of(map, [:ready, :left, each(Standing.ready, :silent), :ready, :excused, :stuck])
+    == ""
+}
+
+test "a radio that's left behind doesn't keep its own route" {
+  expect wave_of("gateway a\nlink a b\nlink b c", [:ready, :left, :left]) == "a"
+}
+
 // A plain model of routing: spreads out from the gateways until nothing changes.
 fn reachable(town: Mesh, can_relay: fn(Radio) -> Bool) -> List<Bool> {
   var is_reached = copy town.is_gateway

@@ -1,24 +1,79 @@
 // Why a wave strands nobody, and why it's the far edge.
 part of waves
 
-// What `next_wave` knows of its wave: it has no relay that the tree or a silent radio needs.
-spec fn spares(mesh: Mesh, standings: [Standing], tree: [Route?], wave: [Radio]) -> Bool {
+// The shortest routes without and with the radios that are left behind, and each radio's choice.
+spec data Trees { trusted: [Route?], detours: [Route?], tree: [Route?] }
+
+// What `next_wave` knows of its wave: it has no relay that a route or a silent radio needs.
+spec fn spares(
+  mesh: Mesh,
+  standings: [Standing],
+  trees: Trees,
+  is_needed: [Bool],
+  wave: [Radio],
+) -> Bool {
   standings.size == mesh.size()
-    and is_tree(mesh, relays(standings, [], :answering), tree)
-    and every radio in 0..tree.size {
-      if standings[radio].is_relay { tree[radio] is not none }
+    and is_tree(mesh, relays(standings, [], :answering), trees.trusted)
+    and are_shortest(mesh, relays(standings, [], :answering), trees.trusted)
+    and is_tree(mesh, relays(standings, [], :with_left), trees.detours)
+    and are_shortest(mesh, relays(standings, [], :with_left), trees.detours)
+    and covers_routes(mesh, standings, trees.tree, is_needed, [])
+    and every radio in 0..mesh.size() {
+      trees.tree[radio]
+          == (if trees.trusted[radio] is none {
+            trees.detours[radio]
+          } else {
+            trees.trusted[radio]
+          })
+        and (not standings[radio].is_relay or trees.tree[radio] is not none)
     }
-    and every relay in wave { is_spare(mesh, standings, tree, relay) }
+    and every radio in wave {
+      radio < mesh.size() and standings[radio] is :ready and not is_needed[radio]
+    }
 }
 
-spec fn is_spare(mesh: Mesh, standings: [Standing], tree: [Route?], relay: Int) -> Bool {
+// Whether each neighbor of a silent radio is needed, and so is the relay of each radio that needs
+// its route, apart from those in `pending`.
+spec fn covers_routes(
+  mesh: Mesh,
+  standings: [Standing],
+  tree: [Route?],
+  is_needed: [Bool],
+  pending: [Radio],
+) -> Bool {
   standings.size == mesh.size()
     and tree.size == mesh.size()
-    and 0 <= relay < tree.size
-    and every radio in mesh.neighbors[relay] {
-      standings[radio] is not :silent
-        and not (standings[radio].is_relay and tree[radio]?.via == relay)
+    and is_needed.size == mesh.size()
+    and every relay in 0..mesh.size() {
+      every radio in mesh.neighbors[relay] { standings[radio] is not :silent or is_needed[relay] }
     }
+    and every radio in 0..mesh.size() {
+      if (standings[radio] is :ready | :stuck or (standings[radio] is :left and is_needed[radio]))
+          and tree[radio]?.via is some(relay) {
+        is_needed.get(relay) == true or pending.has(radio)
+      }
+    }
+}
+
+// Whether nothing holds things up, and no ready radio is reached over one that's left behind.
+spec fn is_plain(standings: [Standing], tree: [Route?]) -> Bool {
+  tree.size == standings.size and every radio, standing in standings {
+    standing is not :stuck | :silent
+      and if standing is :ready and tree[radio]?.via is some(relay) {
+        standings.get(relay) == :ready
+      } else {
+        true
+      }
+  }
+}
+
+// Whether each radio that's needed is the last relay to one that's ready.
+spec fn are_last_relays(standings: [Standing], tree: [Route?], is_needed: [Bool]) -> Bool {
+  tree.size == standings.size and every relay in 0..is_needed.size {
+    if is_needed[relay] {
+      any radio in 0..standings.size { standings[radio] is :ready and tree[radio]?.via == relay }
+    }
+  }
 }
 
 spec fn are_farthest(tree: [Route?], radios: [Radio], chosen: [Radio]) -> Bool {
@@ -32,15 +87,17 @@ spec fn are_farthest(tree: [Route?], radios: [Radio], chosen: [Radio]) -> Bool {
     }
 }
 
-proof fn sparing_is_safe(mesh: Mesh, standings: [Standing], tree: [Route?], wave: [Radio]) {
-  require spares(mesh, standings, tree, wave)
+proof fn sparing_is_safe(
+  mesh: Mesh,
+  standings: [Standing],
+  trees: Trees,
+  is_needed: [Bool],
+  wave: [Radio],
+) {
+  require spares(mesh, standings, trees, is_needed, wave)
   claim strands_nobody(mesh, standings, wave)
-  claim every radio in wave {
-    if standings[radio].is_relay { has_route(mesh, relays(standings, wave, :answering), radio) }
-  } by {
-    if tree[radio] is some(route) {
-      keeps_tree_route(mesh, standings, tree, wave, :answering, radio, route.hops)
-    }
+  claim every radio in wave { has_route(mesh, relays(standings, wave, :with_left), radio) } by {
+    keeps_its_route(mesh, standings, trees, is_needed, wave, :with_left, radio)
   }
 
   prove every evidence: Evidence {
@@ -53,58 +110,127 @@ proof fn sparing_is_safe(mesh: Mesh, standings: [Standing], tree: [Route?], wave
       }
     }
   } by {
-    keeps_a_route(mesh, standings, tree, wave, evidence, radio, length.hops)
+    keeps_a_route(mesh, standings, trees, is_needed, wave, evidence, radio, length.hops)
   }
 }
 
-// A radio that answers keeps its route in the tree.
-proof fn keeps_tree_route(
+// A radio that needs its route, and has one without the radios that are left behind, keeps it.
+proof fn keeps_trusted_route(
   mesh: Mesh,
   standings: [Standing],
-  tree: [Route?],
+  trees: Trees,
+  is_needed: [Bool],
   wave: [Radio],
   evidence: Evidence,
   radio: Int,
   hops: Int,
 ) {
-  require spares(mesh, standings, tree, wave), 0 <= radio < tree.size
-  require standings[radio].is_relay and tree[radio] is some(route) and route.hops == hops
+  require spares(mesh, standings, trees, is_needed, wave), 0 <= radio < mesh.size()
+  require needs_route(standings[radio], is_needed[radio])
+  require trees.trusted[radio] is some(route) and route.hops == hops
   claim routes.reaches(mesh, relays(standings, wave, evidence), radio, hops)
   decreases hops
 
-  if tree[radio]?.via is some(relay) {
-    keeps_tree_route(mesh, standings, tree, wave, evidence, relay, hops - 1)
+  if trees.trusted[radio]?.via is some(relay) {
+    keeps_trusted_route(mesh, standings, trees, is_needed, wave, evidence, relay, hops - 1)
   }
 }
 
-// A silent radio keeps its last relay, which in turn keeps some route.
+// A detour leads back to a radio that has such a route, or to a gateway.
+proof fn keeps_its_route(
+  mesh: Mesh,
+  standings: [Standing],
+  trees: Trees,
+  is_needed: [Bool],
+  wave: [Radio],
+  evidence: Evidence,
+  radio: Int,
+) {
+  require spares(mesh, standings, trees, is_needed, wave), 0 <= radio < mesh.size()
+  require needs_route(standings[radio], is_needed[radio]), trees.tree[radio] is not none
+  require evidence is not :answering or trees.trusted[radio] is not none
+  claim has_route(mesh, relays(standings, wave, evidence), radio)
+  decreases length_of(trees.detours, radio) + 1
+
+  spec remaining = relays(standings, wave, evidence)
+  if trees.trusted[radio] is some(route) {
+    keeps_trusted_route(mesh, standings, trees, is_needed, wave, evidence, radio, route.hops)
+  } else if trees.detours[radio]?.via is some(relay) {
+    keeps_its_route(mesh, standings, trees, is_needed, wave, evidence, relay)
+    routes.extends(mesh, remaining, relay, radio)
+  } else {
+    routes.is_route(mesh, remaining, radio, Length { hops: 0 })
+  }
+}
+
+// A silent radio keeps its last relay, which in turn keeps some route. So does a radio that's left
+// behind and can only be reached over silent ones.
 proof fn keeps_a_route(
   mesh: Mesh,
   standings: [Standing],
-  tree: [Route?],
+  trees: Trees,
+  is_needed: [Bool],
   wave: [Radio],
   evidence: Evidence,
   radio: Int,
   hops: Int,
 ) {
-  require spares(mesh, standings, tree, wave), 0 <= radio < tree.size, standings[radio].is_awaiting
+  require spares(mesh, standings, trees, is_needed, wave), 0 <= radio < mesh.size()
+  require standings[radio].is_awaiting
+    or (standings[radio] is :left and (is_needed[radio] or trees.tree[radio] is none))
   require routes.reaches(mesh, relays(standings, [], evidence), radio, hops)
   claim has_route(mesh, relays(standings, wave, evidence), radio)
   decreases hops
 
   spec remaining = relays(standings, wave, evidence)
-  if standings[radio].is_relay and tree[radio] is some(route) {
-    keeps_tree_route(mesh, standings, tree, wave, evidence, radio, route.hops)
+  routes.is_route(mesh, relays(standings, [], evidence), radio, Length { hops })
+  if standings[radio] is not :silent and trees.tree[radio] is not none {
+    keeps_its_route(mesh, standings, trees, is_needed, wave, evidence, radio)
   } else if hops > 0 {
-    prove every relay in 0..tree.size {
+    prove every relay in 0..mesh.size() {
       if relays(standings, [], evidence)[relay]
           and mesh.neighbors[relay].has(radio)
           and routes.reaches(mesh, relays(standings, [], evidence), relay, hops - 1) {
         has_route(mesh, remaining, radio)
       }
     } by {
-      keeps_a_route(mesh, standings, tree, wave, evidence, relay, hops - 1)
+      if standings[relay] is not :silent and trees.tree[relay] is not none {
+        leads_on(mesh, standings, trees, is_needed, wave, relay, radio)
+      }
+
+      keeps_a_route(mesh, standings, trees, is_needed, wave, evidence, relay, hops - 1)
       routes.extends(mesh, remaining, relay, radio)
+    }
+  } else {
+    routes.is_route(mesh, remaining, radio, Length { hops: 0 })
+  }
+}
+
+// Each neighbor of a radio that answers over a known route has one too.
+proof fn leads_on(
+  mesh: Mesh,
+  standings: [Standing],
+  trees: Trees,
+  is_needed: [Bool],
+  wave: [Radio],
+  relay: Int,
+  radio: Int,
+) {
+  require spares(mesh, standings, trees, is_needed, wave), 0 <= relay < mesh.size()
+  require standings[relay] is :ready | :stuck | :left, trees.tree[relay] is not none
+  require mesh.neighbors[relay].has(radio)
+  claim trees.tree[radio] is not none
+
+  spec with_left = relays(standings, [], :with_left)
+  routes.more_relays_help(mesh, relays(standings, [], :answering), with_left)
+  routes.extends(mesh, with_left, relay, radio)
+}
+
+// Whether each ready radio is free, unless it's the last relay to another.
+spec fn are_relays_or_free(standings: [Standing], tree: [Route?], free: [Radio]) -> Bool {
+  tree.size == standings.size and every radio in 0..standings.size {
+    if standings[radio] is :ready and not free.has(radio) {
+      any next in 0..standings.size { standings[next] is :ready and tree[next]?.via == radio }
     }
   }
 }
@@ -120,9 +246,8 @@ proof fn finds_far_edge(
   require is_tree(mesh, relays(standings, [], :answering), tree),
     are_shortest(mesh, relays(standings, [], :answering), tree)
   require every radio in free { radio < mesh.size() }, are_farthest(tree, free, wave)
-  require every radio in 0..mesh.size() {
-    free.has(radio) == (standings[radio] is :ready and is_spare(mesh, standings, tree, radio))
-  }
+  require every radio in free { standings[radio] is :ready }
+  require are_relays_or_free(standings, tree, free)
 
   claim wave.is_empty() == not standings.has(:ready)
   claim every radio in 0..standings.size {
@@ -147,11 +272,7 @@ proof fn farthest_is_free(
 ) {
   require is_tree(mesh, relays(standings, [], :answering), tree), standings.size == mesh.size()
   require every radio in free { length_of(tree, radio) <= farthest }
-  require every radio in 0..standings.size {
-    if standings[radio] is :ready and not free.has(radio) {
-      any next in mesh.neighbors[radio] { standings[next] is :ready and tree[next]?.via == radio }
-    }
-  }
+  require are_relays_or_free(standings, tree, free)
 
   claim every radio in 0..standings.size {
     if standings[radio] is :ready {
