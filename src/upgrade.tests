@@ -248,8 +248,8 @@ test "a broken driver ends the run, and no radio is blamed" {
   expect run() == "NNNNN"
 }
 
-fn run_for(limit: Duration) {
-  _ = tasks.limit_waits(limit, () => run()) catch e {
+fn run_for(limit: Duration, map: Str = town) {
+  _ = tasks.limit_waits(limit, () => run(map)) catch e {
     expect e is survey.Interrupted(_) | io.Error { reason: :canceled, .. }
     ""
   }
@@ -259,6 +259,16 @@ test "a run that's stopped at any time can be finished by the next" {
   run_for(1s * each(0, 5, 100, 125, 245, 365, 400))
   expect run() == "NNNNN"
   expect Radios.switch.calls.size == 5
+}
+
+test "a radio that fell back keeps its route, even if the wait that heard it was stopped" {
+  map = "gateway a\nlink a b\nlink b d\ngateway c\nlink c d\nlink b e"
+  set_up(map, [("d", :only_up(30_000, 40_000)), ("e", :down(0, 100_000))])
+  record_obeyed(["c", "d"])
+  Radios.radios[2] = FakeRadio { quirk: :healthy, is_new: true, is_awaiting: false }
+  Radios.radios[3].is_awaiting = false
+  run_for(60s, map)
+  expect run(map) == "ooN!o" and orders_sent() == ""
 }
 
 // A radio of a generated mesh. Its links go to earlier radios, so it always has a route.
