@@ -4,7 +4,7 @@ import system { FakeDisk }
 import ./facts { Verdict }
 import ./fake_mesh { FakeMesh, FakeRadio, Quirk, job_for }
 import ./job { Pace }
-import ./radios { DriverError }
+import ./radios { DriverError, Status }
 
 //   a - b - d - e
 //   |       |
@@ -335,6 +335,46 @@ test "on any mesh the report is true, and the upgrade ends once the roofs are me
 
   given_up = unconfirmed()
   expect run(map, given_up.map(name => name[..])) == "N".repeat(roofs.size)
+}
+
+// Whether the journal on the disk has no radio as switched that's been heard on the old firmware
+// since its order.
+fn knows_each_fall_back() -> Bool {
+  record = journal.load("state", "2.0")
+  Radios.mesh
+    .select(radio => Radios.radios[radio].is_awaiting)
+    .all(radio => record.order_of(Radios.mesh.names[radio]) is not :obeyed)
+}
+
+test "whenever a run is stopped, each fall-back that was heard is on the disk" (
+  roofs: Roofs,
+  stop_at: u8,
+) {
+  set_time_limit(120s)
+  map = set_up_generated(roofs)
+  record_obeyed(Radios.mesh.names.map(name => name[..]))
+  for at, roof in roofs {
+    from_ms = Int(roof.outage_at) * 500
+    quirk: Quirk = match roof.quirk % 4 {
+      1 => :hangs
+      2 => :only_up(from_ms, from_ms + 10_000)
+      3 => :down(0, from_ms)
+      else => :healthy
+    }
+
+    Radios.radios[at] = FakeRadio { quirk, is_awaiting: false }
+  }
+
+  run_for(1s * stop_at, map)
+  expect knows_each_fall_back()
+}
+
+test "a fall-back is on the disk even if the driver breaks for another radio" {
+  record_obeyed(["a"])
+  Radios.status.answer_next(:answered(Status { version: "1.0", staged: none }))
+  Radios.status.answer_next(:broken(DriverError { message: "gone" }))
+  expect run() fails DriverError { .. }
+  expect journal.load("state", "2.0").order_of("a") is :unsent
 }
 
 test "lost calls, a failing disk and crashes strand nobody, and lose no order" {
