@@ -29,8 +29,9 @@
   the same image.
 - A radio that comes back on the old firmware gets a new copy and a new order, in up to `--tries`
   waves of each run. One such answer is enough for it to keep its route, even if it's then silent.
-  That leaves out an answer during its own wave's `--wait`, when it may be about to go down, and one
-  in a survey or a wait that's stopped before its end.
+  That leaves out an answer during its own wave's `--wait`, when it may be about to go down.
+- Answers are saved after each round of questions, even one that's stopped by a signal or a broken
+  driver. A kill or a power cut loses those of the round that's under way.
 - `--leave` lasts for one run, and doesn't excuse a radio that has confirmed its order.
 - A radio that's left behind still relays orders while it answers, but only to radios that have no
   other route. While it's silent, no route over it is kept.

@@ -1,6 +1,7 @@
-// Asks the radios how they are.
+// Asks the radios how they are, and corrects the journal by what they say.
 import tasks
 import ./job { Firmware, Job }
+import ./journal { Journal, are_alike, was_saved }
 import ./mesh { Radio }
 import ./radios { Radios, Status }
 
@@ -67,12 +68,12 @@ pub fn reply_for(firmware: Firmware, status: Status) -> Reply {
 // Asks every radio. Answers come at different times, so a radio could seem lost just because its
 // relay was down when it was asked. To rule that out, wherever a silent radio is next to one that
 // answers, the neighbor is heard both before and after the silence.
-pub fn survey(job: Job) -> List<Heard> {
+pub fn survey(job: Job, edit journal: Journal, folder: Path) -> List<Heard> {
   claim if succeeds { is_truthful(job, result) and misses_no_answer(job, result) }
 
   mesh = job.mesh
   var heard = List.filled(mesh.size(), Heard {})
-  ask_all(job, mesh.select(_ => true), 1, edit heard)
+  ask_all(job, mesh.select(_ => true), 1, edit heard, edit journal, folder)
 
   var was_pressed = List.filled(mesh.size(), false)
   loop {
@@ -84,7 +85,7 @@ pub fn survey(job: Job) -> List<Heard> {
     })
 
     if exposed.is_empty() { break }
-    ask_all(job, exposed, job.pace.tries, edit heard)
+    ask_all(job, exposed, job.pace.tries, edit heard, edit journal, folder)
     for radio in exposed { was_pressed[radio] = true }
   }
 
@@ -93,7 +94,7 @@ pub fn survey(job: Job) -> List<Heard> {
     witnesses = Set.of(lost.flat_map(radio => mesh.neighbors[radio]))
       .keys()
       .filter(radio => heard[radio].reply is not :silent)
-    ask_all(job, witnesses, job.pace.tries, edit heard)
+    ask_all(job, witnesses, job.pace.tries, edit heard, edit journal, folder)
     lost = witnesses.filter(radio => heard[radio].reply is :silent)
   }
 
@@ -102,14 +103,20 @@ pub fn survey(job: Job) -> List<Heard> {
 
 // Keeps asking until every one of these radios has given a reply that `is_back` accepts, or none of
 // them has for as long as a reboot can take.
-pub fn watch(job: Job, radios: [Radio], is_back: fn(Reply) -> Bool) -> List<Heard> {
+pub fn watch(
+  job: Job,
+  radios: [Radio],
+  edit journal: Journal,
+  folder: Path,
+  is_back: fn(Reply) -> Bool,
+) -> List<Heard> {
   claim if succeeds { is_truthful(job, result) and misses_no_answer(job, result) }
 
   var heard = List.filled(job.mesh.size(), Heard {})
   var away = copy radios, deadline = Clock.monotonic() + job.pace.wait
   while not away.is_empty() and Clock.monotonic() < deadline {
     pause(job)
-    ask_all(job, away, 1, edit heard)
+    ask_all(job, away, 1, edit heard, edit journal, folder)
     if away.any(radio => is_back(heard[radio].reply)) {
       deadline = Clock.monotonic() + job.pace.wait
     }
@@ -124,7 +131,15 @@ pub fn pause(job: Job) {
   if tasks.sleep(job.pace.pause()) is not :woke { fail Interrupted {} }
 }
 
-fn ask_all(job: Job, radios: [Radio], tries: Int, edit heard: [Heard]) {
+// Asks a round of questions. Its answers are saved before the next, even if it's cut short.
+fn ask_all(
+  job: Job,
+  radios: [Radio],
+  tries: Int,
+  edit heard: [Heard],
+  edit journal: Journal,
+  folder: Path,
+) {
   claim heard.size == (old heard).size
   claim if succeeds { misses_no_answer(job, heard) }
   claim every radio in 0..heard.size {
@@ -138,7 +153,14 @@ fn ask_all(job: Job, radios: [Radio], tries: Int, edit heard: [Heard]) {
     }
   }
 
-  replies = tasks.map(radios, max_tasks: job.pace.parallel, radio => ask(job, radio, tries))
+  var replies = List.filled(radios.size, Reply.silent)
+  tasks.each(edit replies, max_tasks: job.pace.parallel, (at, edit reply) => {
+    reply = ask(job, radios[at], tries)
+  }) catch e {
+    record_replies(job, radios, replies, edit heard, edit journal, folder)
+    fail e
+  }
+
   prove every at in 0..radios.size { has_said(job, radios[at], replies[at]) }
   prove every Radios.status(name) returned answer {
     answer is not :answered(_) or any at in 0..radios.size {
@@ -146,6 +168,17 @@ fn ask_all(job: Job, radios: [Radio], tries: Int, edit heard: [Heard]) {
     }
   }
 
+  record_replies(job, radios, replies, edit heard, edit journal, folder)
+}
+
+fn record_replies(
+  job: Job,
+  radios: [Radio],
+  replies: [Reply],
+  edit heard: [Heard],
+  edit journal: Journal,
+  folder: Path,
+) {
   for at, radio in radios {
     invariant every done in 0..at {
       radios[done] < heard.size
@@ -154,6 +187,8 @@ fn ask_all(job: Job, radios: [Radio], tries: Int, edit heard: [Heard]) {
 
     heard[radio].add(replies[at])
   }
+
+  if journal.is_settled { correct_journal(job, heard, edit journal, folder) }
 }
 
 fn ask(job: Job, radio: Radio, tries: Int) -> Reply {
@@ -167,13 +202,52 @@ fn ask(job: Job, radio: Radio, tries: Int) -> Reply {
   for attempt in 0..tries {
     if attempt > 0 { pause(job) }
     answer = tasks.limit_waits(job.pace.timeout, () => Radios.status(job.mesh.names[radio]))
-    if tasks.is_canceled() { fail Interrupted {} }
     match answer {
       :answered(status) => return reply_for(job.firmware, status)
       :broken(error) => fail error
-      :silent | :timed_out | :canceled | :malformed => {}
+      :silent | :timed_out | :canceled | :malformed => if tasks.is_canceled() {
+        fail Interrupted {}
+      }
     }
   }
 
   :silent
+}
+
+// A radio that has answered on the old firmware awaits an order, even if it's silent again by now.
+pub fn correct_journal(job: Job, heard: [Heard], edit journal: Journal, folder: Path) {
+  // Until the radios have had time to reboot, such an answer would mean nothing.
+  proved require journal.is_settled
+  claim journal.is_settled
+  claim if succeeds { is_corrected(job, heard, old journal, journal) }
+
+  // Any change is saved.
+  claim if succeeds {
+    if Journal.save called { was_saved(journal) } else { are_alike(journal, old journal) }
+  }
+
+  earlier = copy journal
+  for radio, name in job.mesh.names {
+    match heard[radio].last_answer {
+      :on_new => journal.orders[name] = :obeyed
+      :on_old(_, _) => _ = journal.orders.swap_remove(name)
+      :silent => {}
+    }
+  }
+
+  if journal != earlier { tasks.uncanceled(forever, () => journal.save(folder)) }
+}
+
+// An order is only dropped for a radio that has answered on the old firmware.
+pub spec fn is_corrected(job: Job, heard: [Heard], earlier: Journal, later: Journal) -> Bool {
+  every radio, name in job.mesh.names {
+    match heard.get(radio)?.last_answer else :silent {
+      :on_new => later.order_of(name) is :obeyed
+      :on_old(_, _) => later.order_of(name) is :unsent
+      :silent => later.order_of(name) == earlier.order_of(name)
+    }
+  }
+    and every name: Text {
+      job.mesh.names.has(name) or later.order_of(name) == earlier.order_of(name)
+    }
 }

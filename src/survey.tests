@@ -1,10 +1,16 @@
 import sim
+import system { FakeDisk }
 import ./fake_mesh { FakeMesh, job_for }
 import ./job { Pace }
 
 const chain = "gateway a\nlink a b\nlink b c"
 
-fn replies_to(job: Job) -> List<Reply> { survey(job).map(heard => heard.reply) }
+with Fs, Disk, FileInfo, FileControl = FakeDisk.new()
+
+fn replies_to(job: Job) -> List<Reply> {
+  var orders = Journal { version: "2.0" }
+  survey(job, edit orders, ".").map(heard => heard.reply)
+}
 
 fn who_answers(job: Job) -> Text {
   replies = replies_to(job)
@@ -55,18 +61,21 @@ test "radios are asked at the same time, up to the limit" {
   sim.set_max_delay(0ms)
   names = List.filled_by(16, n => "r{n}")
   map = names.map(name => "gateway {name}").join("\n")
-  with Radios = FakeMesh.new(map, names.map(name => (name[..], :slow))) { _ = survey(job_for(map)) }
+  with Radios = FakeMesh.new(map, names.map(name => (name[..], :slow))) {
+    _ = replies_to(job_for(map))
+  }
 
   expect 20_000 <= Sim.now() < 21_000
 }
 
 test "a watch lasts as long as radios keep coming back"
     with Radios = FakeMesh.new(chain, [("b", :down(0, 100_000)), ("c", :down(0, 200_000))]) {
-  _ = watch(job_for(chain), [1, 2], reply => reply is not :silent)
+  var orders = Journal { version: "2.0" }
+  _ = watch(job_for(chain), [1, 2], edit orders, ".", reply => reply is not :silent)
   expect 200_000 <= Sim.now() < 205_000
 }
 
 test "a canceled survey reports nothing" with Radios = FakeMesh.new(chain, [("b", :hangs)]) {
   job = Job { ..job_for(chain), pace: Pace { ..fake_mesh.pace, tries: each(1, 3) } }
-  expect tasks.limit_waits(5s, () => survey(job)) fails Interrupted {}
+  expect tasks.limit_waits(5s, () => replies_to(job)) fails Interrupted {}
 }

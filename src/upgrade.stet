@@ -50,13 +50,13 @@ pub fn upgrade(job: Job, folder: Path) -> List<Facts> {
   }
 
   // The journal is only corrected by what the radios have said, in a survey or in a wait.
-  claim before correct_journal(_, heard, _, _) { survey.is_truthful(job, heard) }
+  claim before survey.correct_journal(_, heard, _, _) { survey.is_truthful(job, heard) }
 
   // What's reported comes from the last survey.
   claim if succeeds { last observe returned seen and identical(seen, result) }
 
   // Each of these has its own claims about what it saves.
-  claim never uses Journal.save except [orders.switch_wave, orders.settle, correct_journal]
+  claim never uses Journal.save except [orders.switch_wave, orders.settle, survey.correct_journal]
 
   _lock = journal.lock(folder)
   var record = journal.load(folder, job.firmware.version)
@@ -98,8 +98,7 @@ pub fn upgrade(job: Job, folder: Path) -> List<Facts> {
       mesh.select(radio => is_expected(job, facts, radio) and not attempts[radio].was_awaited)
     if absent.is_empty() { return facts }
     Log.line("waiting for {system.unquoted_line(mesh.name_list(absent))}")
-    heard = survey.watch(job, absent, reply => reply is not :silent)
-    correct_journal(job, heard, edit record, folder)
+    _ = survey.watch(job, absent, edit record, folder, reply => reply is not :silent)
     for radio in absent { attempts[radio].was_awaited = true }
   }
 }
@@ -131,7 +130,7 @@ spec fn is_fair(standing: Standing, heard: Heard, order: Order, is_left: Bool) -
     and (standing is not :ready or heard.reply is :on_old(_, true))
 }
 
-// Surveys the mesh, and corrects the journal by what the radios say.
+// Surveys the mesh, and puts what the radios say together with the journal.
 fn observe(job: Job, attempts: [Attempts], edit record: Journal, folder: Path) -> List<Facts> {
   proved require record.is_settled
   claim record.is_settled
@@ -143,7 +142,7 @@ fn observe(job: Job, attempts: [Attempts], edit record: Journal, folder: Path) -
   claim if succeeds {
     last survey.survey returned heard
       and survey.is_truthful(job, heard)
-      and is_corrected(job, heard, old record, record)
+      and survey.is_corrected(job, heard, old record, record)
       and every radio, name in job.mesh.names {
         result[radio].reply == heard[radio].reply
           and result[radio].order == record.order_of(name)
@@ -152,8 +151,7 @@ fn observe(job: Job, attempts: [Attempts], edit record: Journal, folder: Path) -
       }
   }
 
-  heard = survey.survey(job)
-  correct_journal(job, heard, edit record, folder)
+  heard = survey.survey(job, edit record, folder)
   List.filled_by(job.mesh.size(), radio => {
     order = record.order_of(job.mesh.names[radio])
     Facts {
@@ -163,44 +161,6 @@ fn observe(job: Job, attempts: [Attempts], edit record: Journal, folder: Path) -
       has_refused: attempts[radio].waves >= job.pace.tries,
     }
   })
-}
-
-// A radio that has answered on the old firmware awaits an order, even if it's silent again by now.
-fn correct_journal(job: Job, heard: [Heard], edit record: Journal, folder: Path) {
-  // Until the radios have had time to reboot, such an answer would mean nothing.
-  proved require record.is_settled
-  claim record.is_settled
-  claim if succeeds { is_corrected(job, heard, old record, record) }
-
-  // Any change is saved.
-  claim if succeeds {
-    if Journal.save called { was_saved(record) } else { are_alike(record, old record) }
-  }
-
-  earlier = copy record
-  for radio, name in job.mesh.names {
-    match heard[radio].last_answer {
-      :on_new => record.orders[name] = :obeyed
-      :on_old(_, _) => _ = record.orders.swap_remove(name)
-      :silent => {}
-    }
-  }
-
-  if record != earlier { record.save(folder) }
-}
-
-// An order is only dropped for a radio that has answered on the old firmware.
-spec fn is_corrected(job: Job, heard: [Heard], earlier: Journal, later: Journal) -> Bool {
-  every radio, name in job.mesh.names {
-    match heard.get(radio)?.last_answer else :silent {
-      :on_new => later.order_of(name) is :obeyed
-      :on_old(_, _) => later.order_of(name) is :unsent
-      :silent => later.order_of(name) == earlier.order_of(name)
-    }
-  }
-    and every name: Text {
-      job.mesh.names.has(name) or later.order_of(name) == earlier.order_of(name)
-    }
 }
 
 fn needs_copy(facts: Facts) -> Bool {
