@@ -25,6 +25,7 @@ pub type Quirk =
   | slow             // Each answer takes ten seconds.
   | garbles(Int)     // This many copies arrive damaged.
   | falls_back(Int)  // After this many orders it comes back on the old firmware, without its copy.
+  | falls_back_and_dies(after_ms: Int)  // It comes back on the old firmware, but only for so long.
   | ignores_orders
   | never_confirms  // It obeys its order, but the confirmation is lost.
   | bricks
@@ -59,6 +60,11 @@ fn FakeRadio.finish_reboot(edit self) {
   @obeyed_at = none
   @staged = none
   @is_bricked = @quirk is :bricks
+  if @quirk is :falls_back_and_dies(after_ms) {
+    @quirk = :down(obeyed_at + notice_ms + reboot_ms + after_ms, Int.max_value())
+    return
+  }
+
   @is_new = not (@quirk is :falls_back(times) and @reboots <= times)
 }
 

@@ -271,6 +271,14 @@ test "a radio that fell back keeps its route, even if the wait that heard it was
   expect run(map) == "ooN!o" and orders_sent() == ""
 }
 
+test "a radio that fell back keeps its route, even if it's silent by the end of its wave's watch" {
+  set_up(town, [("e", :falls_back_and_dies(30_000))])
+  expect run() == "oooo?" and orders_sent() == "e"
+
+  Radios.radios[4].quirk = :healthy
+  expect run() == "NNNNN"
+}
+
 // A radio of a generated mesh. Its links go to earlier radios, so it always has a route.
 data Roof { links: (u8, u8), is_gateway: Bool, quirk: u8, outage_at: u8 }
 type Roofs = List<Roof> where 1 <= it.size <= 8
