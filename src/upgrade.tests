@@ -363,10 +363,11 @@ test "whenever a run is stopped, each fall-back that was heard is on the disk" (
   record_obeyed(Radios.mesh.names.map(name => name[..]))
   for at, roof in roofs {
     from_ms = Int(roof.outage_at) * 500
-    quirk: Quirk = match roof.quirk % 4 {
+    quirk: Quirk = match roof.quirk % 6 {
       1 => :hangs
       2 => :only_up(from_ms, from_ms + 10_000)
       3 => :down(0, from_ms)
+      4 => :falls_back_and_dies(from_ms)
       else => :healthy
     }
 
