@@ -29,7 +29,8 @@
   the same image.
 - A radio that comes back on the old firmware gets a new copy and a new order, in up to `--tries`
   waves of each run. One such answer is enough for it to keep its route, even if it's then silent.
-  That leaves out an answer during its own wave's `--wait`, when it may be about to go down.
+  After a wave's orders, and when a run resumes a wave's watch, no radio is asked for `--notice`,
+  or for `--wait` if that's shorter. Such an answer later in that watch puts its order in doubt.
 - Answers are saved after each round of questions, even one that's stopped by a signal or a broken
   driver. A kill or a power cut loses those of the round that's under way.
 - `--leave` lasts for one run, and doesn't excuse a radio that has confirmed its order.

@@ -5,7 +5,14 @@ import ./job { Firmware, Job, Pace }
 import ./mesh { Mesh }
 import ./radios { Radios, Status }
 
-pub const pace = Pace { parallel: 8, tries: 3, timeout: 20s, copy_timeout: 10m, wait: 2m }
+pub const pace = Pace {
+  parallel: 8,
+  tries: 3,
+  timeout: 20s,
+  copy_timeout: 10m,
+  notice: 30s,
+  wait: 2m,
+}
 
 pub fn job_for(map: Str, leave: [Str] = []) -> Job {
   town = mesh.parse(map)
@@ -21,9 +28,9 @@ pub type Quirk =
   | healthy
   | down(from_ms: Int, until_ms: Int)
   | only_up(from_ms: Int, until_ms: Int)
-  | hangs            // It never answers, and nothing tells the caller so.
-  | slow             // Each answer takes ten seconds.
-  | garbles(Int)     // This many copies arrive damaged.
+  | hangs  // It never answers, and nothing tells the caller so.
+  | slow  // Each answer takes ten seconds.
+  | garbles(Int)  // This many copies arrive damaged.
   | falls_back(Int)  // After this many orders it comes back on the old firmware, without its copy.
   | falls_back_and_dies(after_ms: Int)  // It comes back on the old firmware, but only for so long.
   | ignores_orders

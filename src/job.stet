@@ -11,7 +11,8 @@ pub data Pace {
   tries: Count,       // how often a question, a copy or an order is tried
   timeout: Duration,  // for a question or an order
   copy_timeout: Duration,
-  wait: Duration,  // the longest that a radio takes to come back after its order
+  notice: Duration,  // the longest that a radio stays up after its order
+  wait: Duration,    // the longest that a radio takes to come back after its order
 }
 
 // The pause before something is tried again.

@@ -5,8 +5,9 @@ import json { Json }
 
 pub type Order =
   | unsent
-  | in_doubt  // It may have been sent, but the radio hasn't confirmed it.
-  | obeyed    // The radio confirmed it, or has been seen on the new firmware.
+  // It may have been sent, but the radio hasn't confirmed it or seems to have fallen back.
+  | in_doubt
+  | obeyed  // The radio confirmed it, or has been seen on the new firmware.
 
 pub data Journal {
   version: Text,

@@ -43,6 +43,7 @@ data Upgrade {
   tries: Count = 3,          // how often to try a question, a copy or an order
   timeout: Span = 20s,       // the time limit for a question or an order
   copy_timeout: Span = 15m,  // the time limit for a copy
+  notice: Span = 30s,        // the longest that a radio stays up after its order
   wait: Span = 5m,           // the longest that a radio takes to come back after its order
 }
 
@@ -93,6 +94,7 @@ fn read_job(map: cli.File, image: cli.File, options: Upgrade) -> Job {
       tries: options.tries,
       timeout: options.timeout,
       copy_timeout: options.copy_timeout,
+      notice: options.notice,
       wait: options.wait,
     },
     is_left: job.left_behind(town, given_up),

@@ -144,6 +144,18 @@ test "an order is limited by --timeout, and then watched for --wait" {
   })
 }
 
+test "a radio isn't asked anything for --notice after its order" {
+  run_as_written()
+  with_image(() => {
+    Exec.register("/opt/driver", Script { steps: [:stdout("1.0 {image_sha256}")] })
+    (notice, questions) = each(("20500ms", 40), ("50500ms", 10), ("1h", 0))
+    _ = run_command("{upgrade_town} --tries 1 --wait 60s --notice {notice}")
+
+    // The silo is asked each second for the rest of the watch, and in the two surveys.
+    expect Exec.calls.count(call => call[1..] == ["status", "silo"]) == questions + 2
+  })
+}
+
 test "a driver that can't be started ends the run, whichever call finds out" {
   run_as_written()
   with_image(() => {

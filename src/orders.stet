@@ -98,7 +98,6 @@ pub fn settle(job: Job, radios: [Radio], edit journal: Journal, folder: Path) {
 
   claim if succeeds { journal.is_settled and was_saved(journal) }
 
-  // An answer on the old firmware says nothing yet, since the radio may be about to go down.
   _ = survey.watch(job, radios, edit journal, folder, reply => reply is :on_new)
   journal.is_settled = true
   journal.save(folder)

@@ -23,6 +23,12 @@ test "only a confirmed order counts as obeyed" {
   expect journal.load(".", "2.0").is_settled and Sim.now() >= 120_000
 }
 
+test "a radio that's still on the old firmware after its notice has its order in doubt" {
+  Radios.radios[2].quirk = :falls_back(1)
+  switch_the_edges()
+  expect saved("b") is :obeyed and saved("c") is :in_doubt
+}
+
 test "an order that isn't confirmed is sent again" {
   Radios.switch.answer_next(:unconfirmed)
   switch_the_edges()

@@ -114,6 +114,9 @@ pub fn watch(
 
   var heard = List.filled(job.mesh.size(), Heard {})
   var away = copy radios, deadline = Clock.monotonic() + job.pace.wait
+
+  // Just after an order, an answer on the old firmware means nothing.
+  if not journal.is_settled { sleep(min(job.pace.notice, job.pace.wait)) }
   while not away.is_empty() and Clock.monotonic() < deadline {
     pause(job)
     ask_all(job, away, 1, edit heard, edit journal, folder)
@@ -127,8 +130,10 @@ pub fn watch(
   heard
 }
 
-pub fn pause(job: Job) {
-  if tasks.sleep(job.pace.pause()) is not :woke { fail Interrupted {} }
+pub fn pause(job: Job) { sleep(job.pace.pause()) }
+
+fn sleep(time: Duration) {
+  if tasks.sleep(time) is not :woke { fail Interrupted {} }
 }
 
 // Asks a round of questions. Its answers are saved before the next, even if it's cut short.
@@ -188,7 +193,7 @@ fn record_replies(
     heard[radio].add(replies[at])
   }
 
-  if journal.is_settled { correct_journal(job, heard, edit journal, folder) }
+  correct_journal(job, heard, edit journal, folder)
 }
 
 fn ask(job: Job, radio: Radio, tries: Int) -> Reply {
@@ -215,10 +220,9 @@ fn ask(job: Job, radio: Radio, tries: Int) -> Reply {
 }
 
 // A radio that has answered on the old firmware awaits an order, even if it's silent again by now.
+// Until its wave's watch is over it may only be slow to go down, so its order is in doubt.
 pub fn correct_journal(job: Job, heard: [Heard], edit journal: Journal, folder: Path) {
-  // Until the radios have had time to reboot, such an answer would mean nothing.
-  proved require journal.is_settled
-  claim journal.is_settled
+  claim journal.is_settled == (old journal).is_settled
   claim if succeeds { is_corrected(job, heard, old journal, journal) }
 
   // Any change is saved.
@@ -230,6 +234,7 @@ pub fn correct_journal(job: Job, heard: [Heard], edit journal: Journal, folder: 
   for radio, name in job.mesh.names {
     match heard[radio].last_answer {
       :on_new => journal.orders[name] = :obeyed
+      :on_old(_, _) if not journal.is_settled => journal.orders[name] = :in_doubt
       :on_old(_, _) => _ = journal.orders.swap_remove(name)
       :silent => {}
     }
@@ -238,12 +243,12 @@ pub fn correct_journal(job: Job, heard: [Heard], edit journal: Journal, folder: 
   if journal != earlier { tasks.uncanceled(forever, () => journal.save(folder)) }
 }
 
-// An order is only dropped for a radio that has answered on the old firmware.
+// An order is only dropped for a radio that has answered on the old firmware, after its watch.
 pub spec fn is_corrected(job: Job, heard: [Heard], earlier: Journal, later: Journal) -> Bool {
   every radio, name in job.mesh.names {
     match heard.get(radio)?.last_answer else :silent {
       :on_new => later.order_of(name) is :obeyed
-      :on_old(_, _) => later.order_of(name) is :unsent
+      :on_old(_, _) => later.order_of(name) == if earlier.is_settled { :unsent } else { :in_doubt }
       :silent => later.order_of(name) == earlier.order_of(name)
     }
   }
