@@ -38,6 +38,15 @@ test "a radio is asked again once its relay is back"
   expect who_answers(job_for(chain)) == "a b c"
 }
 
+// c is next to d, which answers all along but on the other firmware.
+const late_relays = "{chain}\nlink c d\ngateway d"
+
+test "a radio is asked again once its relay is back, even if it's been asked for another's sake"
+    with Radios = FakeMesh.new(late_relays, [("a", :down(0, 3000)), ("b", :down(0, 5000))]) {
+  Radios.radios[3].is_new = true
+  expect who_answers(job_for(late_relays)) == "a b c d"
+}
+
 test "a relay that answers and then goes down doesn't vouch for the radio behind it"
     with Radios = FakeMesh.new(chain, [("b", :down(1000, 999_000)), ("c", :down(0, 1500))]) {
   expect who_answers(job_for(chain)) == "a"
