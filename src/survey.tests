@@ -1,6 +1,7 @@
 import sim
 import system { FakeDisk }
-import ./fake_mesh { FakeMesh, job_for }
+import ./facts { Facts, verdict }
+import ./fake_mesh { FakeMesh, FakeRadio, Quirk, job_for }
 import ./job { Pace }
 
 const chain = "gateway a\nlink a b\nlink b c"
@@ -45,6 +46,29 @@ test "a radio is asked again once its relay is back, even if it's been asked for
     with Radios = FakeMesh.new(late_relays, [("a", :down(0, 3000)), ("b", :down(0, 5000))]) {
   Radios.radios[3].is_new = true
   expect who_answers(job_for(late_relays)) == "a b c d"
+}
+
+test "in whatever order its relays return, a radio that's up all along is never missing" {
+  run_as_written()
+  map = "gateway a\ngateway b\nlink a c\nlink b d\nlink c d\nlink a d"
+  job = Job { ..job_for(map), pace: Pace { ..fake_mesh.pace, parallel: each(1, 8) } }
+  var fake = FakeMesh.new(map)
+  for edit radio in fake.radios {
+    radio = FakeRadio {
+      quirk: each(Quirk.healthy, :down(0, 3000), :down(0, 5000)),
+      is_new: each(false, true),
+    }
+  }
+
+  radios = copy fake.radios
+  replies = with Radios = take fake { replies_to(job) }
+  seen = List.filled_by(replies.size, radio => {
+    Facts { reply: replies[radio], order: if radios[radio].is_new { :obeyed } else { :unsent } }
+  })
+
+  for radio, actual in radios {
+    if actual.quirk is :healthy { expect verdict(job.mesh, seen, radio) is not :missing }
+  }
 }
 
 test "a relay that answers and then goes down doesn't vouch for the radio behind it"
