@@ -87,6 +87,11 @@ pub fn survey(job: Job, edit journal: Journal, folder: Path) -> List<Heard> {
     if exposed.is_empty() { break }
     ask_all(job, exposed, job.pace.tries, edit heard, edit journal, folder)
     for radio in exposed { was_pressed[radio] = true }
+
+    // A radio that has just come back may be the relay that its neighbors lacked.
+    for relay in exposed.filter(radio => heard[radio].reply is not :silent) {
+      for radio in mesh.neighbors[relay] { was_pressed[radio] = false }
+    }
   }
 
   var lost = mesh.select(radio => heard[radio].reply is :silent)
