@@ -61,6 +61,15 @@ pub spec fn was_saved(journal: Journal) -> Bool {
   last Journal.save(saved, _) returned _ and identical(saved, journal)
 }
 
+// Whether the disk has kept up with a journal that began as `earlier`.
+pub spec fn is_change_saved(earlier: Journal, later: Journal) -> Bool {
+  if Journal.save called {
+    last Journal.save(saved, _) returned _ and are_alike(saved, later)
+  } else {
+    are_alike(earlier, later)
+  }
+}
+
 // This is `==`, in a form that a proof can carry from one journal to the next.
 pub spec fn are_alike(a: Journal, b: Journal) -> Bool {
   a.version == b.version

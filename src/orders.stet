@@ -28,9 +28,18 @@ pub fn switch_wave(
     }
   }
 
-  // No order is forgotten, and one only counts as obeyed if that radio has confirmed it.
-  claim before Journal.save(saved, _) { follows_from(old journal, job, wave, saved) }
+  claim never uses Journal.save except [give_orders, settle]
   claim if succeeds { journal.is_settled and was_saved(journal) }
+
+  give_orders(job, wave, edit journal, folder)
+  settle(job, wave, edit journal, folder)
+}
+
+fn give_orders(job: Job, wave: [Radio], edit journal: Journal, folder: Path) {
+  // No order is forgotten, and one only counts as obeyed if that radio has confirmed it.
+  claim before Journal.save(saved, _) {
+    follows_from(old journal, job, wave, saved) and not saved.is_settled
+  }
 
   names = wave.map(radio => job.mesh.names[radio])
   for at, name in names {
@@ -44,7 +53,6 @@ pub fn switch_wave(
 
   // To stop halfway would leave the rest of the wave in doubt.
   tasks.uncanceled(forever, () => send_orders(job, names, edit journal, folder))
-  settle(job, wave, edit journal, folder)
 }
 
 fn send_orders(job: Job, names: [Text], edit journal: Journal, folder: Path) {
@@ -92,8 +100,13 @@ spec fn follows_from(earlier: Journal, job: Job, wave: [Radio], later: Journal) 
 // Gives radios that have had an order the time to reboot. Most can't be heard until their relays
 // follow, but one that comes back on the old firmware can, and it needs those relays again.
 pub fn settle(job: Job, radios: [Radio], edit journal: Journal, folder: Path) {
+  proved require not journal.is_settled
+
+  // The journal is only settled after the whole watch, and with just the watch's corrections.
   claim before Journal.save(saved, _) {
-    survey.watch returned _ and identical(saved.orders, (old journal).orders)
+    if saved.is_settled {
+      last survey.watch returned heard and survey.is_corrected(job, heard, old journal, saved)
+    }
   }
 
   claim if succeeds { journal.is_settled and was_saved(journal) }

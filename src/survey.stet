@@ -1,7 +1,7 @@
 // Asks the radios how they are, and corrects the journal by what they say.
 import tasks
 import ./job { Firmware, Job }
-import ./journal { Journal, are_alike, was_saved }
+import ./journal { Journal, is_change_saved }
 import ./mesh { Radio }
 import ./radios { Radios, Status }
 
@@ -54,6 +54,13 @@ pub spec fn is_truthful(job: Job, heard: [Heard]) -> Bool {
     and every radio in 0..heard.size { has_said(job, radio, heard[radio].last_answer) }
 }
 
+spec fn adds_only_truth(job: Job, earlier: [Heard], later: [Heard]) -> Bool {
+  later.size == earlier.size and every radio in 0..later.size {
+    later[radio].last_answer == earlier[radio].last_answer
+      or has_said(job, radio, later[radio].last_answer)
+  }
+}
+
 // The work was canceled, so a silence since then says nothing about a radio.
 pub data Interrupted {}
 
@@ -70,6 +77,8 @@ pub fn reply_for(firmware: Firmware, status: Status) -> Reply {
 // answers, the neighbor is heard both before and after the silence.
 pub fn survey(job: Job, edit journal: Journal, folder: Path) -> List<Heard> {
   claim if succeeds { is_truthful(job, result) and misses_no_answer(job, result) }
+  claim if succeeds { is_recorded(job, result, old journal, journal) }
+  claim before correct_journal(_, given, _, _) { is_truthful(job, given) }
 
   mesh = job.mesh
   var heard = List.filled(mesh.size(), Heard {})
@@ -77,6 +86,8 @@ pub fn survey(job: Job, edit journal: Journal, folder: Path) -> List<Heard> {
 
   var was_pressed = List.filled(mesh.size(), false)
   loop {
+    invariant is_recorded(job, heard, old journal, journal)
+
     exposed = mesh.select(radio => {
       heard[radio].reply is :silent
         and not was_pressed[radio]
@@ -96,6 +107,8 @@ pub fn survey(job: Job, edit journal: Journal, folder: Path) -> List<Heard> {
 
   var lost = mesh.select(radio => heard[radio].reply is :silent)
   while not lost.is_empty() {
+    invariant is_recorded(job, heard, old journal, journal)
+
     witnesses = Set.of(lost.flat_map(radio => mesh.neighbors[radio]))
       .keys()
       .filter(radio => heard[radio].reply is not :silent)
@@ -116,6 +129,8 @@ pub fn watch(
   is_back: fn(Reply) -> Bool,
 ) -> List<Heard> {
   claim if succeeds { is_truthful(job, result) and misses_no_answer(job, result) }
+  claim if succeeds { is_recorded(job, result, old journal, journal) }
+  claim before correct_journal(_, given, _, _) { is_truthful(job, given) }
 
   var heard = List.filled(job.mesh.size(), Heard {})
   var away = copy radios, deadline = Clock.monotonic() + job.pace.wait
@@ -123,6 +138,8 @@ pub fn watch(
   // Just after an order, an answer on the old firmware means nothing.
   if not journal.is_settled { sleep(min(job.pace.notice, job.pace.wait)) }
   while not away.is_empty() and Clock.monotonic() < deadline {
+    invariant is_recorded(job, heard, old journal, journal)
+
     pause(job)
     ask_all(job, away, 1, edit heard, edit journal, folder)
     if away.any(radio => is_back(heard[radio].reply)) {
@@ -152,21 +169,19 @@ fn ask_all(
 ) {
   claim heard.size == (old heard).size
   claim if succeeds { misses_no_answer(job, heard) }
+  claim if succeeds { is_recorded(job, heard, old journal, journal) }
   claim every radio in 0..heard.size {
     (old heard)[radio].last_answer is :silent or heard[radio].last_answer is not :silent
   }
 
-  claim if succeeds {
-    every radio in 0..heard.size {
-      heard[radio].last_answer == (old heard)[radio].last_answer
-        or has_said(job, radio, heard[radio].last_answer)
-    }
-  }
+  claim if succeeds { adds_only_truth(job, old heard, heard) }
+  claim before correct_journal(_, given, _, _) { adds_only_truth(job, old heard, given) }
 
   var replies = List.filled(radios.size, Reply.silent)
   tasks.each(edit replies, max_tasks: job.pace.parallel, (at, edit reply) => {
     reply = ask(job, radios[at], tries)
   }) catch e {
+    prove every at in 0..radios.size { has_said(job, radios[at], replies[at]) }
     record_replies(job, radios, replies, edit heard, edit journal, folder)
     fail e
   }
@@ -227,13 +242,11 @@ fn ask(job: Job, radio: Radio, tries: Int) -> Reply {
 // A radio that has answered on the old firmware awaits an order, even if it's silent again by now.
 // Until its wave's watch is over it may only be slow to go down, so its order is in doubt.
 pub fn correct_journal(job: Job, heard: [Heard], edit journal: Journal, folder: Path) {
-  claim journal.is_settled == (old journal).is_settled
-  claim if succeeds { is_corrected(job, heard, old journal, journal) }
-
-  // Any change is saved.
-  claim if succeeds {
-    if Journal.save called { was_saved(journal) } else { are_alike(journal, old journal) }
+  claim before Journal.save(saved, _) {
+    is_corrected(job, heard, old journal, saved) and saved.is_settled == (old journal).is_settled
   }
+
+  claim if succeeds { is_recorded(job, heard, old journal, journal) }
 
   earlier = copy journal
   for radio, name in job.mesh.names {
@@ -246,6 +259,13 @@ pub fn correct_journal(job: Job, heard: [Heard], edit journal: Journal, folder: 
   }
 
   if journal != earlier { tasks.uncanceled(forever, () => journal.save(folder)) }
+}
+
+// Whether the journal has been corrected by what was heard, and any change has been saved.
+pub spec fn is_recorded(job: Job, heard: [Heard], earlier: Journal, later: Journal) -> Bool {
+  is_corrected(job, heard, earlier, later)
+    and later.is_settled == earlier.is_settled
+    and is_change_saved(earlier, later)
 }
 
 // An order is only dropped for a radio that has answered on the old firmware, after its watch.

@@ -3,7 +3,7 @@ import system
 import tasks
 import ./facts { Facts, verdict }
 import ./job { Job }
-import ./journal { Journal, Order, are_alike, was_saved }
+import ./journal { Journal, Order, are_alike, is_change_saved }
 import ./mesh { Radio }
 import ./orders
 import ./radios { Radios }
@@ -133,12 +133,8 @@ spec fn is_fair(standing: Standing, heard: Heard, order: Order, is_left: Bool) -
 // Surveys the mesh, and puts what the radios say together with the journal.
 fn observe(job: Job, attempts: [Attempts], edit record: Journal, folder: Path) -> List<Facts> {
   proved require record.is_settled
-  claim record.is_settled
   claim if succeeds { result.size == job.mesh.size() }
-  claim if succeeds {
-    if Journal.save called { was_saved(record) } else { are_alike(record, old record) }
-  }
-
+  claim if succeeds { record.is_settled and is_change_saved(old record, record) }
   claim if succeeds {
     last survey.survey returned heard
       and survey.is_truthful(job, heard)
