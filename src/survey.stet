@@ -138,8 +138,6 @@ pub fn watch(
   // Just after an order, an answer on the old firmware means nothing.
   if not journal.is_settled { sleep(min(job.pace.notice, job.pace.wait)) }
   while not away.is_empty() and Clock.monotonic() < deadline {
-    invariant is_recorded(job, heard, old journal, journal)
-
     pause(job)
     ask_all(job, away, 1, edit heard, edit journal, folder)
     if away.any(radio => is_back(heard[radio].reply)) {

@@ -59,7 +59,7 @@ pub proof fn more_relays_help(mesh: Mesh, few: [Bool], more: [Bool]) {
   }
 }
 
-pub proof fn is_route(mesh: Mesh, can_relay: [Bool], radio: Int, length: Length) {
+proof fn is_route(mesh: Mesh, can_relay: [Bool], radio: Int, length: Length) {
   require reaches(mesh, can_relay, radio, length.hops)
   claim has_route(mesh, can_relay, radio)
 }

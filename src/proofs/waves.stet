@@ -158,8 +158,6 @@ proof fn keeps_its_route(
   } else if trees.detours[radio]?.via is some(relay) {
     keeps_its_route(mesh, standings, trees, is_needed, wave, evidence, relay)
     routes.extends(mesh, remaining, relay, radio)
-  } else {
-    routes.is_route(mesh, remaining, radio, Length { hops: 0 })
   }
 }
 
@@ -183,7 +181,6 @@ proof fn keeps_a_route(
   decreases hops
 
   spec remaining = relays(standings, wave, evidence)
-  routes.is_route(mesh, relays(standings, [], evidence), radio, Length { hops })
   if standings[radio] is not :silent and trees.tree[radio] is not none {
     keeps_its_route(mesh, standings, trees, is_needed, wave, evidence, radio)
   } else if hops > 0 {
@@ -201,8 +198,6 @@ proof fn keeps_a_route(
       keeps_a_route(mesh, standings, trees, is_needed, wave, evidence, relay, hops - 1)
       routes.extends(mesh, remaining, relay, radio)
     }
-  } else {
-    routes.is_route(mesh, remaining, radio, Length { hops: 0 })
   }
 }
 
