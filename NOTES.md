@@ -7,6 +7,23 @@
   switched may stay cut off until someone decides.
 - **How does the worker talk to a radio?** SPEC.md names no protocol, so the operator supplies a
   driver program. We take it that gateways can be reached on either firmware, as over a wire.
+- **Should a link have to be shown to work?** We trust the map. If it has a link that's dead, a
+  radio can lose its only real route, and is then reported as missing. To check, the driver would
+  have to list each radio's live neighbors.
+- **Should one radio be able to end the run?** A driver's exit code of 126 or 127 does, even for a
+  radio that's left behind, and the message doesn't name the radio. ssh passes those on if a radio
+  lacks a command. The alternative is to count them as silence, which would blame the radios for a
+  broken driver.
+- **Should each answer be saved as it comes?** Confirmations are saved once the whole wave has been
+  sent, and other answers after each round of questions. So a kill or a power cut while a wave is
+  sent leaves all of it in doubt, and the upgrade waits for `--leave`. One during a round can lose a
+  fall-back, and with it that radio's route. The alternative is a write to the disk for each answer.
+- **May a driver leave processes running?** We let it, for the sake of ssh's shared connections. But
+  if one keeps the driver's output open, the radio counts as silent. And if the worker is killed, an
+  order that's on its way can still arrive later. The alternative is to kill them all with the call.
+- **Should a radio be given up along with a silent one that's left behind?** If its other routes
+  have switched, we go on without it, as `--leave` says, but it isn't listed as left behind, and the
+  exit code is 1. The alternative is to stop until the operator names it too.
 
 ## Rules that must always hold
 1. A radio is never told to switch while it's the only known route to one still awaiting its order.
