@@ -7,6 +7,10 @@
   switched may stay cut off until someone decides.
 - **How does the worker talk to a radio?** SPEC.md names no protocol, so the operator supplies a
   driver program. We take it that gateways can be reached on either firmware, as over a wire.
+- **Is a radio "hidden" if only its old relay is missing?** We say no, if it took its order and an
+  upgraded neighbor can't hear it: its upgrade has failed, so it's listed as missing. But it may have
+  fallen back, and be fine behind that relay. The alternative is to list it as unknown, along with
+  any that has really died there.
 - **Should a link have to be shown to work?** We trust the map. If it has a link that's dead, a
   radio can lose its only real route, and is then reported as missing. To check, the driver would
   have to list each radio's live neighbors.

@@ -279,6 +279,15 @@ test "a radio that fell back keeps its route, even if it's silent by the end of 
   expect run() == "NNNNN"
 }
 
+test "a radio that fell back unheard is missing, since it should be back beside an upgraded one" {
+  map = "gateway a\nlink a b\nlink b c\nlink b d\nlink c d\ngateway d"
+  set_up(map, [("c", :falls_back(1)), ("d", :down(3000, for_good))])
+  expect run(map) == "NN!!"
+
+  Radios.radios[3].quirk = :healthy
+  expect run(map) == "NNNN"
+}
+
 // A radio of a generated mesh. Its links go to earlier radios, so it always has a route.
 data Roof { links: (u8, u8), is_gateway: Bool, quirk: u8, outage_at: u8 }
 type Roofs = List<Roof> where 1 <= it.size <= 8
@@ -324,7 +333,12 @@ fn expect_truthful(letters: Str) {
     actual = Radios.radios[radio]
     if kind == 'N' { expect actual.is_new }
     if kind == 'o' { expect not actual.is_new }
-    if kind == '!' { expect actual.quirk is :bricks | :down(_, _) }
+
+    // Until it's heard on the old firmware, one that fell back can't be told from one that bricked.
+    fell_back_unheard = actual.reboots > 0 and not actual.is_new and not actual.is_awaiting
+    if kind == '!' {
+      expect actual.quirk is :bricks | :down(_, _) or fell_back_unheard
+    }
   }
 }
 
