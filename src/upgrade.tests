@@ -392,6 +392,86 @@ test "whenever a run is stopped, each fall-back that was heard is on the disk" (
   expect knows_each_fall_back()
 }
 
+// The last that the worker has been told of a radio, and when.
+data Word { has_switched: Bool, at_ms: Int }
+type LastWords { by_name: Map<Text, Word> = Map() }
+
+fn LastWords.add(edit self, name: Str, has_switched: Bool) {
+  if @by_name.get(name)?.has_switched == has_switched { return }
+  @by_name[name] = Word { has_switched, at_ms: Sim.now() }
+  told.wake_all()
+}
+
+fn LastWords.all(self) -> Map<Text, Word> { @by_name }
+
+shared port Words = LastWords { add, all }
+
+const told = tasks.Notify.new()
+
+// Passes each call on, holds its answer up for that radio's lag, and notes what the worker gets.
+data Witness { lags: Map<Text, Duration> }
+
+Witness is Radios {
+  forward stage
+
+  fn status(self, name: Str) -> Radios.status {
+    answer = Radios.status(name)
+    if tasks.sleep(@lags[name]) is not :woke { return :silent }
+    if answer is :answered(status) { Words.add(name, status.version == "2.0") }
+    answer
+  }
+
+  fn switch(self, name: Str) -> Radios.switch {
+    answer = Radios.switch(name)
+    if tasks.sleep(@lags[name]) is not :woke { return :unconfirmed }
+    if answer is :confirmed { Words.add(name, true) }
+    answer
+  }
+}
+
+// Until it's canceled, looks at the disk a second after each word.
+fn expect_words_on_disk() {
+  var checked_until = -1
+  loop {
+    _ = told.wait_until(() => Words.all().any((_, word) => word.at_ms > checked_until))
+    next = Words.all().values().map(word => word.at_ms).filter(at => at > checked_until).min()
+    checked_until = next else return
+    if tasks.sleep(1ms * (checked_until + 1000 - Sim.now())) is not :woke { return }
+    record = tasks.uncanceled(forever, () => journal.load("state", "2.0"))
+    for name, word in Words.all() {
+      if word.at_ms <= checked_until {
+        expect (record.order_of(name) is :obeyed) == word.has_switched
+      }
+    }
+  }
+}
+
+test "each answer is on the disk within a second, however long the other calls take" (
+  roofs: Roofs,
+  is_resumed: Bool,
+) with Words = LastWords {} {
+  set_time_limit(120s)
+  sim.set_max_delay(0ms)
+  map = set_up_generated(roofs)
+  names = copy Radios.mesh.names
+  if is_resumed {
+    record_obeyed(names.map(name => name[..]))
+    for edit radio in Radios.radios { radio.is_awaiting = false }
+  }
+
+  lags = [0ms, 0ms, 150ms, 300ms, 700ms, 3s, 8s, 1h]
+  witness = Witness {
+    lags: Map.of_pairs(List.filled_by(names.size, at => {
+      (copy names[at], lags[Int(roofs[at].outage_at) % lags.size])
+    })),
+  }
+
+  _ = tasks.cancel_when(
+    () => with Radios = witness { upgrade(job_for(map), "state") },
+    () => expect_words_on_disk() catch e { panic("{e}") },
+  )
+}
+
 test "a fall-back is on the disk even if the driver breaks for another radio" {
   record_obeyed(["a"])
   Radios.status.answer_next(:answered(Status { version: "1.0", staged: none }))
