@@ -24,6 +24,10 @@ pub data JournalError { message: Text }
 
 pub fn Journal.order_of(self, name: Str) -> Order { @orders.get(name) else :unsent }
 
+pub fn Journal.set(edit self, name: Str, order: Order) {
+  if order is :unsent { _ = @orders.swap_remove(name) } else { @orders[name] = order }
+}
+
 // Keeps other workers out of the folder until it's dropped.
 pub fn lock(folder: Path) -> io.Lock {
   io.make_folders(folder)

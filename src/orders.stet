@@ -1,5 +1,6 @@
 // Sends a wave its orders. This is the only place where a radio is told to switch.
 import tasks
+import ./backlog { Entry }
 import ./job { Job }
 import ./journal { Journal, was_saved }
 import ./mesh { Radio }
@@ -59,7 +60,15 @@ fn send_orders(job: Job, names: [Text], edit journal: Journal, folder: Path) {
   claim before Journal.save(saved, _) { adds_confirmations(old journal, names, saved) }
   claim if succeeds { adds_confirmations(old journal, names, journal) }
 
-  answers = tasks.map(names, max_tasks: job.pace.parallel, name => send_order(job, name))
+  var answers = List<Radios.switch>()
+  _ = backlog.save_during(journal, folder, add => {
+    answers = tasks.map(names, max_tasks: job.pace.parallel, name => {
+      answer = send_order(job, name)
+      if answer is :confirmed { add(Entry { name, order: :obeyed }) }
+      answer
+    })
+  })
+
   prove every at in 0..names.size {
     if answers[at] is :confirmed { has_confirmed(names[at]) }
   }

@@ -1,3 +1,4 @@
+import io
 import sim
 import system { FakeDisk }
 import ./fake_mesh { FakeMesh, FakeRadio, job_for }
@@ -46,6 +47,13 @@ test "confirmations are kept even if the driver breaks" {
   expect switch_the_edges() fails DriverError { .. }
   expect [saved("b"), saved("c")].count(order => order is :obeyed) == 1
   expect not journal.load(".", "2.0").is_settled
+}
+
+test "a disk that breaks during a wave ends the run, but only once all of the wave is sent" {
+  Radios.radios[2].quirk = :down(0, 3000)
+  Disk.syncs_before_failure = 2
+  expect switch_the_edges() fails io.Error { .. }
+  expect Radios.switch(name: "c") returned :confirmed
 }
 
 test "a cancel lets the wave's orders finish" {

@@ -1,7 +1,8 @@
 // Asks the radios how they are, and corrects the journal by what they say.
 import tasks
+import ./backlog { Entry }
 import ./job { Firmware, Job }
-import ./journal { Journal, is_change_saved }
+import ./journal { Journal, Order, is_change_saved }
 import ./mesh { Radio }
 import ./radios { Radios, Status }
 
@@ -78,7 +79,7 @@ pub fn reply_for(firmware: Firmware, status: Status) -> Reply {
 pub fn survey(job: Job, edit journal: Journal, folder: Path) -> List<Heard> {
   claim if succeeds { is_truthful(job, result) and misses_no_answer(job, result) }
   claim if succeeds { is_recorded(job, result, old journal, journal) }
-  claim before correct_journal(_, given, _, _) { is_truthful(job, given) }
+  claim before correct_journal(_, given, _, _, _) { is_truthful(job, given) }
 
   mesh = job.mesh
   var heard = List.filled(mesh.size(), Heard {})
@@ -130,7 +131,7 @@ pub fn watch(
 ) -> List<Heard> {
   claim if succeeds { is_truthful(job, result) and misses_no_answer(job, result) }
   claim if succeeds { is_recorded(job, result, old journal, journal) }
-  claim before correct_journal(_, given, _, _) { is_truthful(job, given) }
+  claim before correct_journal(_, given, _, _, _) { is_truthful(job, given) }
 
   var heard = List.filled(job.mesh.size(), Heard {})
   var away = copy radios, deadline = Clock.monotonic() + job.pace.wait
@@ -156,7 +157,8 @@ fn sleep(time: Duration) {
   if tasks.sleep(time) is not :woke { fail Interrupted {} }
 }
 
-// Asks a round of questions. Its answers are saved before the next, even if it's cut short.
+// Asks a round of questions. Its answers are saved as they come, and in full before the next, even
+// if it's cut short.
 fn ask_all(
   job: Job,
   radios: [Radio],
@@ -173,11 +175,16 @@ fn ask_all(
   }
 
   claim if succeeds { adds_only_truth(job, old heard, heard) }
-  claim before correct_journal(_, given, _, _) { adds_only_truth(job, old heard, given) }
+  claim before correct_journal(_, given, _, _, _) { adds_only_truth(job, old heard, given) }
 
   var replies = List.filled(radios.size, Reply.silent)
-  tasks.each(edit replies, max_tasks: job.pace.parallel, (at, edit reply) => {
-    reply = ask(job, radios[at], tries)
+  has_drafts = backlog.save_during(journal, folder, add => {
+    tasks.each(edit replies, max_tasks: job.pace.parallel, (at, edit reply) => {
+      reply = ask(job, radios[at], tries)
+      if order_after(reply, journal.is_settled) is some(order) {
+        add(Entry { name: job.mesh.names[radios[at]], order })
+      }
+    })
   }) catch e {
     prove every at in 0..radios.size { has_said(job, radios[at], replies[at]) }
     record_replies(job, radios, replies, edit heard, edit journal, folder)
@@ -191,7 +198,7 @@ fn ask_all(
     }
   }
 
-  record_replies(job, radios, replies, edit heard, edit journal, folder)
+  record_replies(job, radios, replies, edit heard, edit journal, folder, has_drafts)
 }
 
 fn record_replies(
@@ -201,6 +208,7 @@ fn record_replies(
   edit heard: [Heard],
   edit journal: Journal,
   folder: Path,
+  has_drafts: Bool = false,
 ) {
   for at, radio in radios {
     invariant every done in 0..at {
@@ -211,7 +219,7 @@ fn record_replies(
     heard[radio].add(replies[at])
   }
 
-  correct_journal(job, heard, edit journal, folder)
+  correct_journal(job, heard, edit journal, folder, has_drafts)
 }
 
 fn ask(job: Job, radio: Radio, tries: Int) -> Reply {
@@ -239,7 +247,22 @@ fn ask(job: Job, radio: Radio, tries: Int) -> Reply {
 
 // A radio that has answered on the old firmware awaits an order, even if it's silent again by now.
 // Until its wave's watch is over it may only be slow to go down, so its order is in doubt.
-pub fn correct_journal(job: Job, heard: [Heard], edit journal: Journal, folder: Path) {
+fn order_after(reply: Reply, is_settled: Bool) -> Order? {
+  match reply {
+    :on_new => :obeyed
+    :on_old(_, _) => if is_settled { :unsent } else { :in_doubt }
+    :silent => none
+  }
+}
+
+// Saves the journal if that changes it, or if a draft has taken its place on the disk.
+pub fn correct_journal(
+  job: Job,
+  heard: [Heard],
+  edit journal: Journal,
+  folder: Path,
+  has_drafts: Bool,
+) {
   claim before Journal.save(saved, _) {
     is_corrected(job, heard, old journal, saved) and saved.is_settled == (old journal).is_settled
   }
@@ -248,15 +271,12 @@ pub fn correct_journal(job: Job, heard: [Heard], edit journal: Journal, folder: 
 
   earlier = copy journal
   for radio, name in job.mesh.names {
-    match heard[radio].last_answer {
-      :on_new => journal.orders[name] = :obeyed
-      :on_old(_, _) if not journal.is_settled => journal.orders[name] = :in_doubt
-      :on_old(_, _) => _ = journal.orders.swap_remove(name)
-      :silent => {}
+    if order_after(heard[radio].last_answer, journal.is_settled) is some(order) {
+      journal.set(name, order)
     }
   }
 
-  if journal != earlier { tasks.uncanceled(forever, () => journal.save(folder)) }
+  if journal != earlier or has_drafts { tasks.uncanceled(forever, () => journal.save(folder)) }
 }
 
 // Whether the journal has been corrected by what was heard, and any change has been saved.

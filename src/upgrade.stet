@@ -1,6 +1,7 @@
 // The upgrade itself. Each round starts with a fresh survey, and then copies, switches or waits.
 import system
 import tasks
+import ./backlog
 import ./facts { Facts, verdict }
 import ./job { Job }
 import ./journal { Journal, Order, are_alike, is_change_saved }
@@ -50,13 +51,18 @@ pub fn upgrade(job: Job, folder: Path) -> List<Facts> {
   }
 
   // The journal is only corrected by what the radios have said, in a survey or in a wait.
-  claim before survey.correct_journal(_, heard, _, _) { survey.is_truthful(job, heard) }
+  claim before survey.correct_journal(_, heard, _, _, _) { survey.is_truthful(job, heard) }
 
   // What's reported comes from the last survey.
   claim if succeeds { last observe returned seen and identical(seen, result) }
 
   // Each of these has its own claims about what it saves.
-  claim never uses Journal.save except [orders.switch_wave, orders.settle, survey.correct_journal]
+  claim never uses Journal.save except [
+    orders.switch_wave,
+    orders.settle,
+    survey.correct_journal,
+    backlog.save_drafts,
+  ]
 
   _lock = journal.lock(folder)
   var record = journal.load(folder, job.firmware.version)
