@@ -1,7 +1,13 @@
 // Reaches the radios by running the operator's driver program, once for each call.
 import exec { any_argument }
+import semaphore
 import system
+import tasks
 import ./radios { DriverError, Radios, Status }
+
+// Starting a program holds up every task. So calls start one at a time, or a burst of thousands
+// would keep the first answers off the disk for seconds.
+pub shared port Starts = semaphore.Semaphore
 
 pub data Driver { program: Setting, image: Path }
 
@@ -32,6 +38,10 @@ const max_status_bytes = 1 << 16
 
 // Returns the output of a run that succeeded, or none if the driver didn't get through.
 fn run(command: Command, output: exec.Stdio) -> List<u8>? {
+  _ = semaphore.with_permit(Starts, () => tasks.sleep(0s)) catch tasks.CancelReason(_) {
+    return none
+  }
+
   options = exec.Start { output, error: :inherit }
   ended = exec.run(command, options, max_output_bytes: max_status_bytes) catch e {
     match e.result.status {

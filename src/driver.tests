@@ -1,8 +1,9 @@
 import exec { FakeExec, FakeStreams, Script, Scripts }
+import semaphore
 import sim
 import tasks
 
-with Exec, Scripts = FakeExec.new(), Net = FakeStreams.new()
+with Exec, Scripts = FakeExec.new(), Net = FakeStreams.new(), Starts = semaphore.Semaphore.new(1)
 
 const driver = Driver { program: "/opt/driver", image: "image.bin" }
 

@@ -2,6 +2,7 @@
 import cli
 import codec
 import io
+import semaphore
 import sha256 { Sha256 }
 import sockets
 import system
@@ -119,7 +120,8 @@ fn run_upgrade(map: cli.File, image: cli.File, options: Upgrade) -> u8 {
   }
 
   request = read_job(map, image, options)
-  seen = with Radios = Driver { program: options.driver.setting(), image: image.path() } {
+  program = Driver { program: options.driver.setting(), image: image.path() }
+  seen = with driver.Starts = semaphore.Semaphore.new(1), Radios = program {
     upgrade.upgrade(request, options.state.path())
   }
 
