@@ -1,5 +1,6 @@
 // These tests run the real main on a simulated machine.
 import exec { Script }
+import json
 import server/scenarios { CommandResult, run_command, write_file }
 
 with scenarios
@@ -165,5 +166,53 @@ test "a driver that can't be started ends the run, whichever call finds out" {
     result = run_command(upgrade_town)
     expect result.exit_code == 2 and result.stdout == ""
     expect result.stderr.ends_with("meshup: the driver couldn't start one of its commands\n")
+  })
+}
+
+// The report and the exit code when every call for one radio gets this code, and the log.
+fn run_with_failing(name: Str, code: Int, options: Str) -> (Text, Int, Text) {
+  Exec.register("/opt/driver", Script { steps: [:stdout("1.0 {image_sha256}")] })
+  for action in ["status", "copy", "switch"] {
+    Exec.register("/opt/driver", Script { code }, [action, name])
+  }
+
+  result = run_command("{upgrade_town} --tries 1 --wait 1s {options}")
+  (result.stdout, result.exit_code, result.stderr)
+}
+
+type Leaving { barn: Bool, mill: Bool, silo: Bool, hall: Bool }
+
+test "126 or 127 is like any failed call for a radio that's given up, and names any other" (
+  leaving: Leaving,
+  failing: u8,
+  order: u8,
+  is_126: Bool,
+) {
+  run_as_written()
+  set_time_limit(120s)
+  radios = [
+    ("hall", leaving.hall, leaving.hall),
+    ("barn", leaving.barn, leaving.barn or leaving.hall),
+    ("mill", leaving.mill, leaving.mill or leaving.hall),
+    ("silo", leaving.silo, leaving.silo or leaving.hall or (leaving.barn and leaving.mill)),
+  ]
+
+  options = radios.filter(radio => radio.1).map(radio => "--leave {radio.0}").join(" ")
+  (name, _, is_given_up) = radios[Int(failing) % radios.size]
+  code = if is_126 { 126 } else { 127 }
+  orders = Map.of_pairs([(copy name, journal.Order.all[Int(order) % 3])])
+  saved = json.encode(journal.Journal { version: "2.0", orders })
+  with_image(() => {
+    write_file("state/orders.json", saved)
+    (printed, exit_code, log) = run_with_failing(name, code, options)
+    expect log.lines().any(line => line.contains(name) and line.contains("{code}"))
+    if not is_given_up {
+      expect exit_code == 2 and printed == ""
+      return
+    }
+
+    write_file("state/orders.json", saved)
+    (usual_report, usual_code, _) = run_with_failing(name, 255, options)
+    expect exit_code == usual_code and exit_code != 2 and printed == usual_report
   })
 }
