@@ -9,12 +9,16 @@ import ./radios { DriverError, Radios, Status }
 // would keep the first answers off the disk for seconds.
 pub shared port Starts = semaphore.Semaphore
 
-pub data Driver { program: Setting, image: Path }
+pub data Driver {
+  program: Setting,
+  image: Path,
+  given_up: Set<Text>,  // the radios that are left behind, even those that have confirmed an order
+}
 
 pub Driver is Radios {
   fn status(self, name: Str) -> Radios.status {
     command: Command = "{@program} status {any_argument(name)}"
-    output = run(command, :default) catch error { return :broken(error) }
+    output = @run("status", name, command, :default) catch error { return :broken(error) }
     if parse_status(output else return :silent) is some(status) { return :answered(status) }
     Log.line("{name}: the driver's status isn't `VERSION` or `VERSION SHA256`")
     :silent
@@ -22,13 +26,13 @@ pub Driver is Radios {
 
   fn stage(self, name: Str) -> Radios.stage {
     command: Command = "{@program} copy {any_argument(name)} {any_argument(@image)}"
-    output = run(command, :discard) catch error { return :broken(error) }
+    output = @run("copy", name, command, :discard) catch error { return :broken(error) }
     if output is none { :unconfirmed } else { :confirmed }
   }
 
   fn switch(self, name: Str) -> Radios.switch {
     command: Command = "{@program} switch {any_argument(name)}"
-    output = run(command, :discard) catch error { return :broken(error) }
+    output = @run("switch", name, command, :discard) catch error { return :broken(error) }
     if output is none { :unconfirmed } else { :confirmed }
   }
 }
@@ -37,7 +41,10 @@ pub Driver is Radios {
 const max_status_bytes = 1 << 16
 
 // Returns the output of a run that succeeded, or none if the driver didn't get through.
-fn run(command: Command, output: exec.Stdio) -> List<u8>? {
+fn Driver.run(self, call: Str, name: Str, command: Command, output: exec.Stdio) -> List<u8>? {
+  // No exit code ends the upgrade for a radio that's given up.
+  claim if fails and @given_up.has(name) { exec.run failed _ }
+
   _ = semaphore.with_permit(Starts, () => tasks.sleep(0s)) catch tasks.CancelReason(_) {
     return none
   }
@@ -52,9 +59,14 @@ fn run(command: Command, output: exec.Stdio) -> List<u8>? {
     }
   }
 
-  // These are a shell's codes for a command that it couldn't start.
-  if ended.status is :exited(126 | 127) {
-    fail DriverError { message: "the driver couldn't start one of its commands" }
+  // These are a shell's codes for a command that it couldn't start, here or on the radio.
+  if ended.status is :exited(code) and code is 126 | 127 {
+    problem = "the driver's {call} call for {name} exited with {code}"
+    if not @given_up.has(name) {
+      fail DriverError { message: "{problem}; mend the driver, or add --leave {name}" }
+    }
+
+    Log.line("{system.unquoted_line(problem)}; going on, since it's left behind")
   }
 
   copy ended.output_if_ok()

@@ -5,7 +5,7 @@ import tasks
 
 with Exec, Scripts = FakeExec.new(), Net = FakeStreams.new(), Starts = semaphore.Semaphore.new(1)
 
-const driver = Driver { program: "/opt/driver", image: "image.bin" }
+const driver = Driver { program: "/opt/driver", image: "image.bin", given_up: Set.of(["mill"]) }
 
 fn status_with(script: Script) -> Radios.status {
   Exec.register("/opt/driver", script)
@@ -45,4 +45,18 @@ test "a driver that hangs is stopped" {
 
 test "a driver that can't run isn't taken for a silent radio" {
   expect status_with(each(Script { runnable: false }, Script { code: 127 })) is :broken(_)
+}
+
+test "126 or 127 is a failed call for a radio that's given up, whichever call it is" {
+  Exec.register("/opt/driver", Script { code: each(126, 127), steps: [:stdout("2.0\n")] })
+  with Radios = driver {
+    expect Radios.status("mill") is :silent
+    expect Radios.stage("mill") is :unconfirmed
+    expect Radios.switch("mill") is :unconfirmed
+  }
+}
+
+test "a driver that can't be started is broken, even for a radio that's given up" {
+  Exec.register("/opt/driver", Script { runnable: false })
+  with Radios = driver { expect Radios.status("mill") is :broken(_) }
 }

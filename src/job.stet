@@ -20,6 +20,10 @@ pub fn Pace.pause(self) -> Duration { @wait / 60 }
 
 pub data Job { mesh: Mesh, firmware: Firmware, pace: Pace, is_left: List<Bool> }
 
+pub fn Job.left_names(self) -> Set<Text> {
+  Set.of(@mesh.select(radio => @is_left[radio]).map(radio => @mesh.names[radio]))
+}
+
 // To leave a radio on the old firmware is also to leave those that have no route without it, since
 // they could never be reached on the new one.
 pub fn left_behind(mesh: Mesh, given_up: [Radio]) -> List<Bool> {

@@ -120,7 +120,12 @@ fn run_upgrade(map: cli.File, image: cli.File, options: Upgrade) -> u8 {
   }
 
   request = read_job(map, image, options)
-  program = Driver { program: options.driver.setting(), image: image.path() }
+  program = Driver {
+    program: options.driver.setting(),
+    image: image.path(),
+    given_up: request.left_names(),
+  }
+
   seen = with driver.Starts = semaphore.Semaphore.new(1), Radios = program {
     upgrade.upgrade(request, options.state.path())
   }

@@ -157,15 +157,17 @@ test "a radio isn't asked anything for --notice after its order" {
   })
 }
 
-test "a driver that can't be started ends the run, whichever call finds out" {
+test "126 or 127 ends the run, and the message names the radio, the call and the code" {
   run_as_written()
   with_image(() => {
     (action, status) = each(("status", "1.0"), ("copy", "1.0"), ("switch", "1.0 {image_sha256}"))
     Exec.register("/opt/driver", Script { steps: [:stdout(status)] })
-    Exec.register("/opt/driver", Script { code: each(126, 127) }, [action])
+    code = each(126, 127)
+    Exec.register("/opt/driver", Script { code }, [action, "silo"])
     result = run_command(upgrade_town)
     expect result.exit_code == 2 and result.stdout == ""
-    expect result.stderr.ends_with("meshup: the driver couldn't start one of its commands\n")
+    problem = "the driver's {action} call for silo exited with {code}"
+    expect result.stderr.ends_with("meshup: {problem}; mend the driver, or add --leave silo\n")
   })
 }
 
