@@ -108,6 +108,24 @@ test "a watch lasts as long as radios keep coming back"
   expect 200_000 <= Sim.now() < 205_000
 }
 
+test "after a wave, a watch is quiet for the shorter of --notice and --wait, and lasts for --wait"
+    with Radios = FakeMesh.new(chain) {
+  sim.set_max_delay(0ms)
+  (notice, wait, quiet) =
+    each((1h, 300ms, 300ms), (61s, 60s, 60s), (60s, 60s, 60s), (30s, 60s, 30s))
+  job = Job { ..job_for(chain), pace: Pace { ..fake_mesh.pace, notice, wait } }
+  var orders = Journal { version: "2.0", is_settled: false }
+  _ = tasks.all(
+    () => watch(job, [2], edit orders, ".", reply => reply is :on_new),
+    () => {
+      _ = tasks.sleep(quiet)
+      expect Radios.status never called
+    },
+  )
+
+  expect Sim.now() == wait.ms() and Radios.status.calls.is_empty() == (quiet == wait)
+}
+
 test "a canceled survey reports nothing" with Radios = FakeMesh.new(chain, [("b", :hangs)]) {
   job = Job { ..job_for(chain), pace: Pace { ..fake_mesh.pace, tries: each(1, 3) } }
   expect tasks.limit_waits(5s, () => replies_to(job)) fails Interrupted {}
