@@ -37,9 +37,17 @@ pub fn switch_wave(
 }
 
 fn give_orders(job: Job, wave: [Radio], edit journal: Journal, folder: Path) {
-  // No order is forgotten, and one only counts as obeyed if that radio has confirmed it.
+  // No order is forgotten, and one only counts as obeyed if that radio has confirmed it or it has
+  // come through the backlog.
   claim before Journal.save(saved, _) {
     follows_from(old journal, job, wave, saved) and not saved.is_settled
+  }
+
+  // The backlog only gets this wave's confirmations.
+  claim before backlog.Backlog.add(_, entry) {
+    entry.order is :obeyed
+      and has_confirmed(entry.name)
+      and any radio in wave { job.mesh.names.get(radio) == entry.name }
   }
 
   names = wave.map(radio => job.mesh.names[radio])
@@ -57,7 +65,10 @@ fn give_orders(job: Job, wave: [Radio], edit journal: Journal, folder: Path) {
 }
 
 fn send_orders(job: Job, names: [Text], edit journal: Journal, folder: Path) {
-  claim before Journal.save(saved, _) { adds_confirmations(old journal, names, saved) }
+  claim before Journal.save(saved, _) {
+    adds_confirmations(old journal, names, saved) or backlog.is_draft_of(old journal, saved)
+  }
+
   claim if succeeds { adds_confirmations(old journal, names, journal) }
 
   var answers = List<Radios.switch>()
@@ -98,11 +109,13 @@ spec fn adds_confirmations(earlier: Journal, names: [Text], later: Journal) -> B
 
 spec fn follows_from(earlier: Journal, job: Job, wave: [Radio], later: Journal) -> Bool {
   every name: Text {
-    if any radio in wave { job.mesh.names.get(radio) == name } {
-      later.order_of(name) is :in_doubt or (later.order_of(name) is :obeyed and has_confirmed(name))
-    } else {
-      later.order_of(name) == earlier.order_of(name)
-    }
+    backlog.was_handed_over(name, later.order_of(name))
+      or if any radio in wave { job.mesh.names.get(radio) == name } {
+        later.order_of(name) is :in_doubt
+          or (later.order_of(name) is :obeyed and has_confirmed(name))
+      } else {
+        later.order_of(name) == earlier.order_of(name)
+      }
   }
 }
 

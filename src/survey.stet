@@ -2,7 +2,7 @@
 import tasks
 import ./backlog { Entry }
 import ./job { Firmware, Job }
-import ./journal { Journal, Order, is_change_saved }
+import ./journal { Journal, Order, are_alike, is_change_saved }
 import ./mesh { Radio }
 import ./radios { Radios, Status }
 
@@ -59,6 +59,17 @@ spec fn adds_only_truth(job: Job, earlier: [Heard], later: [Heard]) -> Bool {
   later.size == earlier.size and every radio in 0..later.size {
     later[radio].last_answer == earlier[radio].last_answer
       or has_said(job, radio, later[radio].last_answer)
+  }
+}
+
+// Whether this radio has itself given a status that calls for this order.
+spec fn is_called_for(job: Job, is_settled: Bool, entry: Entry) -> Bool {
+  any Radios.status(name) returned :answered(status) {
+    name == entry.name and match entry.order {
+      :obeyed => status.version == job.firmware.version
+      :in_doubt => status.version != job.firmware.version and not is_settled
+      :unsent => status.version != job.firmware.version and is_settled
+    }
   }
 }
 
@@ -177,14 +188,13 @@ fn ask_all(
   claim if succeeds { adds_only_truth(job, old heard, heard) }
   claim before correct_journal(_, given, _, _, _) { adds_only_truth(job, old heard, given) }
 
+  // A draft is made from the same corrections.
+  claim before backlog.Backlog.add(_, entry) { is_called_for(job, (old journal).is_settled, entry) }
+  claim before backlog.save_during(base, _, _) { identical(base, old journal) }
+
   var replies = List.filled(radios.size, Reply.silent)
   has_drafts = backlog.save_during(journal, folder, add => {
-    tasks.each(edit replies, max_tasks: job.pace.parallel, (at, edit reply) => {
-      reply = ask(job, radios[at], tries)
-      if order_after(reply, journal.is_settled) is some(order) {
-        add(Entry { name: job.mesh.names[radios[at]], order })
-      }
-    })
+    ask_each(job, radios, tries, journal.is_settled, edit replies, add)
   }) catch e {
     prove every at in 0..radios.size { has_said(job, radios[at], replies[at]) }
     record_replies(job, radios, replies, edit heard, edit journal, folder)
@@ -192,13 +202,35 @@ fn ask_all(
   }
 
   prove every at in 0..radios.size { has_said(job, radios[at], replies[at]) }
-  prove every Radios.status(name) returned answer {
-    answer is not :answered(_) or any at in 0..radios.size {
-      job.mesh.names.get(radios[at]) == name and replies[at] is not :silent
+  record_replies(job, radios, replies, edit heard, edit journal, folder, has_drafts)
+}
+
+// Asks the radios in parallel, and passes on what each answer means for the journal as it comes.
+fn ask_each(
+  job: Job,
+  radios: [Radio],
+  tries: Int,
+  is_settled: Bool,
+  edit replies: [Reply],
+  add: concurrent fn(take Entry),
+) {
+  require replies.size == radios.size and every reply in replies { reply is :silent }
+  claim replies.size == radios.size
+    and every at in 0..radios.size { has_said(job, radios[at], replies[at]) }
+  claim if succeeds {
+    every Radios.status(name) returned answer {
+      answer is not :answered(_) or any at in 0..radios.size {
+        job.mesh.names.get(radios[at]) == name and replies[at] is not :silent
+      }
     }
   }
 
-  record_replies(job, radios, replies, edit heard, edit journal, folder, has_drafts)
+  tasks.each(edit replies, max_tasks: job.pace.parallel, (at, edit reply) => {
+    reply = ask(job, radios[at], tries)
+    if order_after(reply, is_settled) is some(order) {
+      add(Entry { name: job.mesh.names[radios[at]], order })
+    }
+  })
 }
 
 fn record_replies(
@@ -268,6 +300,9 @@ pub fn correct_journal(
   }
 
   claim if succeeds { is_recorded(job, heard, old journal, journal) }
+  claim if succeeds and has_drafts {
+    last Journal.save(saved, _) returned _ and are_alike(saved, journal)
+  }
 
   earlier = copy journal
   for radio, name in job.mesh.names {

@@ -61,8 +61,11 @@ pub fn upgrade(job: Job, folder: Path) -> List<Facts> {
     orders.switch_wave,
     orders.settle,
     survey.correct_journal,
-    backlog.save_drafts,
+    backlog.save_during,
   ]
+
+  // So do these, about what goes in a draft.
+  claim never uses backlog.save_during except [orders.give_orders, survey.ask_all]
 
   _lock = journal.lock(folder)
   var record = journal.load(folder, job.firmware.version)
