@@ -126,6 +126,29 @@ test "after a wave, a watch is quiet for the shorter of --notice and --wait, and
   expect Sim.now() == wait.ms() and Radios.status.calls.is_empty() == (quiet == wait)
 }
 
+test "each kind of answer is on the disk within a second, while another question hangs"
+    with Radios = FakeMesh.new(chain, [("b", :hangs)]) {
+  (is_new, is_settled, earlier, later) = each(
+    (true, true, Order.unsent, Order.obeyed),
+    (true, false, Order.in_doubt, Order.obeyed),
+    (false, true, Order.obeyed, Order.unsent),
+    (false, true, Order.in_doubt, Order.unsent),
+    (false, false, Order.obeyed, Order.in_doubt),
+  )
+
+  Radios.radios[0].is_new = is_new
+  var orders = Journal { version: "2.0", orders: Map.of_pairs([("a", earlier)]), is_settled }
+  orders.save(".")
+  _ = tasks.all(
+    () => survey(job_for(chain), edit orders, "."),
+    () => {
+      _ = tasks.sleep(1s)
+      saved = journal.load(".", "2.0")
+      expect saved.order_of("a") == later and saved.is_settled == is_settled
+    },
+  )
+}
+
 test "a canceled survey reports nothing" with Radios = FakeMesh.new(chain, [("b", :hangs)]) {
   job = Job { ..job_for(chain), pace: Pace { ..fake_mesh.pace, tries: each(1, 3) } }
   expect tasks.limit_waits(5s, () => replies_to(job)) fails Interrupted {}
