@@ -408,15 +408,16 @@ shared port Words = LastWords { add, all }
 
 const told = tasks.Notify.new()
 
-// Passes each call on, holds its answer up for that radio's lag, and notes what the worker gets.
+// Passes each call on, holds it up for that radio's lag, and notes what the worker gets.
 data Witness { lags: Map<Text, Duration> }
 
 Witness is Radios {
   forward stage
 
   fn status(self, name: Str) -> Radios.status {
-    answer = Radios.status(name)
+    // The lag comes first, since the fake takes any status that it gives to have been heard.
     if tasks.sleep(@lags[name]) is not :woke { return :silent }
+    answer = Radios.status(name)
     if answer is :answered(status) { Words.add(name, status.version == "2.0") }
     answer
   }
