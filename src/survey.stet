@@ -192,16 +192,14 @@ fn ask_all(
   claim before backlog.Backlog.add(_, entry) { is_called_for(job, (old journal).is_settled, entry) }
   claim before backlog.save_during(base, _, _) { identical(base, old journal) }
 
-  var replies = List.filled(radios.size, Reply.silent)
+  var replies = List<Reply>()
   has_drafts = backlog.save_during(journal, folder, add => {
     ask_each(job, radios, tries, journal.is_settled, edit replies, add)
   }) catch e {
-    prove every at in 0..radios.size { has_said(job, radios[at], replies[at]) }
     record_replies(job, radios, replies, edit heard, edit journal, folder)
     fail e
   }
 
-  prove every at in 0..radios.size { has_said(job, radios[at], replies[at]) }
   record_replies(job, radios, replies, edit heard, edit journal, folder, has_drafts)
 }
 
@@ -211,10 +209,9 @@ fn ask_each(
   radios: [Radio],
   tries: Int,
   is_settled: Bool,
-  edit replies: [Reply],
+  edit replies: List<Reply>,
   add: concurrent fn(take Entry),
 ) {
-  require replies.size == radios.size and every reply in replies { reply is :silent }
   claim replies.size == radios.size
     and every at in 0..radios.size { has_said(job, radios[at], replies[at]) }
   claim if succeeds {
@@ -225,6 +222,7 @@ fn ask_each(
     }
   }
 
+  replies = List.filled(radios.size, Reply.silent)
   tasks.each(edit replies, max_tasks: job.pace.parallel, (at, edit reply) => {
     reply = ask(job, radios[at], tries)
     if order_after(reply, is_settled) is some(order) {
