@@ -56,7 +56,8 @@ test "a mesh whose gateway is down exits with 1" {
 test "a mistake is refused before any radio is contacted" {
   set_time_limit(120s)
   with_image(() => {
-    Exec.register("/opt/driver", Script {})
+    // If a damaged copy of these commands is accepted, it finds nothing to wait for.
+    Exec.register("/opt/driver", Script { steps: [:stdout("2.0\n")] })
     expect run_command("{upgrade_town} --leave shed")
       == refusal("--leave names shed, which isn't on the map")
     for option in ["--parallel 0", "--tries 0", "--wait 0s", "--timeout 0s"] {
