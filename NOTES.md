@@ -14,6 +14,9 @@ None.
 7. A worker that dies forgets no confirmation or fall-back that it heard more than a second before,
    as long as the disk keeps up.
 8. A driver's 126 or 127 for a radio that's left behind never ends the run.
+9. No radio outside a trial is told to switch until the trial has passed, however runs are stopped
+   and restarted.
+10. A trial never takes the last known route from a radio that awaits its order.
 
 ## Other rules
 - A silent radio that hasn't confirmed an order still awaits it. So it keeps its relays on the old
@@ -57,3 +60,26 @@ None.
   code.
 - A status that can't be read is logged, and counts as no answer.
 - A driver may leave processes running. If one keeps a status call's output open, that's no answer.
+
+### Trials
+- A trial is a set of names. It's refused, with every radio at fault named, if one of them isn't on
+  the map, is given up by `--leave` or has no route over the trial alone, or if another radio that
+  isn't left behind has no route without the trial and those left behind.
+- Those checks apply to a recorded trial too, but not while the state folder has a radio as switched
+  or in doubt, nor once the trial has passed for good. A run that's refused records nothing.
+- A trial's radios switch first, the farthest first by their shortest routes over each other on the
+  map. One that another radio can't do without is kept, whether or not that radio is in the trial.
+- A trial radio isn't switched while it has no route to come back by before the rest are switched.
+- The soak starts once a survey has every trial radio on the new version, and the copies are done.
+  It asks them every sixtieth of `--wait` or of `--soak`, whichever is shorter, and ends early with
+  the first round in which one answers on the old firmware or misses `--tries` questions in a row.
+- From the soak until the first order outside the trial, every survey has to find all of the trial
+  on the new version. If one doesn't, or the soak failed, the run reports at once. Nothing more is
+  copied or ordered, even in the trial.
+- A trial radio that's left behind, or has been taken off the map, still has to answer.
+- A trial passes for good in the same save as the first order outside it. A radio outside it that's
+  only found on the new version doesn't do that. From then on the report says `Trial passed`,
+  whatever the trial's radios do.
+- While the folder has a radio as switched or in doubt, a trial can't be added or changed, nor can
+  its image. Otherwise another set or image replaces the recorded one, and has to pass for itself.
+- `--trial-only` still copies the firmware everywhere. Without a trial, `--soak` does nothing.
