@@ -153,3 +153,17 @@ test "a canceled survey reports nothing" with Radios = FakeMesh.new(chain, [("b"
   job = Job { ..job_for(chain), pace: Pace { ..fake_mesh.pace, tries: each(1, 3) } }
   expect tasks.limit_waits(5s, () => replies_to(job)) fails Interrupted {}
 }
+
+test "a cancel doesn't stop the save that ends a round, which has a fall-back from 50 ms before"
+    with Radios = FakeMesh.new(chain, [("b", :hangs)]) {
+  sim.set_max_delay(0ms)
+  var orders = Journal { version: "2.0", orders: Map.of_pairs([("a", Order.obeyed)]) }
+  orders.save(".")
+
+  // That's too soon for a draft, so only the round's own save can keep a's answer.
+  expect tasks.cancel_when(
+    () => survey(job_for(chain), edit orders, "."),
+    () => _ = tasks.sleep(50ms),
+  ) fails Interrupted {}
+  expect journal.load(".", "2.0").order_of("a") is :unsent
+}
