@@ -93,6 +93,53 @@ pub fn next_wave(mesh: Mesh, standings: [Standing]) -> List<Radio> {
   wave
 }
 
+// The next wave of a trial. Of its radios that no other needs, those are the farthest by their
+// routes over each other, since that's how they'll come back.
+pub fn next_trial_wave(mesh: Mesh, standings: [Standing], is_in_trial: [Bool]) -> List<Radio> {
+  require standings.size == mesh.size(), is_in_trial.size == mesh.size()
+  claim strands_nobody(mesh, standings, result)
+  claim every radio in result {
+    radio < standings.size and standings[radio] is :ready and is_in_trial[radio]
+  }
+
+  claim every radio in result {
+    has_route(mesh, relays(standings, result, :with_left), radio)
+  }
+
+  // The others can't be told to switch yet. So they hold their routes, and are no way back.
+  meanwhile = List.filled_by(mesh.size(), radio => {
+    if standings[radio] is :ready and not is_in_trial[radio] { :stuck } else { standings[radio] }
+  })
+
+  if not meanwhile.has(:ready) { return [] }
+  preferred = routes_by_side(mesh, meanwhile, is_in_trial)
+  usual = old_routes(mesh, meanwhile)
+  tree = List.filled_by(mesh.size(), radio => preferred[radio] else usual[radio])
+  if not off_map(meanwhile, tree).is_empty() { return [] }
+
+  is_needed = needed_relays(mesh, meanwhile, tree)
+  returns = routes.shortest(mesh, is_in_trial)
+  free = free_radios(mesh, meanwhile, tree, is_needed).filter(radio => returns[radio] is not none)
+  farthest_of(returns, free)
+}
+
+// The routes whose relays are all in the trial or all out of it. Only the trial's own radios get
+// the first kind, which they prefer.
+fn routes_by_side(mesh: Mesh, standings: [Standing], is_in_trial: [Bool]) -> List<Route?> {
+  require standings.size == mesh.size(), is_in_trial.size == mesh.size()
+  claim is_tree(mesh, relays(standings, [], :answering), result)
+
+  inner_relays =
+    List.filled_by(mesh.size(), radio => standings[radio].is_relay and is_in_trial[radio])
+  outer_relays =
+    List.filled_by(mesh.size(), radio => standings[radio].is_relay and not is_in_trial[radio])
+  inside = routes.shortest(mesh, inner_relays)
+  outside = routes.shortest(mesh, outer_relays)
+  List.filled_by(mesh.size(), radio => {
+    if is_in_trial[radio] { inside[radio] else outside[radio] } else { outside[radio] }
+  })
+}
+
 // Each radio's route on the old firmware. A radio that's left behind may be about to fail, so it's
 // only a relay to those that have no other.
 pub fn old_routes(mesh: Mesh, standings: [Standing]) -> List<Route?> {
@@ -234,13 +281,16 @@ fn routes_back(mesh: Mesh, standings: [Standing], held_for: [Radio?]) -> List<Ro
   routes.shortest(mesh, will_relay)
 }
 
-// The waves of an upgrade in which nothing goes wrong.
-pub fn rehearse(mesh: Mesh) -> List<List<Radio>> {
+// The waves of an upgrade in which nothing goes wrong, beginning with any trial's.
+pub fn rehearse(mesh: Mesh, trial: [Radio] = []) -> List<List<Radio>> {
   claim if routes.is_connected(mesh) {
     every radio in 0..mesh.size() {
       any wave in result { wave.has(radio) }
     }
   }
+
+  var is_in_trial = List.filled(mesh.size(), false)
+  for radio in trial { is_in_trial[radio] = true }
 
   var standings = List.filled(mesh.size(), Standing.ready), waves = List<List<Radio>>()
   loop {
@@ -248,7 +298,8 @@ pub fn rehearse(mesh: Mesh) -> List<List<Radio>> {
       standings[radio] is :ready or any done in waves { done.has(radio) }
     }
 
-    wave = next_wave(mesh, standings)
+    var wave = next_trial_wave(mesh, standings, is_in_trial)
+    if wave.is_empty() { wave = next_wave(mesh, standings) }
     if wave.is_empty() { return waves }
     spec earlier = standings
     for at, radio in wave {

@@ -93,10 +93,11 @@ fn reachable(town: Mesh, can_relay: fn(Radio) -> Bool) -> List<Bool> {
 }
 
 // Each radio's distance from a gateway, by the same kind of model.
-fn distances(town: Mesh) -> List<Int> {
+fn distances(town: Mesh, can_relay: fn(Radio) -> Bool) -> List<Int> {
   var hops = town.is_gateway.map(is_gateway => if is_gateway { 0 } else { Int(town.size()) })
   for _ in 0..town.size() {
     for relay, linked in town.neighbors {
+      if not can_relay(relay) { continue }
       for radio in linked { hops[radio] = min(hops[radio], hops[relay] + 1) }
     }
   }
@@ -171,9 +172,102 @@ test "a plan has one wave for each distance from the gateways, the farthest firs
   gateway_bits = each(1, 3, 20)
   for link_bits in 0..1024 {
     town = small_mesh(5, link_bits, gateway_bits) else continue
-    hops = distances(town)
+    hops = distances(town, _ => true)
     rings =
       List.filled_by((hops.max() else 0) + 1, ring => town.select(radio => hops[radio] == ring))
     expect rehearse(town) == rings.reversed()
   }
+}
+
+// The standings are those of the radios a, b, c and so on, and `trial` has a letter for each of
+// its.
+fn trial_wave_of(map: Str, trial: Str, standings: [Standing]) -> Text {
+  town = mesh.parse(map)
+  town.name_list(next_trial_wave(town, standings, town.names.map(name => trial.contains(name))))
+}
+
+// The trial is d, e and f. Each of c and f has a shorter route over the other side.
+//   a - b - c
+//   |       |
+//   f - e - d
+const two_sides = "gateway a\nlink a b\nlink b c\nlink c d\ngateway d\nlink d e\nlink e f\nlink f a"
+
+fn wave_on_two_sides(standings: [Standing]) -> Text { trial_wave_of(two_sides, "def", standings) }
+
+test "a trial goes by its routes over itself, and leaves the others their longer ones" {
+  expect wave_on_two_sides([:ready, :ready, :ready, :ready, :ready, :ready]) == "f"
+  expect wave_on_two_sides([:ready, :ready, :ready, :ready, :ready, :excused]) == "e"
+  expect wave_on_two_sides([:ready, :ready, :ready, :ready, :excused, :excused]) == "d"
+  expect wave_on_two_sides([:ready, :ready, :ready, :upgraded, :upgraded, :upgraded]) == ""
+}
+
+test "a trial keeps that order if its gateway is already upgraded" {
+  map = "gateway a\nlink a d\nlink d c\ngateway b\nlink b c\nlink a e\nlink e d\nlink e c"
+  expect trial_wave_of(map, "bcd", [:ready, :upgraded, :ready, :ready, :ready]) == "d"
+}
+
+test "a trial radio stays once it's the last route to another, and so do those behind it" {
+  lost_relay = each(Standing.silent, :left, :excused, :upgraded)
+  expect wave_on_two_sides([:ready, lost_relay, :ready, :ready, :excused, :excused]) == ""
+  expect wave_on_two_sides([:ready, lost_relay, :ready, :ready, :ready, :ready]) == ""
+}
+
+test "a silent radio keeps its neighbors in a trial, whichever side it's on" {
+  expect wave_on_two_sides([:ready, :ready, :silent, :ready, :excused, :excused]) == ""
+  expect wave_on_two_sides([:ready, :ready, :ready, :ready, :ready, :silent]) == ""
+}
+
+test "a radio that holds things up away from a trial doesn't stop it" {
+  expect wave_on_two_sides([:ready, :ready, :stuck, :ready, :ready, :excused]) == "e"
+}
+
+test "a trial radio that's the last route to another goes after it, although it's farther" {
+  expect wave_on_two_sides([:ready, :ready, :ready, :upgraded, :ready, :ready]) == "e"
+}
+
+test "a trial radio with no route over the trial isn't switched" {
+  expect trial_wave_of("gateway a\nlink a b", "b", [:upgraded, :ready]) == ""
+  expect trial_wave_of("gateway a\nlink a b", "b", [:ready, :ready]) == ""
+}
+
+// One side's radios by their distances over each other, the farthest first, if each has a route.
+fn rings_of(town: Mesh, is_on_side: fn(Radio) -> Bool) -> List<List<Radio>>? {
+  hops = distances(town, is_on_side)
+  if town.select(is_on_side).any(radio => hops[radio] == town.size()) { return none }
+  List
+    .filled_by(town.size(), ring => town.select(radio => is_on_side(radio) and hops[radio] == ring))
+    .filter(ring => not ring.is_empty())
+    .reversed()
+}
+
+test "a plan has a trial's rings first, and then the others' rings without it" {
+  run_as_written()
+  (gateway_bits, trial_bits) = (each(3, 7), each(1, 5, 9, 13, 25, 29, 31))
+  for link_bits in 0..1024 {
+    town = small_mesh(5, link_bits, gateway_bits) else continue
+    trial = town.select(radio => (trial_bits >> radio) % 2 == 1)
+    first = rings_of(town, radio => trial.has(radio)) else continue
+    rest = rings_of(town, radio => not trial.has(radio)) else continue
+    expect rehearse(town, trial) == first + rest
+  }
+}
+
+test "whatever the radios' standings, a trial's wave is its own and takes nobody's last route" (
+  link_bits: u16,
+  gateway_bits: u8,
+  is_in_trial: [Bool; 5],
+  is_ready: [Bool; 5],
+  others: [Standing; 5],
+) {
+  town = small_mesh(5, link_bits, gateway_bits) else return
+  if town.size() < 5 { return }
+  standings = List.filled_by(5, radio => if is_ready[radio] { :ready } else { others[radio] })
+  wave = next_trial_wave(town, standings, is_in_trial)
+  expect wave.all(radio => is_in_trial[radio] and standings[radio] is :ready)
+
+  earlier = reachable(town, radio => standings[radio].is_relay)
+  later = reachable(town, radio => standings[radio].is_relay and not wave.has(radio))
+  expect town
+    .select(radio => standings[radio].is_awaiting and earlier[radio] != later[radio])
+    .is_empty()
 }
