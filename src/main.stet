@@ -15,6 +15,7 @@ import ./orders
 import ./radios { DriverError, Radios }
 import ./report
 import ./survey
+import ./trials
 import ./upgrade
 import ./waves
 
@@ -28,12 +29,16 @@ claim never uses orders.switch_wave except [upgrade.upgrade]
 data Options { command: Command }
 
 type Command =
-  | plan(map: cli.File)  // print the order of an upgrade, without contacting any radio
+  | plan(map: cli.File, Plan)  // print the order of an upgrade, without contacting any radio
   // copy the firmware, switch the radios and report
   | upgrade(map: cli.File, image: cli.File, Upgrade)
 
 type Version = Text where driver.is_version(it), "must be one word of ASCII"
 type Span = Duration where it > 0s, "must be more than 0s"
+
+data Plan {
+  trial: List<Text>,  // switch this radio before those that aren't in the trial
+}
 
 data Upgrade {
   to: Version,               // the version that a radio reports once it's upgraded
@@ -49,6 +54,8 @@ data Upgrade {
 }
 
 Options is cli.Cli { command as "COMMAND" }
+
+Plan is cli.Cli { trial as "--trial NAME" }
 
 Upgrade is cli.Cli {
   to as "--to VERSION",
@@ -66,10 +73,18 @@ fn read_map(file: cli.File) -> Mesh {
   }
 }
 
-fn print_plan(map: cli.File) -> u8 {
+fn print_plan(map: cli.File, options: Plan) -> u8 {
   town = read_map(map)
+  trials.check(town, options.trial, List.filled(town.size(), false))
+  is_in_trial = trials.members(town, options.trial)
+  all_waves = waves.rehearse(town, town.select(radio => is_in_trial[radio]))
   var plan = ""
-  for index, wave in waves.rehearse(town) { plan += "wave {index + 1}: {town.name_list(wave)}\n" }
+  for (label, is_trial) in [("trial wave", true), ("wave", false)] {
+    for index, wave in all_waves.filter(wave => is_in_trial[wave[0]] == is_trial) {
+      plan += "{label} {index + 1}: {town.name_list(wave)}\n"
+    }
+  }
+
   io.write_stdout(plan)
   0
 }
@@ -139,7 +154,7 @@ fn complain(message: Str) -> u8 { io.report(2, "meshup: {system.unquoted_line(me
 fn run(command: Command) -> u8 {
   {
     match command {
-      :plan(map) => print_plan(map)
+      :plan(map, options) => print_plan(map, options)
       :upgrade(map, image, options) => run_upgrade(map, image, options)
     }
   } catch e {
@@ -149,6 +164,7 @@ fn run(command: Command) -> u8 {
       Problem(problem) => complain(problem.message)
       DriverError(error) => complain(error.message)
       journal.JournalError(error) => complain(error.message)
+      trials.TrialError(error) => complain(error.message)
       io.Error(error) => complain("{error}")
     }
   }

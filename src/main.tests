@@ -25,6 +25,21 @@ test "plan prints the waves, or what's wrong with the map" {
   })
 }
 
+const spare_town =
+  "gateway gw\ngateway spare\nlink gw mill\nlink mill farm\nlink spare farm\nlink spare barn\n"
+
+test "plan prints a trial's waves first, or what's wrong with the trial" {
+  with_tool(() => {
+    write_file("town", spare_town)
+    expect run_command("plan town --trial spare --trial barn") == CommandResult {
+      stdout: "trial wave 1: barn\ntrial wave 2: spare\nwave 1: farm\nwave 2: mill\nwave 3: gw\n",
+    }
+
+    expect run_command("plan town --trial spare")
+      == refusal("the trial is refused; no route without the trial: barn")
+  })
+}
+
 const upgrade_town = "upgrade town image --to 2.0 --driver /opt/driver --state state"
 
 fn with_image(scene: fn()) {

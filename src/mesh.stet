@@ -38,6 +38,10 @@ pub fn Mesh.select(self, is_wanted: fn(Radio) -> Bool) -> List<Radio> {
   radios
 }
 
+pub fn Mesh.names_where(self, is_wanted: fn(Radio) -> Bool) -> List<Text> {
+  @select(is_wanted).map(radio => @names[radio])
+}
+
 pub fn Mesh.name_list(self, radios: [Radio]) -> Text {
   radios.map(radio => @names[radio]).join(" ")
 }
