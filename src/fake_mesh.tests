@@ -12,6 +12,7 @@ pub const pace = Pace {
   copy_timeout: 10m,
   notice: 30s,
   wait: 2m,
+  soak: 10m,
 }
 
 pub fn job_for(map: Str, leave: [Str] = []) -> Job {

@@ -13,6 +13,7 @@ pub data Pace {
   copy_timeout: Duration,
   notice: Duration,  // the longest that a radio stays up after its order
   wait: Duration,    // the longest that a radio takes to come back after its order
+  soak: Duration,    // how long a trial's radios have to keep answering
 }
 
 // The pause before something is tried again.

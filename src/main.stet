@@ -51,6 +51,7 @@ data Upgrade {
   copy_timeout: Span = 15m,  // the time limit for a copy
   notice: Span = 30s,        // the longest that a radio stays up after its order
   wait: Span = 5m,           // the longest that a radio takes to come back after its order
+  soak: Span = 10m,          // how long a trial's radios have to keep answering
 }
 
 Options is cli.Cli { command as "COMMAND" }
@@ -112,6 +113,7 @@ fn read_job(map: cli.File, image: cli.File, options: Upgrade) -> Job {
       copy_timeout: options.copy_timeout,
       notice: options.notice,
       wait: options.wait,
+      soak: options.soak,
     },
     is_left: job.left_behind(town, given_up),
   }

@@ -162,6 +162,25 @@ pub fn watch(
   heard
 }
 
+// Keeps asking a trial's radios for the length of a soak. It stops as soon as any of them answer on
+// the old firmware or miss all their tries, and returns those.
+pub fn soak(job: Job, radios: [Radio], edit journal: Journal, folder: Path) -> List<Radio> {
+  claim if succeeds {
+    journal.is_settled == (old journal).is_settled and is_change_saved(old journal, journal)
+  }
+
+  claim before correct_journal(_, given, _, _, _) { is_truthful(job, given) }
+
+  var heard = List.filled(job.mesh.size(), Heard {})
+  deadline = Clock.monotonic() + job.pace.soak
+  loop {
+    sleep(min(job.pace.pause(), job.pace.soak / 60))
+    ask_all(job, radios, job.pace.tries, edit heard, edit journal, folder)
+    failed = radios.filter(radio => heard[radio].reply is not :on_new)
+    if not failed.is_empty() or Clock.monotonic() >= deadline { return failed }
+  }
+}
+
 pub fn pause(job: Job) { sleep(job.pace.pause()) }
 
 fn sleep(time: Duration) {

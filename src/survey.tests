@@ -167,3 +167,58 @@ test "a cancel doesn't stop the save that ends a round, which has a fall-back fr
   ) fails Interrupted {}
   expect journal.load(".", "2.0").order_of("a") is :unsent
 }
+
+// A radio that gives these answers in turn, and then stays on the new version: N for that version,
+// o for the old one, and - for none.
+shared type Scripted { answers: Map<Text, Text>, asked: Map<Text, Int> = Map() }
+
+Scripted is Radios {
+  fn status(edit self, name: Str) -> Radios.status {
+    answer = @answers[name].get(@asked.get(name) else 0) else 'N'
+    @asked.increment(name)
+    if answer == '-' { return :silent }
+    :answered(Status { version: if answer == 'N' { "2.0" } else { "1.0" }, staged: none })
+  }
+
+  fn stage(edit self, _name: Str) -> Radios.stage { panic("a soak only asks") }
+
+  fn switch(edit self, _name: Str) -> Radios.switch { panic("a soak only asks") }
+}
+
+// Soaks a and b with three tries, and returns those that fail.
+fn soak_failures(a: Str, b: Str, pace: Pace = fake_mesh.pace) -> Text {
+  job = Job { ..job_for(chain), pace }
+  var orders = Journal { version: "2.0" }
+  with Radios = Scripted { answers: Map.of_pairs([("a", copy a), ("b", copy b)]) } {
+    job.mesh.name_list(soak(job, [0, 1], edit orders, "."))
+  }
+}
+
+test "a soak is failed by one answer on the old firmware, or by --tries misses in a row" {
+  (a, b, failed) = each(
+    ("", "", ""),
+    ("--N--N--", "N-N--", ""),
+    ("", "NN---", "b"),
+    ("NNo", "", "a"),
+    ("N--o", "N---", "a b"),
+  )
+
+  expect soak_failures(a, b) == failed
+  expect (Sim.now() >= 600_000) == (failed == "")
+}
+
+test "a soak lasts for --soak, and keeps asking, however long --wait is" {
+  sim.set_max_delay(0ms)
+  (wait, soak_time, rounds) = each((2m, 10m, 300), (1h, 6s, 60))
+  pace = Pace { ..fake_mesh.pace, wait, soak: soak_time }
+  expect soak_failures("N".repeat(rounds) + "o", "", pace) == "" and Sim.now() == soak_time.ms()
+
+  // Misses that begin with the last round are followed up.
+  expect soak_failures("N".repeat(rounds - 1) + "---", "", pace) == "a"
+}
+
+test "a fall-back that a soak hears is saved" {
+  expect soak_failures("No", "") == "a"
+  saved = journal.load(".", "2.0")
+  expect saved.order_of("a") is :unsent and saved.order_of("b") is :obeyed
+}
