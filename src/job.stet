@@ -19,7 +19,13 @@ pub data Pace {
 // The pause before something is tried again.
 pub fn Pace.pause(self) -> Duration { @wait / 60 }
 
-pub data Job { mesh: Mesh, firmware: Firmware, pace: Pace, is_left: List<Bool> }
+pub data Job {
+  mesh: Mesh,
+  firmware: Firmware,
+  pace: Pace,
+  is_left: List<Bool>,
+  trial: List<Text> = [],  // If it's empty, the run keeps to any trial that's recorded.
+}
 
 pub fn Job.left_names(self) -> Set<Text> {
   Set.of(@mesh.select(radio => @is_left[radio]).map(radio => @mesh.names[radio]))

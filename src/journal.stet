@@ -9,6 +9,13 @@ pub type Order =
   | in_doubt
   | obeyed  // The radio confirmed it, or has been seen on the new firmware.
 
+// The radios that try an image before any other is told to switch.
+pub data Trial {
+  radios: List<Text>,  // sorted by name
+  sha256: Text,
+  has_passed: Bool = false,  // for good, since a radio outside it has been ordered
+}
+
 pub data Journal {
   version: Text,
   orders: Map<Text, Order> = Map(),
@@ -16,6 +23,7 @@ pub data Journal {
   // False from just before a wave's orders until its radios have had time to reboot. Meanwhile, one
   // that answers on the old firmware may be about to go down.
   is_settled: Bool = true,
+  trial: Trial? = none,
 }
 
 pub Journal is Json { is_saved = true }
@@ -27,6 +35,9 @@ pub fn Journal.order_of(self, name: Str) -> Order { @orders.get(name) else :unse
 pub fn Journal.set(edit self, name: Str, order: Order) {
   if order is :unsent { _ = @orders.swap_remove(name) } else { @orders[name] = order }
 }
+
+// Whether it has any radio as switched or in doubt.
+pub fn Journal.has_orders(self) -> Bool { @orders.any((_, order) => order is not :unsent) }
 
 // Keeps other workers out of the folder until it's dropped.
 pub fn lock(folder: Path) -> io.Lock {
@@ -78,5 +89,6 @@ pub spec fn is_change_saved(earlier: Journal, later: Journal) -> Bool {
 pub spec fn are_alike(a: Journal, b: Journal) -> Bool {
   a.version == b.version
     and a.is_settled == b.is_settled
+    and a.trial == b.trial
     and every name: Text { a.orders.get(name) == b.orders.get(name) }
 }

@@ -10,8 +10,16 @@ test "a new folder has no orders, and saved ones are read back" {
   journal.orders["barn"] = :in_doubt
   journal.orders["mill"] = :obeyed
   journal.is_settled = false
+  journal.trial = each(none, some(Trial { radios: ["barn"], sha256: "feed", has_passed: true }))
   journal.save("state")
   expect load("state", "2.0") == journal
+}
+
+test "a journal with no trial is read and written as it was before there were any" {
+  saved = `{"version":"2.0","orders":{"mill":"obeyed"},"is_settled":true}`
+  io.save("./orders.json", saved)
+  journal = load(".", "2.0")
+  expect journal.trial is none and json.encode(journal) == saved
 }
 
 test "another upgrade's orders aren't taken for this one's" {

@@ -1,4 +1,6 @@
 // A trial is a few radios that have to run the new firmware for a while before any other gets it.
+import ./job { Job }
+import ./journal { Journal, Trial }
 import ./mesh { Mesh }
 import ./routes
 
@@ -38,4 +40,47 @@ pub fn check(mesh: Mesh, names: [Text], is_left: [Bool]) {
   if found.is_empty() { return }
   reasons = found.map(((fault, radios)) => "{fault}: {radios.join(" ")}")
   fail TrialError { message: "the trial is refused; {reasons.join("; ")}" }
+}
+
+// The trial that a run has to keep to, given what the operator asks for and what's recorded.
+pub fn choose(job: Job, record: Journal) -> Trial? {
+  // A trial is never dropped, and can't be added or changed once a radio may have switched.
+  claim if succeeds {
+    (result is none) == (record.trial is none and job.trial.is_empty())
+  }
+
+  claim if succeeds and record.has_orders() { result == record.trial }
+
+  // A pass only counts for the radios and the image that earned it.
+  claim if succeeds and result is some(trial) {
+    trial.sha256 == job.firmware.sha256 and (not trial.has_passed or result == record.trial)
+  }
+
+  radios = if job.trial.is_empty() {
+    copy (try record.trial).radios
+  } else {
+    Set.of(job.trial).keys().sorted()
+  }
+
+  var trial = Trial { radios, sha256: job.firmware.sha256 }
+  match conflict(record.trial, trial) {
+    none => trial.has_passed = record.trial?.has_passed == true
+    some(problem) => if record.has_orders() {
+      fail TrialError { message: "{problem}, and radios may have switched already" }
+    }
+  }
+
+  if not record.has_orders() and not trial.has_passed { check(job.mesh, trial.radios, job.is_left) }
+  trial
+}
+
+// How the trial that's wanted differs from the recorded one, if it does.
+fn conflict(recorded: Trial?, wanted: Trial) -> Text? {
+  earlier = recorded else return "the state folder has no trial"
+  if earlier.radios != wanted.radios {
+    return "the state folder's trial is {earlier.radios.join(" ")}"
+  }
+
+  if earlier.sha256 != wanted.sha256 { return "the state folder's trial is of another image" }
+  none
 }
