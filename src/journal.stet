@@ -39,6 +39,9 @@ pub fn Journal.set(edit self, name: Str, order: Order) {
 // Whether it has any radio as switched or in doubt.
 pub fn Journal.has_orders(self) -> Bool { @orders.any((_, order) => order is not :unsent) }
 
+// Whether it has a trial that has yet to pass for good.
+pub fn Journal.is_on_trial(self) -> Bool { @trial is some(trial) and not trial.has_passed }
+
 // Keeps other workers out of the folder until it's dropped.
 pub fn lock(folder: Path) -> io.Lock {
   io.make_folders(folder)

@@ -45,6 +45,7 @@ data Upgrade {
   driver: cli.Setting,       // the program that talks to a radio
   state: cli.File,           // the folder that records this upgrade's orders
   leave: List<Text>,         // give up on this radio, and on those that have no route without it
+  trial: List<Text>,         // switch this radio first, and the rest only if it keeps answering
   parallel: Count = 32,      // how many radios to contact at once
   tries: Count = 3,          // how often to try a question, a copy or an order
   timeout: Span = 20s,       // the time limit for a question or an order
@@ -62,7 +63,8 @@ Upgrade is cli.Cli {
   to as "--to VERSION",
   driver as "--driver PROGRAM",
   state as "--state FOLDER",
-  leave as "--leave NAME"
+  leave as "--leave NAME",
+  trial as "--trial NAME"
 }
 
 // A reason that the command can't go on, in words for the operator.
@@ -116,24 +118,36 @@ fn read_job(map: cli.File, image: cli.File, options: Upgrade) -> Job {
       soak: options.soak,
     },
     is_left: job.left_behind(town, given_up),
+    trial: options.trial,
   }
 }
 
 fn run_upgrade(map: cli.File, image: cli.File, options: Upgrade) -> u8 {
   // It prints the report on what the upgrade last saw, and nothing else.
   claim if succeeds {
-    last upgrade.upgrade(done, _) returned seen
+    last upgrade.upgrade(done, _) returned outcome
       and last report.report(town, shown) returned text
       and identical(town, done.mesh)
-      and shown == seen
-      and io.printed() == text.bytes
+      and shown == outcome.seen
+      and io.printed()
+        == if outcome.has_trial {
+          text.bytes + report.on_trial(outcome.holdouts).bytes
+        } else {
+          text.bytes
+        }
   }
 
-  // It exits with 0 just if each radio has answered on the new version or was left behind.
+  // It exits with 0 just if any trial has passed, and each radio has answered on the new version or
+  // was left behind.
   claim if succeeds {
-    last upgrade.upgrade returned seen
+    last upgrade.upgrade returned outcome
       and result
-        == if every radio in seen { radio.reply is :on_new or radio.is_left } { 0 } else { 1 }
+        == if outcome.holdouts.is_empty()
+            and every radio in outcome.seen { radio.reply is :on_new or radio.is_left } {
+              0
+            } else {
+              1
+            }
   }
 
   request = read_job(map, image, options)
@@ -143,12 +157,14 @@ fn run_upgrade(map: cli.File, image: cli.File, options: Upgrade) -> u8 {
     given_up: request.left_names(),
   }
 
-  seen = with driver.Starts = semaphore.Semaphore.new(1), Radios = program {
+  outcome = with driver.Starts = semaphore.Semaphore.new(1), Radios = program {
     upgrade.upgrade(request, options.state.path())
   }
 
-  io.write_stdout(report.report(request.mesh, seen))
-  if facts.is_complete(seen) { 0 } else { 1 }
+  var text = report.report(request.mesh, outcome.seen)
+  if outcome.has_trial { text += report.on_trial(outcome.holdouts) }
+  io.write_stdout(text)
+  if outcome.holdouts.is_empty() and facts.is_complete(outcome.seen) { 0 } else { 1 }
 }
 
 fn complain(message: Str) -> u8 { io.report(2, "meshup: {system.unquoted_line(message)}") }

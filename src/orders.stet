@@ -57,6 +57,12 @@ fn give_orders(job: Job, wave: [Radio], edit journal: Journal, folder: Path) {
     journal.orders[name] = :in_doubt
   }
 
+  // In one save, so that no crash can leave a pass without its order, or the order without it.
+  if edit journal.trial is some(trial) {
+    in_trial = Set.of(trial.radios)
+    if names.any(name => not in_trial.has(name)) { trial.has_passed = true }
+  }
+
   journal.is_settled = false
   journal.save(folder)
 

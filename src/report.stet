@@ -20,6 +20,11 @@ pub fn report(mesh: Mesh, facts: [Facts]) -> Text {
   text + advice(mesh, roofs.visits(mesh, facts))
 }
 
+// The line that ends the report if there's a trial.
+pub fn on_trial(holdouts: [Text]) -> Text {
+  if holdouts.is_empty() { "Trial passed\n" } else { "Trial not passed: {holdouts.join(" ")}\n" }
+}
+
 spec fn are_for_each_radio(mesh: Mesh, facts: [Facts], entries: [Entry]) -> Bool {
   entries.size == mesh.size() and facts.size == mesh.size() and every radio, entry in entries {
     entry.name == mesh.names[radio] and entry.verdict == verdict(mesh, facts, radio)

@@ -1,7 +1,8 @@
 // A trial is a few radios that have to run the new firmware for a while before any other gets it.
+import ./facts { Facts }
 import ./job { Job }
 import ./journal { Journal, Trial }
-import ./mesh { Mesh }
+import ./mesh { Mesh, Radio }
 import ./routes
 
 pub data TrialError { message: Text }
@@ -42,8 +43,16 @@ pub fn check(mesh: Mesh, names: [Text], is_left: [Bool]) {
   fail TrialError { message: "the trial is refused; {reasons.join("; ")}" }
 }
 
+// Records the trial that this run keeps to, unless it's there already.
+pub fn adopt(job: Job, edit record: Journal, folder: Path) {
+  trial = choose(job, record)
+  if trial == record.trial { return }
+  record.trial = trial
+  record.save(folder)
+}
+
 // The trial that a run has to keep to, given what the operator asks for and what's recorded.
-pub fn choose(job: Job, record: Journal) -> Trial? {
+fn choose(job: Job, record: Journal) -> Trial? {
   // A trial is never dropped, and can't be added or changed once a radio may have switched.
   claim if succeeds {
     (result is none) == (record.trial is none and job.trial.is_empty())
@@ -83,4 +92,16 @@ fn conflict(recorded: Trial?, wanted: Trial) -> Text? {
 
   if earlier.sha256 != wanted.sha256 { return "the state folder's trial is of another image" }
   none
+}
+
+// The radios that keep a trial from passing: those that failed its soak, and those that a survey
+// didn't find on the new version.
+pub fn holdouts(mesh: Mesh, record: Journal, facts: [Facts], failed: [Radio]) -> List<Text> {
+  trial = record.trial else return []
+  if trial.has_passed { return [] }
+
+  has_failed = Set.of(failed)
+  cleared =
+    Set.of(mesh.names_where(radio => facts[radio].reply is :on_new and not has_failed.has(radio)))
+  trial.radios.filter(name => not cleared.has(name))
 }

@@ -9,6 +9,7 @@ import ./mesh { Radio }
 import ./orders
 import ./radios { Radios }
 import ./survey { Heard }
+import ./trials
 import ./waves { Standing }
 
 // What this run has tried on a radio. Each has a limit, so the rounds come to an end.
@@ -18,8 +19,14 @@ type Attempts {
   was_awaited: Bool = false,  // since the last wave
 }
 
-// Goes as far as it safely can, and returns the last that was seen of each radio.
-pub fn upgrade(job: Job, folder: Path) -> List<Facts> {
+pub data Outcome {
+  seen: List<Facts>,  // the last that was seen of each radio
+  has_trial: Bool,
+  holdouts: List<Text>,  // A trial has passed if there are none.
+}
+
+// Goes as far as it safely can.
+pub fn upgrade(job: Job, folder: Path) -> Outcome {
   // A wave is judged by the last survey, and by the journal that's on the disk.
   claim before orders.switch_wave(given, standings, _, record, _) {
     identical(given.mesh, job.mesh)
@@ -54,7 +61,7 @@ pub fn upgrade(job: Job, folder: Path) -> List<Facts> {
   claim before survey.correct_journal(_, heard, _, _, _) { survey.is_truthful(job, heard) }
 
   // What's reported comes from the last survey.
-  claim if succeeds { last observe returned seen and identical(seen, result) }
+  claim if succeeds { last observe returned seen and identical(seen, result.seen) }
 
   // Each of these has its own claims about what it saves.
   claim never uses Journal.save except [
@@ -62,6 +69,7 @@ pub fn upgrade(job: Job, folder: Path) -> List<Facts> {
     orders.settle,
     survey.correct_journal,
     backlog.save_during,
+    trials.adopt,
   ]
 
   // So do these, about what goes in a draft.
@@ -69,7 +77,9 @@ pub fn upgrade(job: Job, folder: Path) -> List<Facts> {
 
   _lock = journal.lock(folder)
   var record = journal.load(folder, job.firmware.version)
+  trials.adopt(job, edit record, folder)
   mesh = job.mesh
+  is_in_trial = trials.members(mesh, record.trial?.radios else [])
   if not record.is_settled {
     Log.line("waiting for the orders of an earlier run to take effect")
     ordered = mesh.select(radio => record.order_of(mesh.names[radio]) is not :unsent)
@@ -77,10 +87,16 @@ pub fn upgrade(job: Job, folder: Path) -> List<Facts> {
   }
 
   var attempts = List.filled(mesh.size(), Attempts {})
+  var has_soaked = false, failed = List<Radio>()
   loop {
     invariant record.is_settled and is_on_disk(record)
 
     facts = observe(job, attempts, edit record, folder)
+    holdouts = trials.holdouts(mesh, record, facts, failed)
+    if has_soaked and not holdouts.is_empty() {
+      return Outcome { seen: facts, has_trial: true, holdouts }
+    }
+
     lacking =
       mesh.select(radio => needs_copy(facts[radio]) and attempts[radio].copies < job.pace.tries)
     if not lacking.is_empty() {
@@ -90,8 +106,21 @@ pub fn upgrade(job: Job, folder: Path) -> List<Facts> {
       continue
     }
 
+    if record.is_on_trial() and holdouts.is_empty() and not has_soaked {
+      soaking = mesh.select(radio => is_in_trial[radio])
+      Log.line("soaking {system.unquoted_line(mesh.name_list(soaking))} for {job.pace.soak}")
+      failed = survey.soak(job, soaking, edit record, folder)
+      has_soaked = true
+      continue
+    }
+
     standings = facts.map(radio => radio.standing())
-    wave = waves.next_wave(mesh, standings)
+    wave = if holdouts.is_empty() {
+      waves.next_wave(mesh, standings)
+    } else {
+      waves.next_trial_wave(mesh, standings, is_in_trial)
+    }
+
     if not wave.is_empty() and may_switch(facts) {
       Log.line("switching {system.unquoted_line(mesh.name_list(wave))}")
       orders.switch_wave(job, standings, wave, edit record, folder)
@@ -105,7 +134,10 @@ pub fn upgrade(job: Job, folder: Path) -> List<Facts> {
 
     absent =
       mesh.select(radio => is_expected(job, facts, radio) and not attempts[radio].was_awaited)
-    if absent.is_empty() { return facts }
+    if absent.is_empty() {
+      return Outcome { seen: facts, has_trial: record.trial is not none, holdouts }
+    }
+
     Log.line("waiting for {system.unquoted_line(mesh.name_list(absent))}")
     _ = survey.watch(job, absent, edit record, folder, reply => reply is not :silent)
     for radio in absent { attempts[radio].was_awaited = true }

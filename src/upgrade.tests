@@ -23,11 +23,14 @@ table letter(kind: Verdict) -> Str {
 }
 
 // Runs an upgrade, and returns a letter for each radio's verdict.
-fn run(map: Str = town, leave: [Str] = []) -> Text {
-  job = job_for(map, leave)
+fn run(map: Str = town, leave: [Str] = []) -> Text { run_job(job_for(map, leave)) }
+
+// The letters are followed by the names of any radios that keep a trial from passing.
+fn run_job(job: Job) -> Text {
   for radio, is_left in job.is_left { Radios.radios[radio].is_left = is_left }
-  facts = upgrade(job, "state")
-  List.filled_by(facts.size, radio => letter(verdict(job.mesh, facts, radio))).join("")
+  outcome = upgrade(job, "state")
+  letters = List.filled_by(job.mesh.size(), radio => letter(verdict(job.mesh, outcome.seen, radio)))
+  ([letters.join("")] + outcome.holdouts).join(" ")
 }
 
 fn set_up(map: Str, quirks: [(Str, Quirk)]) {
@@ -159,7 +162,7 @@ test "a radio that was seen on the new firmware isn't waited for as if it had no
 test "--leave doesn't excuse a radio that has confirmed its order" {
   set_up(town, [("d", :bricks)])
   expect run() == "NNN!?"
-  seen = upgrade(job_for(town, leave: ["d"]), "state")
+  seen = upgrade(job_for(town, leave: ["d"]), "state").seen
   expect not seen.any(radio => radio.is_left) and not facts.is_complete(seen)
 }
 
@@ -203,7 +206,7 @@ test "each order has its own copies, and a radio that has had all its orders get
 test "a radio that's late from its reboot is waited for, even if it was before its order too" {
   set_up("gateway a", [("a", each(Quirk.never_confirms, :down(0, 20_000)))])
   job = Job { ..job_for("gateway a"), pace: Pace { ..fake_mesh.pace, wait: 50s } }
-  expect upgrade(job, "state")[0].reply is :on_new
+  expect upgrade(job, "state").seen[0].reply is :on_new
 }
 
 test "a radio that has switched isn't waited for until its relays have" {
@@ -495,4 +498,139 @@ test "lost calls, a failing disk and crashes strand nobody, and lose no order" {
 
   given_up = unconfirmed()
   expect run(town, given_up.map(name => name[..])) == "NNNNN"
+}
+
+// The trial is d and e. The shortest route to c is over d, and so is the only one to e.
+//   a - b - c
+//           |
+//       e - d
+const spare_town = "gateway a\nlink a b\nlink b c\nlink c d\ngateway d\nlink d e"
+
+fn trial_job(leave: [Str] = []) -> Job { Job { ..job_for(spare_town, leave), trial: ["d", "e"] } }
+
+fn run_trial(leave: [Str] = []) -> Text { run_job(trial_job(leave)) }
+
+// Starts from a run that switched the trial. Its soak takes the first 600 seconds of the next.
+fn set_up_switched_trial(quirks: [(Str, Quirk)] = []) {
+  set_up(spare_town, quirks)
+  for edit radio in Radios.radios[3..] {
+    radio.is_new = true
+    radio.is_awaiting = false
+  }
+
+  io.make_folders("state")
+  Journal {
+    version: "2.0",
+    orders: Map.of_pairs([("d", Order.obeyed), ("e", :obeyed)]),
+    trial: journal.Trial { radios: ["d", "e"], sha256: "feed" },
+  }.save("state")
+}
+
+fn is_on_trial() -> Bool { journal.load("state", "2.0").is_on_trial() }
+
+test "a trial switches first, and the rest follow once it has soaked" {
+  set_up(spare_town, [("e", each(Quirk.healthy, :garbles(2)))])
+  expect run_trial() == "NNNNN" and orders_sent() == "edcba" and not is_on_trial()
+  expect Sim.now() >= 600_000 + 3 * 120_000
+}
+
+test "an image that doesn't boot only costs the trial, in this run and the next" {
+  set_up(spare_town, ["a", "b", "c", "d", "e"].map(name => (name, Quirk.bricks)))
+  expect run_trial() == "ooo!? d e"
+  expect run(spare_town) == "ooo!? d e"
+  expect run(spare_town, leave: ["d"]) == "ooo!? d e" and orders_sent() == "ed"
+}
+
+test "a trial radio that falls back from its order gets another" {
+  set_up(spare_town, [("e", :falls_back(2))])
+  expect run_trial() == "NNNNN" and orders_sent() == "eeedcba"
+}
+
+test "a trial doesn't split a whole mesh while another radio holds things up" {
+  set_up(spare_town, [("a", :garbles(3))])
+  expect run_trial() == "ooooo d e" and orders_sent() == ""
+}
+
+test "a trial is recorded before any radio is contacted, and one that's refused isn't" {
+  set_up(spare_town, [])
+  expect run_job(Job { ..trial_job(), trial: ["d"] }) fails trials.TrialError { .. }
+  expect not is_on_trial() and Radios.status never called
+
+  Radios.status.answer_next(:broken(DriverError { message: "gone" }))
+  expect run_trial() fails DriverError { .. }
+  expect run(spare_town) == "NNNNN" and orders_sent() == "edcba"
+}
+
+test "--leave releases a trial radio's relays, but the radio still has to answer" {
+  set_up(spare_town, [("e", :never_confirms)])
+  expect run_trial() == "oooo? d e"
+  (is_bricked, letters) = each((false, "NNNNN"), (true, "oooN? e"))
+  Radios.radios[4].is_bricked = is_bricked
+  expect run_trial(leave: ["e"]) == letters
+}
+
+test "a trial radio that's been taken off the map can't pass" {
+  set_up_switched_trial()
+  expect run(spare_town.replace("\nlink d e", "")) == "oooN e" and orders_sent() == ""
+}
+
+test "a trial keeps the last route to a radio whose own relay has been lost since it began" {
+  set_up_switched_trial([("b", :down(0, for_good))])
+  Radios.radios[3] = FakeRadio { quirk: :healthy }
+  expect run_trial(each([], ["b"])) == "o!oo? d e" and orders_sent() == ""
+  expect run_trial(leave: ["b", "c"]) == "N??NN"
+}
+
+test "a radio that fails the soak fails the trial for that run, even if it's back by the end" {
+  sim.set_max_delay(0ms)
+  set_up_switched_trial([("e", :down(299_000, 305_000))])
+  expect run(spare_town) == "oooNN e" and orders_sent() == ""
+  expect run(spare_town) == "NNNNN"
+}
+
+test "a radio that falls back in the soak isn't ordered again in that run" {
+  set_up_switched_trial()
+  _ = tasks.all(
+    () => expect run(spare_town) == "oooo? d e" and orders_sent() == "",
+    () => {
+      _ = tasks.sleep(300s)
+      Radios.radios[3].is_new = false
+    },
+  )
+}
+
+test "a trial has to answer in the survey that the first wave outside it is judged on" {
+  // The soak passes, and e is lost while a is waited for.
+  set_up_switched_trial([("a", :down(500_000, 680_000)), ("e", :down(650_000, for_good))])
+  expect run(spare_town) == "oooN! e" and orders_sent() == ""
+}
+
+test "every run soaks afresh until a radio outside the trial is ordered" {
+  set_up_switched_trial([("a", :garbles(3))])
+  expect run(spare_town) == "oooNN" and is_on_trial()
+
+  Radios.radios[4].quirk = :down(Sim.now() + 300_000, for_good)
+  expect run(spare_town) == "oooN! e" and orders_sent() == ""
+}
+
+test "a radio outside the trial that's only found on the new version doesn't pass it" {
+  set_up_switched_trial([("e", :down(0, for_good))])
+  Radios.radios[2] = FakeRadio { quirk: :healthy, is_new: true, is_awaiting: false }
+  for _ in 0..2 { expect run(spare_town) == "ooNN! e" and orders_sent() == "" }
+}
+
+test "a trial that has passed for good never holds up a half-switched mesh" {
+  set_up_switched_trial()
+  run_for(660s, spare_town)
+  expect orders_sent() == "c" and not is_on_trial()
+
+  Radios.radios[4].quirk = :down(0, for_good)
+  expect run(spare_town) == "NNNN!" and orders_sent() == "cba"
+}
+
+test "a trial of every radio is still soaked" {
+  set_up("gateway a", [("a", :down(300_000, 350_000))])
+  job = Job { ..job_for("gateway a"), trial: ["a"] }
+  expect run_job(job) == "! a"
+  expect run_job(job) == "N"
 }
