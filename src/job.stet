@@ -25,6 +25,7 @@ pub data Job {
   pace: Pace,
   is_left: List<Bool>,
   trial: List<Text> = [],  // If it's empty, the run keeps to any trial that's recorded.
+  is_trial_only: Bool = false,
 }
 
 pub fn Job.left_names(self) -> Set<Text> {

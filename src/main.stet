@@ -46,6 +46,7 @@ data Upgrade {
   state: cli.File,           // the folder that records this upgrade's orders
   leave: List<Text>,         // give up on this radio, and on those that have no route without it
   trial: List<Text>,         // switch this radio first, and the rest only if it keeps answering
+  trial_only: Bool,          // stop after the trial
   parallel: Count = 32,      // how many radios to contact at once
   tries: Count = 3,          // how often to try a question, a copy or an order
   timeout: Span = 20s,       // the time limit for a question or an order
@@ -119,6 +120,7 @@ fn read_job(map: cli.File, image: cli.File, options: Upgrade) -> Job {
     },
     is_left: job.left_behind(town, given_up),
     trial: options.trial,
+    is_trial_only: options.trial_only,
   }
 }
 
@@ -137,17 +139,19 @@ fn run_upgrade(map: cli.File, image: cli.File, options: Upgrade) -> u8 {
         }
   }
 
-  // It exits with 0 just if any trial has passed, and each radio has answered on the new version or
-  // was left behind.
+  // It exits with 0 just if any trial has passed, and either that's all that was asked for, or each
+  // radio has answered on the new version or was left behind.
   claim if succeeds {
-    last upgrade.upgrade returned outcome
+    last upgrade.upgrade(done, _) returned outcome
+      and done.is_trial_only == options.trial_only
       and result
         == if outcome.holdouts.is_empty()
-            and every radio in outcome.seen { radio.reply is :on_new or radio.is_left } {
-              0
-            } else {
-              1
-            }
+            and (options.trial_only
+              or every radio in outcome.seen { radio.reply is :on_new or radio.is_left }) {
+                0
+              } else {
+                1
+              }
   }
 
   request = read_job(map, image, options)
@@ -164,7 +168,8 @@ fn run_upgrade(map: cli.File, image: cli.File, options: Upgrade) -> u8 {
   var text = report.report(request.mesh, outcome.seen)
   if outcome.has_trial { text += report.on_trial(outcome.holdouts) }
   io.write_stdout(text)
-  if outcome.holdouts.is_empty() and facts.is_complete(outcome.seen) { 0 } else { 1 }
+  is_done = options.trial_only or facts.is_complete(outcome.seen)
+  if is_done and outcome.holdouts.is_empty() { 0 } else { 1 }
 }
 
 fn complain(message: Str) -> u8 { io.report(2, "meshup: {system.unquoted_line(message)}") }

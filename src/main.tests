@@ -75,7 +75,7 @@ test "a mistake is refused before any radio is contacted" {
     Exec.register("/opt/driver", Script { steps: [:stdout("2.0\n")] })
     expect run_command("{upgrade_town} --leave shed")
       == refusal("--leave names shed, which isn't on the map")
-    for option in ["--parallel 0", "--tries 0", "--wait 0s", "--timeout 0s"] {
+    for option in ["--parallel 0", "--tries 0", "--wait 0s", "--timeout 0s", "--soak 0s"] {
       expect run_command("{upgrade_town} {option}").exit_code == 2
     }
 
@@ -232,5 +232,51 @@ test "126 or 127 is like any failed call for a radio that's given up, and names 
     write_file("state/orders.json", saved)
     (usual_report, usual_code, _) = run_with_failing(name, 255, options)
     expect exit_code == usual_code and exit_code != 2 and printed == usual_report
+  })
+}
+
+test "the report ends with the trial's line, and a trial that hasn't passed exits with 1" {
+  run_as_written()
+  with_image(() => {
+    write_file("town", spare_town)
+    Exec.register("/opt/driver", Script { steps: [:stdout("2.0")] })
+    upgrade_trial = "{upgrade_town} --wait 1s --soak 1s"
+    expect run_command("{upgrade_trial} --trial spare --trial barn").exit_code == 0
+
+    (silent, options, exit_code, line) = each(
+      ("mill", "", 1, "Trial passed"),
+      ("mill", "--trial-only", 0, "Trial passed"),
+      ("barn", "--trial-only", 1, "Trial not passed: barn"),
+      ("barn", "--leave barn", 1, "Trial not passed: barn"),
+    )
+
+    set_status(silent, none)
+    result = run_command("{upgrade_trial} {options}")
+    expect result.exit_code == exit_code and result.stdout.ends_with("\n{line}\n")
+  })
+}
+
+test "a trial radio that's left behind before its order is confirmed still makes the exit code 1" {
+  run_as_written()
+  with_image(() => {
+    write_file("town", spare_town)
+    trial = journal.Trial { radios: ["barn", "spare"], sha256: image_sha256 }
+    orders: Map<Text, journal.Order> = Map.of_pairs([("barn", :in_doubt)])
+    write_file("state/orders.json", json.encode(journal.Journal { version: "2.0", orders, trial }))
+    Exec.register("/opt/driver", Script { steps: [:stdout("2.0")] })
+    set_status("barn", none)
+    result = run_command("{upgrade_town} --wait 1s --leave barn")
+    expect result.exit_code == 1 and result.stdout.ends_with("Trial not passed: barn\n")
+  })
+}
+
+test "a soak takes ten minutes by default" {
+  run_as_written()
+  with_image(() => {
+    write_file("town", "gateway hall")
+    Exec.register("/opt/driver", Script { steps: [:stdout("2.0")] })
+    start = Clock.monotonic()
+    expect run_command("{upgrade_town} --trial hall").exit_code == 0
+    expect 10m <= Clock.monotonic() - start < 10m + 10s
   })
 }

@@ -46,6 +46,13 @@ pub fn check(mesh: Mesh, names: [Text], is_left: [Bool]) {
 // Records the trial that this run keeps to, unless it's there already.
 pub fn adopt(job: Job, edit record: Journal, folder: Path) {
   trial = choose(job, record)
+  if job.is_trial_only {
+    wanted = trial else fail TrialError { message: "--trial-only needs a trial" }
+    if wanted.has_passed {
+      fail TrialError { message: "--trial-only is too late, since the trial has passed for good" }
+    }
+  }
+
   if trial == record.trial { return }
   record.trial = trial
   record.save(folder)

@@ -93,7 +93,7 @@ pub fn upgrade(job: Job, folder: Path) -> Outcome {
 
     facts = observe(job, attempts, edit record, folder)
     holdouts = trials.holdouts(mesh, record, facts, failed)
-    if has_soaked and not holdouts.is_empty() {
+    if has_soaked and (job.is_trial_only or not holdouts.is_empty()) {
       return Outcome { seen: facts, has_trial: true, holdouts }
     }
 

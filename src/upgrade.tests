@@ -634,3 +634,18 @@ test "a trial of every radio is still soaked" {
   expect run_job(job) == "! a"
   expect run_job(job) == "N"
 }
+
+test "--trial-only stops after the soak, and is refused without a trial or after its pass" {
+  set_up(spare_town, [])
+  trial_only = Job { ..job_for(spare_town), is_trial_only: true }
+  expect run_job(trial_only) fails trials.TrialError { message: "--trial-only needs a trial" }
+
+  expect run_job(Job { ..trial_only, trial: ["d", "e"] }) == "oooNN" and Sim.now() >= 600_000
+  expect run_job(trial_only) == "oooNN" and Sim.now() >= 1_200_000
+  expect orders_sent() == "ed" and Radios.stage.calls.size == 5 and is_on_trial()
+
+  expect run(spare_town) == "NNNNN"
+  expect run_job(trial_only) fails trials.TrialError {
+    message: "--trial-only is too late, since the trial has passed for good",
+  }
+}
