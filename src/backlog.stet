@@ -79,9 +79,12 @@ pub spec fn was_handed_over(name: Str, order: Order) -> Bool {
 }
 
 pub spec fn is_draft_of(journal: Journal, draft: Journal) -> Bool {
-  draft.version == journal.version and draft.is_settled == journal.is_settled and every name: Text {
-    draft.order_of(name) == journal.order_of(name) or was_handed_over(name, draft.order_of(name))
-  }
+  draft.version == journal.version
+    and draft.is_settled == journal.is_settled
+    and draft.trial == journal.trial
+    and every name: Text {
+      draft.order_of(name) == journal.order_of(name) or was_handed_over(name, draft.order_of(name))
+    }
 }
 
 fn save_drafts(journal: Journal, folder: Path) -> Bool {

@@ -81,7 +81,7 @@ fn print_plan(map: cli.File, options: Plan) -> u8 {
   town = read_map(map)
   trials.check(town, options.trial, List.filled(town.size(), false))
   is_in_trial = trials.members(town, options.trial)
-  all_waves = waves.rehearse(town, town.select(radio => is_in_trial[radio]))
+  all_waves = waves.rehearse(town, trials.radios_of(town, is_in_trial))
   var plan = ""
   for (label, is_trial) in [("trial wave", true), ("wave", false)] {
     for index, wave in all_waves.filter(wave => is_in_trial[wave[0]] == is_trial) {
@@ -101,6 +101,10 @@ fn digest_of(image: Path) -> Text {
 }
 
 fn read_job(map: cli.File, image: cli.File, options: Upgrade) -> Job {
+  claim if succeeds {
+    result.trial == options.trial and result.is_trial_only == options.trial_only
+  }
+
   town = read_map(map)
   given_up = options.leave.map(name => {
     town.find(name) else fail Problem { message: "--leave names {name}, which isn't on the map" }

@@ -39,7 +39,18 @@ pub fn Mesh.select(self, is_wanted: fn(Radio) -> Bool) -> List<Radio> {
 }
 
 pub fn Mesh.names_where(self, is_wanted: fn(Radio) -> Bool) -> List<Text> {
-  @select(is_wanted).map(radio => @names[radio])
+  var names = List<Text>()
+  for radio, name in @names {
+    invariant every other: Text {
+      names.has(other) == any done in 0..radio { @names[done] == other and is_wanted(done) }
+    }
+
+    invariant names.is_empty() == every done in 0..radio { not is_wanted(done) }
+
+    if is_wanted(radio) { names.push(name) }
+  }
+
+  names
 }
 
 pub fn Mesh.name_list(self, radios: [Radio]) -> Text {

@@ -2,7 +2,7 @@
 import tasks
 import ./backlog { Entry }
 import ./job { Job }
-import ./journal { Journal, was_saved }
+import ./journal { Journal, Trial, was_saved }
 import ./mesh { Radio }
 import ./radios { Radios }
 import ./survey
@@ -29,11 +29,35 @@ pub fn switch_wave(
     }
   }
 
+  // The trial stays as it is, except that it passes for good with an order outside it.
+  claim before Journal.save(saved, _) {
+    is_trial_after(job, wave, (old journal).trial, saved.trial)
+  }
+
+  claim if succeeds {
+    is_trial_after(job, wave, (old journal).trial, journal.trial)
+  }
+
   claim never uses Journal.save except [give_orders, settle]
   claim if succeeds { journal.is_settled and was_saved(journal) }
 
   give_orders(job, wave, edit journal, folder)
   settle(job, wave, edit journal, folder)
+}
+
+pub spec fn is_trial_after(job: Job, wave: [Radio], earlier: Trial?, later: Trial?) -> Bool {
+  trial = earlier else return later is none
+  later is some(next)
+    and next.radios == trial.radios
+    and next.sha256 == trial.sha256
+    and next.has_passed == (trial.has_passed or goes_beyond(job, trial, wave))
+}
+
+// Whether a wave has a radio that's outside the trial.
+pub spec fn goes_beyond(job: Job, trial: Trial, wave: [Radio]) -> Bool {
+  any radio in wave {
+    job.mesh.names.get(radio) is some(name) and not trial.radios.has(name)
+  }
 }
 
 fn give_orders(job: Job, wave: [Radio], edit journal: Journal, folder: Path) {
@@ -137,6 +161,7 @@ pub fn settle(job: Job, radios: [Radio], edit journal: Journal, folder: Path) {
     }
   }
 
+  claim before Journal.save(saved, _) { saved.trial == (old journal).trial }
   claim if succeeds { journal.is_settled and was_saved(journal) }
 
   _ = survey.watch(job, radios, edit journal, folder, reply => reply is :on_new)

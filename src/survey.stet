@@ -166,7 +166,14 @@ pub fn watch(
 // the old firmware or miss all their tries, and returns those.
 pub fn soak(job: Job, radios: [Radio], edit journal: Journal, folder: Path) -> List<Radio> {
   claim if succeeds {
-    journal.is_settled == (old journal).is_settled and is_change_saved(old journal, journal)
+    journal.is_settled == (old journal).is_settled
+      and journal.trial == (old journal).trial
+      and is_change_saved(old journal, journal)
+  }
+
+  // Each radio that isn't returned has answered on the new version during the soak.
+  claim if succeeds {
+    every radio in radios { result.has(radio) or has_said(job, radio, :on_new) }
   }
 
   claim before correct_journal(_, given, _, _, _) { is_truthful(job, given) }
@@ -313,7 +320,9 @@ pub fn correct_journal(
   has_drafts: Bool,
 ) {
   claim before Journal.save(saved, _) {
-    is_corrected(job, heard, old journal, saved) and saved.is_settled == (old journal).is_settled
+    is_corrected(job, heard, old journal, saved)
+      and saved.is_settled == (old journal).is_settled
+      and saved.trial == (old journal).trial
   }
 
   claim if succeeds { is_recorded(job, heard, old journal, journal) }
@@ -335,6 +344,7 @@ pub fn correct_journal(
 pub spec fn is_recorded(job: Job, heard: [Heard], earlier: Journal, later: Journal) -> Bool {
   is_corrected(job, heard, earlier, later)
     and later.is_settled == earlier.is_settled
+    and later.trial == earlier.trial
     and is_change_saved(earlier, later)
 }
 

@@ -15,36 +15,85 @@ pub fn members(mesh: Mesh, names: [Text]) -> List<Bool> {
   mesh.names.map(name => named.has(name))
 }
 
+pub fn radios_of(mesh: Mesh, is_in_trial: [Bool]) -> List<Radio> {
+  require is_in_trial.size == mesh.size()
+  claim every radio in 0..mesh.size() { result.has(radio) == is_in_trial[radio] }
+
+  mesh.select(radio => is_in_trial[radio])
+}
+
 // Refuses a trial that couldn't be heard to return, or that the other radios can't do without.
 pub fn check(mesh: Mesh, names: [Text], is_left: [Bool]) {
   require is_left.size == mesh.size()
+  claim succeeds == is_workable(mesh, names, is_left)
 
   is_in_trial = members(mesh, names)
   is_other = List.filled_by(mesh.size(), radio => not is_in_trial[radio] and not is_left[radio])
-  inside = routes.shortest(mesh, is_in_trial)
-  outside = routes.shortest(mesh, is_other)
   mapped = Set.of(mesh.names)
-  faults = [
-    ("not on the map", Set.of(names).keys().filter(name => not mapped.has(name)).sorted()),
-    ("given up by --leave", mesh.names_where(radio => is_in_trial[radio] and is_left[radio])),
-    (
-      "no route from a gateway over the trial alone",
-      mesh.names_where(radio => is_in_trial[radio] and inside[radio] is none),
-    ),
-    (
-      "no route without the trial",
-      mesh.names_where(radio => is_other[radio] and outside[radio] is none),
-    ),
-  ]
+  unknown = Set.of(names).keys().filter(name => not mapped.has(name)).sorted()
+  given_up = mesh.names_where(radio => is_in_trial[radio] and is_left[radio])
+  unheard = cut_off(mesh, is_in_trial)
+  dependent = cut_off(mesh, is_other)
+  prove is_other == others(mesh, is_in_trial, is_left)
+  prove unknown.is_empty() == every name in names { mesh.names.has(name) }
+  if unknown.is_empty() and given_up.is_empty() and unheard.is_empty() and dependent.is_empty() {
+    return
+  }
 
-  found = faults.filter(((_, radios)) => not radios.is_empty())
-  if found.is_empty() { return }
-  reasons = found.map(((fault, radios)) => "{fault}: {radios.join(" ")}")
-  fail TrialError { message: "the trial is refused; {reasons.join("; ")}" }
+  faults = fault("not on the map", unknown)
+    + fault("given up by --leave", given_up)
+    + fault("no route from a gateway over the trial alone", unheard)
+    + fault("no route without the trial", dependent)
+  fail TrialError { message: "the trial is refused{faults}" }
+}
+
+// The radios of a group that have no route over that group alone.
+fn cut_off(mesh: Mesh, is_in_group: [Bool]) -> List<Text> {
+  require is_in_group.size == mesh.size()
+  claim result.is_empty() == stands_alone(mesh, is_in_group)
+
+  tree = routes.shortest(mesh, is_in_group)
+  mesh.names_where(radio => is_in_group[radio] and tree[radio] is none)
+}
+
+fn fault(problem: Str, names: [Text]) -> Text {
+  if names.is_empty() { "" } else { "; {problem}: {names.join(" ")}" }
+}
+
+spec fn is_workable(mesh: Mesh, names: [Text], is_left: [Bool]) -> Bool {
+  is_in_trial = mesh.names.map(name => names.has(name))
+  every name in names { mesh.names.has(name) }
+    and every radio in 0..mesh.size() { not is_in_trial[radio] or is_left.get(radio) == false }
+    and stands_alone(mesh, is_in_trial)
+    and stands_alone(mesh, others(mesh, is_in_trial, is_left))
+}
+
+spec fn others(mesh: Mesh, is_in_trial: [Bool], is_left: [Bool]) -> [Bool] {
+  range_list(0, mesh.size())
+    .map(radio => is_in_trial.get(radio) == false and is_left.get(radio) == false)
+}
+
+spec fn stands_alone(mesh: Mesh, is_in_group: [Bool]) -> Bool {
+  every radio, is_member in is_in_group {
+    not is_member or routes.has_route(mesh, is_in_group, radio)
+  }
 }
 
 // Records the trial that this run keeps to, unless it's there already.
 pub fn adopt(job: Job, edit record: Journal, folder: Path) {
+  // It only ever saves the trial that's chosen, and leaves the orders as they are.
+  claim before Journal.save(saved, _) {
+    last choose returned chosen and identical(saved, Journal { ..old record, trial: chosen })
+  }
+
+  claim if succeeds {
+    last choose returned chosen
+      and identical(record, Journal { ..old record, trial: chosen })
+      and journal.is_change_saved(old record, record)
+  }
+
+  claim if succeeds and job.is_trial_only { record.is_on_trial() }
+
   trial = choose(job, record)
   if job.is_trial_only {
     wanted = trial else fail TrialError { message: "--trial-only needs a trial" }
@@ -59,13 +108,21 @@ pub fn adopt(job: Job, edit record: Journal, folder: Path) {
 }
 
 // The trial that a run has to keep to, given what the operator asks for and what's recorded.
-fn choose(job: Job, record: Journal) -> Trial? {
+pub fn choose(job: Job, record: Journal) -> Trial? {
   // A trial is never dropped, and can't be added or changed once a radio may have switched.
   claim if succeeds {
     (result is none) == (record.trial is none and job.trial.is_empty())
   }
 
   claim if succeeds and record.has_orders() { result == record.trial }
+
+  claim if succeeds and result is some(trial) {
+    if job.trial.is_empty() {
+      record.trial?.radios == trial.radios
+    } else {
+      every name: Text { trial.radios.has(name) == job.trial.has(name) }
+    }
+  }
 
   // A pass only counts for the radios and the image that earned it.
   claim if succeeds and result is some(trial) {
@@ -104,6 +161,23 @@ fn conflict(recorded: Trial?, wanted: Trial) -> Text? {
 // The radios that keep a trial from passing: those that failed its soak, and those that a survey
 // didn't find on the new version.
 pub fn holdouts(mesh: Mesh, record: Journal, facts: [Facts], failed: [Radio]) -> List<Text> {
+  require facts.size == mesh.size()
+  claim if not record.is_on_trial() { result.is_empty() }
+  claim if record.trial is some(trial) and not trial.has_passed {
+    every name: Text {
+      result.has(name)
+        == (trial.radios.has(name) and not any radio in 0..mesh.size() {
+          mesh.names[radio] == name and facts[radio].reply is :on_new and not failed.has(radio)
+        })
+    }
+  }
+
+  claim if record.trial is some(trial) and not trial.has_passed and result.is_empty() {
+    every name in trial.radios { mesh.names.has(name) } and every radio, name in mesh.names {
+      if trial.radios.has(name) { facts[radio].reply is :on_new and not failed.has(radio) }
+    }
+  }
+
   trial = record.trial else return []
   if trial.has_passed { return [] }
 

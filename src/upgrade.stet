@@ -4,7 +4,7 @@ import tasks
 import ./backlog
 import ./facts { Facts, verdict }
 import ./job { Job }
-import ./journal { Journal, Order, are_alike, is_change_saved }
+import ./journal { Journal, Order, Trial, are_alike, is_change_saved }
 import ./mesh { Radio }
 import ./orders
 import ./radios { Radios }
@@ -57,6 +57,32 @@ pub fn upgrade(job: Job, folder: Path) -> Outcome {
     }
   }
 
+  // No radio is contacted until the trial is recorded.
+  claim before Radios.status(_) { trials.adopt returned _ }
+  claim before Radios.stage(_) { trials.adopt returned _ }
+
+  // Each round keeps to that trial.
+  claim before observe(_, _, record, _) { keeps_to_trial(job, record) }
+  claim before orders.switch_wave(_, _, _, record, _) { keeps_to_trial(job, record) }
+
+  // A wave only goes beyond that trial if it has passed, in this run or for good.
+  claim before orders.switch_wave(_, _, wave, record, _) {
+    if record.trial is some(trial) and orders.goes_beyond(job, trial, wave) {
+      not job.is_trial_only and (trial.has_passed or has_just_passed(job, trial))
+    }
+  }
+
+  // The report only calls it passed on the same terms.
+  claim if succeeds and result.holdouts.is_empty() {
+    last trials.holdouts(_, record, _, _) returned _
+      and result.has_trial == (record.trial is not none)
+      and if record.trial is some(trial) {
+        trial.has_passed or has_just_passed(job, trial)
+      } else {
+        true
+      }
+  }
+
   // The journal is only corrected by what the radios have said, in a survey or in a wait.
   claim before survey.correct_journal(_, heard, _, _, _) { survey.is_truthful(job, heard) }
 
@@ -90,9 +116,28 @@ pub fn upgrade(job: Job, folder: Path) -> Outcome {
   var has_soaked = false, failed = List<Radio>()
   loop {
     invariant record.is_settled and is_on_disk(record)
+    invariant keeps_to_trial(job, record)
+    invariant if record.trial is some(trial) {
+      every radio, name in mesh.names { is_in_trial[radio] == trial.radios.has(name) }
+    }
+
+    invariant if job.is_trial_only { record.is_on_trial() }
+    invariant if has_soaked {
+      record.trial is not none
+        and last survey.soak(_, soaked, _, _) returned found
+        and found == failed
+        and every radio in 0..mesh.size() { not is_in_trial[radio] or soaked.has(radio) }
+    }
 
     facts = observe(job, attempts, edit record, folder)
     holdouts = trials.holdouts(mesh, record, facts, failed)
+    prove if has_soaked
+        and holdouts.is_empty()
+        and record.trial is some(trial)
+        and not trial.has_passed {
+      has_just_passed(job, trial)
+    }
+
     if has_soaked and (job.is_trial_only or not holdouts.is_empty()) {
       return Outcome { seen: facts, has_trial: true, holdouts }
     }
@@ -107,8 +152,9 @@ pub fn upgrade(job: Job, folder: Path) -> Outcome {
     }
 
     if record.is_on_trial() and holdouts.is_empty() and not has_soaked {
-      soaking = mesh.select(radio => is_in_trial[radio])
+      soaking = trials.radios_of(mesh, is_in_trial)
       Log.line("soaking {system.unquoted_line(mesh.name_list(soaking))} for {job.pace.soak}")
+      prove every radio in 0..mesh.size() { not is_in_trial[radio] or soaking.has(radio) }
       failed = survey.soak(job, soaking, edit record, folder)
       has_soaked = true
       continue
@@ -152,6 +198,36 @@ spec fn is_on_disk(record: Journal) -> Bool {
   }
 }
 
+// Whether the journal has the trial that was chosen, and nothing but a wave outside it has passed
+// it for good since.
+spec fn keeps_to_trial(job: Job, record: Journal) -> Bool {
+  last trials.choose returned chosen and match chosen {
+    none => record.trial is none
+    some(first) => record.trial is some(trial)
+      and trial.radios == first.radios
+      and trial.sha256 == first.sha256
+      and (not trial.has_passed
+        or first.has_passed
+        or any orders.switch_wave(_, _, wave, _, _) returned _ {
+          orders.goes_beyond(job, first, wave)
+        })
+  }
+}
+
+// Whether each of a trial's radios came through a soak, and is on the new version in a later
+// survey, which is the last.
+spec fn has_just_passed(job: Job, trial: Trial) -> Bool {
+  last survey.soak(_, soaked, _, _) returned failed
+    and after survey.soak returned _ { survey.survey called }
+    and last survey.survey returned heard
+    and every name in trial.radios { job.mesh.names.has(name) }
+    and every radio, name in job.mesh.names {
+      if trial.radios.has(name) {
+        soaked.has(radio) and not failed.has(radio) and heard.get(radio)?.reply == :on_new
+      }
+    }
+}
+
 spec fn is_judged_fairly(job: Job, record: Journal, standings: [Standing]) -> Bool {
   last survey.survey returned heard
     and heard.size == job.mesh.size()
@@ -175,7 +251,10 @@ spec fn is_fair(standing: Standing, heard: Heard, order: Order, is_left: Bool) -
 fn observe(job: Job, attempts: [Attempts], edit record: Journal, folder: Path) -> List<Facts> {
   proved require record.is_settled
   claim if succeeds { result.size == job.mesh.size() }
-  claim if succeeds { record.is_settled and is_change_saved(old record, record) }
+  claim if succeeds {
+    record.is_settled and record.trial == (old record).trial and is_change_saved(old record, record)
+  }
+
   claim if succeeds {
     last survey.survey returned heard
       and survey.is_truthful(job, heard)

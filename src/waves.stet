@@ -88,7 +88,13 @@ pub fn next_wave(mesh: Mesh, standings: [Standing]) -> List<Radio> {
 
   spec trusted = routes_over(mesh, standings, :answering)
   spec detours = routes_over(mesh, standings, :with_left)
-  proof sparing_is_safe(mesh, standings, Trees { trusted, detours, tree }, is_needed, wave)
+  proof sparing_is_safe(
+    mesh,
+    standings,
+    Trees { preferred: trusted, trusted, detours, tree },
+    is_needed,
+    wave,
+  )
   proof if is_all_ready(mesh, standings) { finds_far_edge(mesh, standings, trusted, free, wave) }
   wave
 }
@@ -120,7 +126,19 @@ pub fn next_trial_wave(mesh: Mesh, standings: [Standing], is_in_trial: [Bool]) -
   is_needed = needed_relays(mesh, meanwhile, tree)
   returns = routes.shortest(mesh, is_in_trial)
   free = free_radios(mesh, meanwhile, tree, is_needed).filter(radio => returns[radio] is not none)
-  farthest_of(returns, free)
+  wave = farthest_of(returns, free)
+
+  spec trusted = routes_over(mesh, meanwhile, :answering)
+  spec detours = routes_over(mesh, meanwhile, :with_left)
+  proof sparing_is_safe(
+    mesh,
+    meanwhile,
+    Trees { preferred, trusted, detours, tree },
+    is_needed,
+    wave,
+  )
+  proof stuck_is_as_safe(mesh, meanwhile, standings, wave)
+  wave
 }
 
 // The routes whose relays are all in the trial or all out of it. Only the trial's own radios get

@@ -130,7 +130,7 @@ proof fn search_is_complete(mesh: Mesh, can_relay: [Bool], routes: [Route?]) {
   }
 }
 
-proof fn tree_route_is_real(
+pub proof fn tree_route_is_real(
   mesh: Mesh,
   can_relay: [Bool],
   routes: [Route?],

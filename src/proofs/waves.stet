@@ -1,8 +1,9 @@
 // Why a wave strands nobody, and why it's the far edge.
 part of waves
 
-// The shortest routes without and with the radios that are left behind, and each radio's choice.
-spec data Trees { trusted: [Route?], detours: [Route?], tree: [Route?] }
+// The routes that some radios prefer, the shortest without and with the radios that are left
+// behind, and each radio's choice.
+spec data Trees { preferred: [Route?], trusted: [Route?], detours: [Route?], tree: [Route?] }
 
 // What `next_wave` knows of its wave: it has no relay that a route or a silent radio needs.
 spec fn spares(
@@ -13,6 +14,7 @@ spec fn spares(
   wave: [Radio],
 ) -> Bool {
   standings.size == mesh.size()
+    and is_tree(mesh, relays(standings, [], :answering), trees.preferred)
     and is_tree(mesh, relays(standings, [], :answering), trees.trusted)
     and are_shortest(mesh, relays(standings, [], :answering), trees.trusted)
     and is_tree(mesh, relays(standings, [], :with_left), trees.detours)
@@ -20,7 +22,9 @@ spec fn spares(
     and covers_routes(mesh, standings, trees.tree, is_needed, [])
     and every radio in 0..mesh.size() {
       trees.tree[radio]
-          == (if trees.trusted[radio] is none {
+          == (if trees.preferred[radio] is not none {
+            trees.preferred[radio]
+          } else if trees.trusted[radio] is none {
             trees.detours[radio]
           } else {
             trees.trusted[radio]
@@ -114,8 +118,24 @@ proof fn sparing_is_safe(
   }
 }
 
-// A radio that needs its route, and has one without the radios that are left behind, keeps it.
-proof fn keeps_trusted_route(
+// It makes no difference to the routes whether a radio is ready or stuck.
+proof fn stuck_is_as_safe(mesh: Mesh, assumed: [Standing], standings: [Standing], wave: [Radio]) {
+  require assumed.size == standings.size, strands_nobody(mesh, assumed, wave)
+  require every radio in 0..standings.size {
+    assumed[radio] == standings[radio] or (assumed[radio] is :stuck and standings[radio] is :ready)
+  }
+
+  claim strands_nobody(mesh, standings, wave)
+  claim relays(standings, wave, :with_left) == relays(assumed, wave, :with_left)
+
+  prove every evidence: Evidence {
+    relays(standings, [], evidence) == relays(assumed, [], evidence)
+      and relays(standings, wave, evidence) == relays(assumed, wave, evidence)
+  }
+}
+
+// A radio that needs its route, and has one that it prefers, keeps it.
+proof fn keeps_preferred_route(
   mesh: Mesh,
   standings: [Standing],
   trees: Trees,
@@ -127,12 +147,36 @@ proof fn keeps_trusted_route(
 ) {
   require spares(mesh, standings, trees, is_needed, wave), 0 <= radio < mesh.size()
   require needs_route(standings[radio], is_needed[radio])
-  require trees.trusted[radio] is some(route) and route.hops == hops
+  require trees.preferred[radio] is some(route) and route.hops == hops
   claim routes.reaches(mesh, relays(standings, wave, evidence), radio, hops)
   decreases hops
 
-  if trees.trusted[radio]?.via is some(relay) {
-    keeps_trusted_route(mesh, standings, trees, is_needed, wave, evidence, relay, hops - 1)
+  if trees.preferred[radio]?.via is some(relay) {
+    keeps_preferred_route(mesh, standings, trees, is_needed, wave, evidence, relay, hops - 1)
+  }
+}
+
+// So does one that has a route without the radios that are left behind.
+proof fn keeps_trusted_route(
+  mesh: Mesh,
+  standings: [Standing],
+  trees: Trees,
+  is_needed: [Bool],
+  wave: [Radio],
+  evidence: Evidence,
+  radio: Int,
+) {
+  require spares(mesh, standings, trees, is_needed, wave), 0 <= radio < mesh.size()
+  require needs_route(standings[radio], is_needed[radio])
+  require trees.preferred[radio] is not none or trees.trusted[radio] is not none
+  claim has_route(mesh, relays(standings, wave, evidence), radio)
+  decreases length_of(trees.trusted, radio) + 1
+
+  if trees.preferred[radio] is some(route) {
+    keeps_preferred_route(mesh, standings, trees, is_needed, wave, evidence, radio, route.hops)
+  } else if trees.trusted[radio]?.via is some(relay) {
+    keeps_trusted_route(mesh, standings, trees, is_needed, wave, evidence, relay)
+    routes.extends(mesh, relays(standings, wave, evidence), relay, radio)
   }
 }
 
@@ -153,8 +197,8 @@ proof fn keeps_its_route(
   decreases length_of(trees.detours, radio) + 1
 
   spec remaining = relays(standings, wave, evidence)
-  if trees.trusted[radio] is some(route) {
-    keeps_trusted_route(mesh, standings, trees, is_needed, wave, evidence, radio, route.hops)
+  if trees.preferred[radio] is not none or trees.trusted[radio] is not none {
+    keeps_trusted_route(mesh, standings, trees, is_needed, wave, evidence, radio)
   } else if trees.detours[radio]?.via is some(relay) {
     keeps_its_route(mesh, standings, trees, is_needed, wave, evidence, relay)
     routes.extends(mesh, remaining, relay, radio)
@@ -217,6 +261,18 @@ proof fn leads_on(
   claim trees.tree[radio] is not none
 
   spec with_left = relays(standings, [], :with_left)
+  if trees.preferred[relay] is some(route) {
+    routes.tree_route_is_real(
+      mesh,
+      relays(standings, [], :answering),
+      trees.preferred,
+      relay,
+      route.hops,
+    )
+    spec length = Length { hops: route.hops }
+    prove routes.reaches(mesh, relays(standings, [], :answering), relay, length.hops)
+  }
+
   routes.more_relays_help(mesh, relays(standings, [], :answering), with_left)
   routes.extends(mesh, with_left, relay, radio)
 }
