@@ -269,8 +269,6 @@ proof fn leads_on(
       relay,
       route.hops,
     )
-    spec length = Length { hops: route.hops }
-    prove routes.reaches(mesh, relays(standings, [], :answering), relay, length.hops)
   }
 
   routes.more_relays_help(mesh, relays(standings, [], :answering), with_left)
