@@ -2,6 +2,7 @@
 """A driver for a pretend mesh: the radios of town.map, which keep their state in a folder.
 
 DEMO_RADIOS names that folder. The radios listed in DEMO_BRICKED never come back from their reboot.
+DEMO_MAP names another map in this script's folder, to use in place of town.map.
 """
 import hashlib
 import os
@@ -25,7 +26,7 @@ def running(name):
 
 def reachable():
     """The version of each radio that has a route over radios on its own version."""
-    text = Path(__file__).with_name("town.map").read_text()
+    text = Path(__file__).with_name(os.environ.get("DEMO_MAP", "town.map")).read_text()
     lines = [line.split("#")[0].split() for line in text.splitlines()]
     links = [set(line[1:]) for line in lines if line[:1] == ["link"]]
     versions = {name: running(name) for line in lines for name in line[1:]}

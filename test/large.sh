@@ -14,6 +14,13 @@ awk 'BEGIN {
 [ "$(wc -l < out)" -eq 399 ]
 [ "$(head -n 1 out)" = "wave 1: r199-199" ]
 
+# With a second gateway, half of the grid is a trial.
+echo 'gateway r199-0' >> grid.map
+trial=$(awk 'BEGIN { for (x = 100; x < 200; x++) for (y = 0; y < 200; y++) print "--trial r" x "-" y }')
+"$PROGRAM" plan grid.map $trial > out
+[ "$(grep -c '^trial wave' out)" -eq 299 ]
+[ "$(sed -n 300p out)" = "wave 1: r99-199" ]
+
 # A tree of 1,021 radios, where the route to g-3-7 is g and then g-3. A reboot takes no time.
 awk 'BEGIN {
   print "gateway g"
