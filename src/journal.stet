@@ -37,7 +37,11 @@ pub fn Journal.set(edit self, name: Str, order: Order) {
 }
 
 // Whether it has any radio as switched or in doubt.
-pub fn Journal.has_orders(self) -> Bool { @orders.any((_, order) => order is not :unsent) }
+pub fn Journal.has_orders(self) -> Bool {
+  claim result == any name: Text { @order_of(name) is not :unsent }
+
+  @orders.any((_, order) => order is not :unsent)
+}
 
 // Whether it has a trial that has yet to pass for good.
 pub fn Journal.is_on_trial(self) -> Bool { @trial is some(trial) and not trial.has_passed }

@@ -72,10 +72,17 @@ pub fn upgrade(job: Job, folder: Path) -> Outcome {
     }
   }
 
-  // The report only calls it passed on the same terms.
+  // The report names the radios that hold it back in the last survey.
+  claim if succeeds {
+    last trials.holdouts(_, record, seen, _) returned names
+      and names == result.holdouts
+      and identical(seen, result.seen)
+      and result.has_trial == (record.trial is not none)
+  }
+
+  // It only calls it passed on the same terms.
   claim if succeeds and result.holdouts.is_empty() {
     last trials.holdouts(_, record, _, _) returned _
-      and result.has_trial == (record.trial is not none)
       and if record.trial is some(trial) {
         trial.has_passed or has_just_passed(job, trial)
       } else {
