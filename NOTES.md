@@ -1,7 +1,13 @@
 # Notes
 
 ## Open questions
-None.
+- Should a radio that took its order be asked while a neighbor answers on the *old* firmware? The
+  ticket on cut-off radios only names a neighbor on the new one. It's asked, since it may have
+  fallen back, and its last route would otherwise be switched (rule 1). So each hop still waits for
+  `--tries` questions to the wave before it.
+- The questions before a report are asked once. But if a relay comes or goes during them, a healthy
+  radio behind it would be called missing (rule 3). So in the two cases under "Radios that are cut
+  off", the run surveys again. Is that worth the extra questions?
 
 ## Rules that must always hold
 1. A radio is never told to switch while it's the only known route to one still awaiting its order.
@@ -17,6 +23,9 @@ None.
 9. No radio outside a trial is told to switch until the trial has passed, however runs are stopped
    and restarted.
 10. A trial never takes the last known route from a radio that awaits its order.
+11. When nothing goes wrong, leaving radios out of a survey changes no wave, and the time between
+    two waves doesn't grow with the radios that the waves before those two cut off.
+12. No report calls a radio missing or unknown without having asked it since the last wave.
 
 ## Other rules
 - A silent radio that hasn't confirmed an order still awaits it. So it keeps its relays on the old
@@ -60,6 +69,17 @@ None.
   code.
 - A status that can't be read is logged, and counts as no answer.
 - A driver may leave processes running. If one keeps a status call's output open, that's no answer.
+
+### Radios that are cut off
+- A survey leaves out a radio that the state folder has as switched, once its wave's watch is over,
+  unless it's a gateway or a neighbor answers in that survey. Then it gets up to `--tries` questions.
+- Until a trial has passed for good, a neighbor outside it that answers on the old firmware is no
+  reason to ask a trial radio, since that route stays. One that's left behind is a reason.
+- Before a report, each radio that the last survey left out gets one question, whatever `--tries`
+  is. One that's heard on the old firmware then gets its copy and order in the next run.
+- If those answers would make another radio missing, or clear the last radios that hold a trial
+  back, the run doesn't report yet. It goes on, with surveys that ask every radio until its next
+  wave.
 
 ### Trials
 - A trial is a set of names. It's refused, with every radio at fault named, if one of them isn't on
