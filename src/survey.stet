@@ -12,13 +12,15 @@ pub type Reply = silent | on_old(version: Text, has_firmware: Bool) | on_new
 pub type Heard {
   pub readonly reply: Reply = :silent,        // to the latest question
   pub readonly last_answer: Reply = :silent,  // This is only silent if it never answered.
+  pub readonly was_asked: Bool = false,
 }
   claim @reply is :silent or @reply == @last_answer
 
 fn Heard.add(edit self, reply: Reply) {
-  claim @reply == reply
+  claim @reply == reply and @was_asked
   claim @last_answer == if reply is :silent { old @last_answer } else { reply }
 
+  @was_asked = true
   @reply = reply
   if reply is not :silent { @last_answer = reply }
 }
@@ -84,9 +86,19 @@ pub fn reply_for(firmware: Firmware, status: Status) -> Reply {
   :on_old(status.version, status.staged == firmware.sha256)
 }
 
-// Asks every radio. Answers come at different times, so a radio could seem lost just because its
-// relay was down when it was asked. To rule that out, wherever a silent radio is next to one that
-// answers, the neighbor is heard both before and after the silence.
+// Whether a radio has switched, and so can only be heard by way of a neighbor that's been reached.
+fn may_be_cut_off(job: Job, journal: Journal, radio: Radio) -> Bool {
+  journal.is_settled
+    and journal.order_of(job.mesh.names[radio]) is :obeyed
+    and not job.mesh.is_gateway[radio]
+}
+
+// Asks every radio that could be heard. One that has switched is left out until a neighbor answers.
+// That may be on the old firmware, since a radio that has fallen back needs its route again.
+//
+// Answers come at different times, so a radio could seem lost just because its relay was down when
+// it was asked. To rule that out, wherever a silent radio is next to one that answers, the neighbor
+// is heard both before and after the silence.
 pub fn survey(job: Job, edit journal: Journal, folder: Path) -> List<Heard> {
   claim if succeeds { is_truthful(job, result) and misses_no_answer(job, result) }
   claim if succeeds { is_recorded(job, result, old journal, journal) }
@@ -94,7 +106,8 @@ pub fn survey(job: Job, edit journal: Journal, folder: Path) -> List<Heard> {
 
   mesh = job.mesh
   var heard = List.filled(mesh.size(), Heard {})
-  ask_all(job, mesh.select(_ => true), 1, edit heard, edit journal, folder)
+  first = mesh.select(radio => not may_be_cut_off(job, journal, radio))
+  ask_all(job, first, 1, edit heard, edit journal, folder)
 
   var was_pressed = List.filled(mesh.size(), false)
   loop {

@@ -90,6 +90,44 @@ test "when a relay goes down during a survey, its own relay is asked again too"
   expect who_answers(job_for(chain)) == ""
 }
 
+// Surveys with these orders in the journal, and returns the radios that got a question.
+fn who_is_asked(job: Job, take orders: Journal) -> Text {
+  heard = survey(job, edit orders, ".")
+  asked = Set.of(Radios.status.calls.map(call => call.args.name))
+  for radio, name in job.mesh.names { expect heard[radio].was_asked == asked.has(name) }
+  asked.keys().sorted().join("")
+}
+
+fn switched(names: [Str]) -> Journal {
+  Journal { version: "2.0", orders: Map.of(names, name => (copy name, Order.obeyed)) }
+}
+
+const long_chain = "{chain}\nlink c d\nlink d e"
+
+test "a radio behind one that's cut off is only left out once it has switched and been watched"
+    with Radios = FakeMesh.new(long_chain) {
+  for edit radio in Radios.radios[1..] { radio.is_new = true }
+  (order, is_settled, asked) = each(
+    (Order.obeyed, true, "ab"),
+    (Order.in_doubt, true, "abd"),
+    (Order.unsent, true, "abd"),
+    (Order.obeyed, false, "abcde"),
+  )
+
+  var orders = Journal { ..switched(["b", "c", "e"]), is_settled }
+  orders.set("d", order)
+  expect who_is_asked(job_for(long_chain), orders) == asked
+}
+
+test "a survey starts at the gateways, and follows the radios that answer on either firmware"
+    with Radios = FakeMesh.new(long_chain) {
+  is_new = each(false, true)
+  for edit radio in Radios.radios { radio.is_new = is_new }
+  (dead, asked) = each((0, "a"), (2, "abc"), (4, "abcde"))
+  Radios.radios[dead].is_bricked = true
+  expect who_is_asked(job_for(long_chain), switched(["a", "b", "c", "d", "e"])) == asked
+}
+
 test "radios are asked at the same time, up to the limit" {
   sim.set_max_delay(0ms)
   names = List.filled_by(16, n => "r{n}")

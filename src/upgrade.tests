@@ -133,6 +133,11 @@ test "a radio that fell back keeps its route in the next run, even if it's silen
   expect run() == "ooo!?" and orders_sent() == ""
 }
 
+test "radios that fell back after their watch are heard before their relays switch" {
+  record_obeyed(["d", "e"])
+  expect run() == "NNNNN" and orders_sent() is "edbca" | "edcba"
+}
+
 test "a radio that fell back keeps its route, even if it's silent by the end of the same survey" {
   record_obeyed(["d", "e"])
   Radios.radios[4] = FakeRadio { quirk: :healthy, is_new: true, is_awaiting: false }
@@ -474,6 +479,74 @@ test "each answer is on the disk within a second, however long the other calls t
     () => with Radios = witness { upgrade(job_for(map), "state") },
     () => expect_words_on_disk() catch e { panic("{e}") },
   )
+}
+
+// Notes when each order is sent, and holds up a question that gets no answer, as a real mesh does.
+// It fails the test if such a question is to a radio from before the latest wave.
+data Hanging {}
+
+Hanging is Radios {
+  forward stage
+
+  fn status(self, name: Str) -> Radios.status {
+    answer = Radios.status(name)
+    if answer is :silent {
+      expect Words.all().get(name)?.at_ms == wave_times().last()
+      _ = tasks.sleep(1h)
+    }
+
+    answer
+  }
+
+  fn switch(self, name: Str) -> Radios.switch {
+    Words.add(name, true)
+    Radios.switch(name)
+  }
+}
+
+fn wave_times() -> List<Int> { Set.of(Words.all().values().map(word => word.at_ms)).keys() }
+
+// Upgrades a mesh in which nothing goes wrong, and expects the waves that `plan` prints.
+fn expect_planned_waves(job: Job) {
+  sim.set_max_delay(0ms)
+  outcome = with Radios = Hanging {} { upgrade(job, "state") }
+  expect facts.is_complete(outcome.seen) and outcome.holdouts.is_empty()
+
+  sent = wave_times().map(at_ms => {
+    job.mesh.select(radio => Words.all()[job.mesh.names[radio]].at_ms == at_ms)
+  })
+
+  expect sent == waves.rehearse(job.mesh, job.trial.filter_map(name => job.mesh.find(name)))
+}
+
+// The time from each of the first waves to the next, if calls are made one at a time.
+fn gaps_between_waves(job: Job, count: Int) -> List<Int> {
+  expect_planned_waves(Job { ..job, pace: Pace { ..job.pace, parallel: 1 } })
+  times = wave_times()
+  List.filled_by(count, at => times[at + 1] - times[at])
+}
+
+fn chain_of(prefix: Str, size: Int) -> Text {
+  links = List.filled_by(size - 1, at => "link {prefix}{at} {prefix}{at + 1}\n")
+  "gateway {prefix}0\n{links.join("")}"
+}
+
+test "the time between waves doesn't grow with the radios that are cut off"
+    with Words = LastWords {} {
+  run_as_written()
+  map = chain_of("r", 8)
+  set_up(map, [])
+  gaps = gaps_between_waves(job_for(map), 7)
+  expect gaps.all(gap => gap == gaps[0])
+}
+
+test "on any healthy mesh the waves are as planned, and only the latest one's radios hang" (
+  roofs: Roofs,
+) with Words = LastWords {} {
+  set_time_limit(120s)
+  map = set_up_generated(roofs)
+  set_up(map, [])
+  expect_planned_waves(job_for(map))
 }
 
 test "a fall-back is on the disk even if the driver breaks for another radio" {
