@@ -5,6 +5,7 @@ import ./job { Firmware, Job }
 import ./journal { Journal, Order, are_alike, is_change_saved }
 import ./mesh { Radio }
 import ./radios { Radios, Status }
+import ./trials
 
 pub type Reply = silent | on_old(version: Text, has_firmware: Bool) | on_new
 
@@ -93,8 +94,19 @@ fn may_be_cut_off(job: Job, journal: Journal, radio: Radio) -> Bool {
     and not job.mesh.is_gateway[radio]
 }
 
+// Whether a relay's reply is a reason to ask its neighbor.
+fn exposes(job: Job, is_on_trial: [Bool], heard: [Heard], relay: Radio, radio: Radio) -> Bool {
+  match heard[relay].reply {
+    :silent => false
+    :on_new => true
+    // A radio that has fallen back needs its route again. But one from outside its trial stays
+    // until the whole trial answers, unless it's left behind.
+    :on_old(_, _) =>
+      heard[radio].was_asked or not is_on_trial[radio] or is_on_trial[relay] or job.is_left[relay]
+  }
+}
+
 // Asks every radio that could be heard. One that has switched is left out until a neighbor answers.
-// That may be on the old firmware, since a radio that has fallen back needs its route again.
 //
 // Answers come at different times, so a radio could seem lost just because its relay was down when
 // it was asked. To rule that out, wherever a silent radio is next to one that answers, the neighbor
@@ -109,6 +121,7 @@ pub fn survey(job: Job, edit journal: Journal, folder: Path) -> List<Heard> {
   first = mesh.select(radio => not may_be_cut_off(job, journal, radio))
   ask_all(job, first, 1, edit heard, edit journal, folder)
 
+  is_on_trial = trials.on_trial(mesh, journal)
   var was_pressed = List.filled(mesh.size(), false)
   loop {
     invariant is_recorded(job, heard, old journal, journal)
@@ -117,7 +130,7 @@ pub fn survey(job: Job, edit journal: Journal, folder: Path) -> List<Heard> {
       heard[radio].reply is :silent
         and not was_pressed[radio]
         and (mesh.is_gateway[radio]
-          or mesh.neighbors[radio].any(next => heard[next].reply is not :silent))
+          or mesh.neighbors[radio].any(relay => exposes(job, is_on_trial, heard, relay, radio)))
     })
 
     if exposed.is_empty() { break }
@@ -130,7 +143,7 @@ pub fn survey(job: Job, edit journal: Journal, folder: Path) -> List<Heard> {
     }
   }
 
-  var lost = mesh.select(radio => heard[radio].reply is :silent)
+  var lost = mesh.select(radio => heard[radio].was_asked and heard[radio].reply is :silent)
   while not lost.is_empty() {
     invariant is_recorded(job, heard, old journal, journal)
 

@@ -128,6 +128,30 @@ test "a survey starts at the gateways, and follows the radios that answer on eit
   expect who_is_asked(job_for(long_chain), switched(["a", "b", "c", "d", "e"])) == asked
 }
 
+// The trial is c, d and e. Its gateway c is down, and e is also next to b.
+const beside_trial = "gateway a\nlink a b\ngateway c\nlink c d\nlink d e\nlink b e"
+
+test "a trial radio isn't asked for the sake of an old route that has to stay"
+    with Radios = FakeMesh.new(beside_trial, [("c", :down(0, 999_000))]) {
+  for edit radio in Radios.radios[3..] { radio.is_new = true }
+  (radios, has_passed, leave, asked) = each(
+    ("c d e", false, "", "abc"),
+    ("c d e", true, "", "abce"),
+    ("c d e", false, "b", "abce"),
+    ("b c d e", false, "", "abce"),
+    ("c d", false, "", "abce"),
+  )
+
+  trial = journal.Trial {
+    radios: radios.words().map(name => copy name),
+    sha256: "feed",
+    has_passed,
+  }
+
+  expect who_is_asked(job_for(beside_trial, [leave]), Journal { ..switched(["d", "e"]), trial })
+    == asked
+}
+
 test "radios are asked at the same time, up to the limit" {
   sim.set_max_delay(0ms)
   names = List.filled_by(16, n => "r{n}")

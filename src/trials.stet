@@ -15,6 +15,12 @@ pub fn members(mesh: Mesh, names: [Text]) -> List<Bool> {
   mesh.names.map(name => named.has(name))
 }
 
+// Whether each radio is in a trial that has yet to pass for good.
+pub fn on_trial(mesh: Mesh, record: Journal) -> List<Bool> {
+  if record.trial is some(trial) and not trial.has_passed { return members(mesh, trial.radios) }
+  List.filled(mesh.size(), false)
+}
+
 pub fn radios_of(mesh: Mesh, is_in_trial: [Bool]) -> List<Radio> {
   require is_in_trial.size == mesh.size()
   claim every radio in 0..mesh.size() { result.has(radio) == is_in_trial[radio] }

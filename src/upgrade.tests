@@ -540,13 +540,25 @@ test "the time between waves doesn't grow with the radios that are cut off"
   expect gaps.all(gap => gap == gaps[0])
 }
 
+test "nor does it in a trial whose radios are each beside one that stays on the old firmware"
+    with Words = LastWords {} {
+  run_as_written()
+  rungs = List.filled_by(6, at => "link r{at} t{at}\n")
+  map = chain_of("r", 6) + chain_of("t", 6) + rungs.join("")
+  set_up(map, [])
+  gaps = gaps_between_waves(Job { ..job_for(map), trial: List.filled_by(6, at => "t{at}") }, 5)
+  expect gaps.all(gap => gap == gaps[0])
+}
+
 test "on any healthy mesh the waves are as planned, and only the latest one's radios hang" (
   roofs: Roofs,
+  trial_size: u8,
 ) with Words = LastWords {} {
   set_time_limit(120s)
   map = set_up_generated(roofs)
   set_up(map, [])
-  expect_planned_waves(job_for(map))
+  pace = Pace { ..fake_mesh.pace, soak: short_soak }
+  expect_planned_waves(Job { ..job_for(map), pace, trial: trial_for(map, trial_size % 6) })
 }
 
 test "a fall-back is on the disk even if the driver breaks for another radio" {
