@@ -9,6 +9,7 @@ pub data Facts {
   order: Order = :unsent,
   is_left: Bool = false,      // The operator has given it up.
   has_refused: Bool = false,  // It has had all the orders that it's going to get.
+  was_asked: Bool = true,     // If not, it counts as silent.
 }
 
 pub fn Facts.standing(self) -> Standing {

@@ -157,6 +157,17 @@ pub fn survey(job: Job, edit journal: Journal, folder: Path) -> List<Heard> {
   heard
 }
 
+// Gives each of these radios one question.
+pub fn ask_once(job: Job, radios: [Radio], edit journal: Journal, folder: Path) -> List<Heard> {
+  claim if succeeds { is_truthful(job, result) and misses_no_answer(job, result) }
+  claim if succeeds { is_recorded(job, result, old journal, journal) }
+  claim before correct_journal(_, given, _, _, _) { is_truthful(job, given) }
+
+  var heard = List.filled(job.mesh.size(), Heard {})
+  ask_all(job, radios, 1, edit heard, edit journal, folder)
+  heard
+}
+
 // Keeps asking until every one of these radios has given a reply that `is_back` accepts, or none of
 // them has for as long as a reboot can take.
 pub fn watch(

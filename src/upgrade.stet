@@ -93,8 +93,13 @@ pub fn upgrade(job: Job, folder: Path) -> Outcome {
   // The journal is only corrected by what the radios have said, in a survey or in a wait.
   claim before survey.correct_journal(_, heard, _, _, _) { survey.is_truthful(job, heard) }
 
-  // What's reported comes from the last survey.
-  claim if succeeds { last observe returned seen and identical(seen, result.seen) }
+  // What's reported comes from the last survey, and from the radios that it left out.
+  claim if succeeds {
+    last observe returned surveyed
+      and last ask_left_out(_, given, _, _) returned seen
+      and identical(given, surveyed)
+      and identical(seen, result.seen)
+  }
 
   // Each of these has its own claims about what it saves.
   claim never uses Journal.save except [
@@ -146,7 +151,7 @@ pub fn upgrade(job: Job, folder: Path) -> Outcome {
     }
 
     if has_soaked and (job.is_trial_only or not holdouts.is_empty()) {
-      return Outcome { seen: facts, has_trial: true, holdouts }
+      return conclude(job, facts, failed, edit record, folder)
     }
 
     lacking =
@@ -187,9 +192,7 @@ pub fn upgrade(job: Job, folder: Path) -> Outcome {
 
     absent =
       mesh.select(radio => is_expected(job, facts, radio) and not attempts[radio].was_awaited)
-    if absent.is_empty() {
-      return Outcome { seen: facts, has_trial: record.trial is not none, holdouts }
-    }
+    if absent.is_empty() { return conclude(job, facts, failed, edit record, folder) }
 
     Log.line("waiting for {system.unquoted_line(mesh.name_list(absent))}")
     _ = survey.watch(job, absent, edit record, folder, reply => reply is not :silent)
@@ -276,13 +279,42 @@ fn observe(job: Job, attempts: [Attempts], edit record: Journal, folder: Path) -
 
   heard = survey.survey(job, edit record, folder)
   List.filled_by(job.mesh.size(), radio => {
-    order = record.order_of(job.mesh.names[radio])
-    Facts {
-      reply: heard[radio].reply,
-      order,
-      is_left: job.is_left[radio] and order is not :obeyed,
-      has_refused: attempts[radio].waves >= job.pace.tries,
-    }
+    facts_of(job, record, radio, heard[radio], attempts[radio].waves >= job.pace.tries)
+  })
+}
+
+fn facts_of(job: Job, record: Journal, radio: Radio, heard: Heard, has_refused: Bool) -> Facts {
+  order = record.order_of(job.mesh.names[radio])
+  Facts {
+    reply: heard.reply,
+    order,
+    is_left: job.is_left[radio] and order is not :obeyed,
+    has_refused,
+    was_asked: heard.was_asked,
+  }
+}
+
+// What to report, once the last survey has been completed.
+fn conclude(
+  job: Job,
+  facts: [Facts],
+  failed: [Radio],
+  edit record: Journal,
+  folder: Path,
+) -> Outcome {
+  seen = ask_left_out(job, facts, edit record, folder)
+  holdouts = trials.holdouts(job.mesh, record, seen, failed)
+  Outcome { seen, has_trial: record.trial is not none, holdouts }
+}
+
+// A relay can carry traffic without answering, and the map can lack a link. So a radio that a
+// survey left out may be there after all.
+fn ask_left_out(job: Job, facts: [Facts], edit record: Journal, folder: Path) -> List<Facts> {
+  left_out = job.mesh.select(radio => not facts[radio].was_asked)
+  heard = survey.ask_once(job, left_out, edit record, folder)
+  List.filled_by(job.mesh.size(), radio => {
+    if facts[radio].was_asked { return facts[radio] }
+    facts_of(job, record, radio, heard[radio], facts[radio].has_refused)
   })
 }
 

@@ -561,6 +561,39 @@ test "on any healthy mesh the waves are as planned, and only the latest one's ra
   expect_planned_waves(Job { ..job_for(map), pace, trial: trial_for(map, trial_size % 6) })
 }
 
+fn questions_to(name: Str) -> Int { Radios.status.calls.count(call => call.args.name == name) }
+
+// Starts from a run that switched these radios, which are all that there are.
+fn set_up_switched(map: Str, quirks: [(Str, Quirk)] = []) {
+  set_up(map, quirks)
+  record_obeyed(Radios.mesh.names.map(name => name[..]))
+  for edit radio in Radios.radios {
+    radio.is_new = true
+    radio.is_awaiting = false
+  }
+}
+
+test "the radios that the last survey left out get one question each before the report" {
+  set_up_switched(town, [("a", :down(0, for_good))])
+  expect run() == "!????"
+  expect ["b", "c", "d", "e"].all(name => questions_to(name) == 1)
+}
+
+const mapped = "gateway a\nlink a b\nlink b c"
+const unmapped = "{mapped}\nlink a c"
+
+test "a radio that answers over a link that the map lacks is reported and recorded as it is" {
+  set_up_switched(unmapped, [("b", :down(0, for_good))])
+  expect run(mapped) == "N!N" and questions_to("c") == 1
+
+  Radios.radios[0].is_new = false
+  Radios.radios[0].quirk = :garbles(3)
+  Radios.radios[2].is_new = false
+  seen = upgrade(job_for(mapped, leave: ["c"]), "state").seen
+  expect seen[2] == Facts { reply: :on_old("1.0", false), order: :unsent, is_left: true }
+  expect journal.load("state", "2.0").order_of("c") is :unsent
+}
+
 test "a fall-back is on the disk even if the driver breaks for another radio" {
   record_obeyed(["a"])
   Radios.status.answer_next(:answered(Status { version: "1.0", staged: none }))
@@ -657,6 +690,12 @@ test "--leave releases a trial radio's relays, but the radio still has to answer
 test "a trial radio that's been taken off the map can't pass" {
   set_up_switched_trial()
   expect run(spare_town.replace("\nlink d e", "")) == "oooN e" and orders_sent() == ""
+}
+
+test "a trial's line doesn't name a radio that only answers just before the report" {
+  set_up_switched_trial([("d", :down(0, for_good))])
+  Radios.mesh = mesh.parse("{spare_town}\ngateway e")
+  expect run(spare_town) == "ooo!N d" and questions_to("e") == 1
 }
 
 test "a trial keeps the last route to a radio whose own relay has been lost since it began" {
