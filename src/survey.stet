@@ -106,19 +106,25 @@ fn exposes(job: Job, is_on_trial: [Bool], heard: [Heard], relay: Radio, radio: R
   }
 }
 
-// Asks every radio that could be heard. One that has switched is left out until a neighbor answers.
+// Asks every radio that could be heard. One that has switched is left out until a neighbor answers,
+// unless `asks_all` is set.
 //
 // Answers come at different times, so a radio could seem lost just because its relay was down when
 // it was asked. To rule that out, wherever a silent radio is next to one that answers, the neighbor
 // is heard both before and after the silence.
-pub fn survey(job: Job, edit journal: Journal, folder: Path) -> List<Heard> {
+pub fn survey(
+  job: Job,
+  edit journal: Journal,
+  folder: Path,
+  asks_all: Bool = false,
+) -> List<Heard> {
   claim if succeeds { is_truthful(job, result) and misses_no_answer(job, result) }
   claim if succeeds { is_recorded(job, result, old journal, journal) }
   claim before correct_journal(_, given, _, _, _) { is_truthful(job, given) }
 
   mesh = job.mesh
   var heard = List.filled(mesh.size(), Heard {})
-  first = mesh.select(radio => not may_be_cut_off(job, journal, radio))
+  first = mesh.select(radio => asks_all or not may_be_cut_off(job, journal, radio))
   ask_all(job, first, 1, edit heard, edit journal, folder)
 
   is_on_trial = trials.on_trial(mesh, journal)

@@ -62,7 +62,7 @@ pub fn upgrade(job: Job, folder: Path) -> Outcome {
   claim before Radios.stage(_) { trials.adopt returned _ }
 
   // Each round keeps to that trial.
-  claim before observe(_, _, record, _) { keeps_to_trial(job, record) }
+  claim before observe(_, _, record, _, _) { keeps_to_trial(job, record) }
   claim before orders.switch_wave(_, _, _, record, _) { keeps_to_trial(job, record) }
 
   // A wave only goes beyond that trial if it has passed, in this run or for good.
@@ -126,6 +126,7 @@ pub fn upgrade(job: Job, folder: Path) -> Outcome {
 
   var attempts = List.filled(mesh.size(), Attempts {})
   var has_soaked = false, failed = List<Radio>()
+  var asks_all = false  // set until the next wave, once leaving radios out has been misleading
   loop {
     invariant record.is_settled and is_on_disk(record)
     invariant keeps_to_trial(job, record)
@@ -141,7 +142,7 @@ pub fn upgrade(job: Job, folder: Path) -> Outcome {
         and every radio in 0..mesh.size() { not is_in_trial[radio] or soaked.has(radio) }
     }
 
-    facts = observe(job, attempts, edit record, folder)
+    facts = observe(job, attempts, edit record, folder, asks_all)
     holdouts = trials.holdouts(mesh, record, facts, failed)
     prove if has_soaked
         and holdouts.is_empty()
@@ -151,7 +152,9 @@ pub fn upgrade(job: Job, folder: Path) -> Outcome {
     }
 
     if has_soaked and (job.is_trial_only or not holdouts.is_empty()) {
-      return conclude(job, facts, failed, edit record, folder)
+      if conclude(job, facts, failed, edit record, folder) is some(outcome) { return outcome }
+      asks_all = true
+      continue
     }
 
     lacking =
@@ -187,12 +190,17 @@ pub fn upgrade(job: Job, folder: Path) -> Outcome {
       }
 
       for edit tried in attempts { tried.was_awaited = false }
+      asks_all = false
       continue
     }
 
     absent =
       mesh.select(radio => is_expected(job, facts, radio) and not attempts[radio].was_awaited)
-    if absent.is_empty() { return conclude(job, facts, failed, edit record, folder) }
+    if absent.is_empty() {
+      if conclude(job, facts, failed, edit record, folder) is some(outcome) { return outcome }
+      asks_all = true
+      continue
+    }
 
     Log.line("waiting for {system.unquoted_line(mesh.name_list(absent))}")
     _ = survey.watch(job, absent, edit record, folder, reply => reply is not :silent)
@@ -258,7 +266,13 @@ spec fn is_fair(standing: Standing, heard: Heard, order: Order, is_left: Bool) -
 }
 
 // Surveys the mesh, and puts what the radios say together with the journal.
-fn observe(job: Job, attempts: [Attempts], edit record: Journal, folder: Path) -> List<Facts> {
+fn observe(
+  job: Job,
+  attempts: [Attempts],
+  edit record: Journal,
+  folder: Path,
+  asks_all: Bool,
+) -> List<Facts> {
   proved require record.is_settled
   claim if succeeds { result.size == job.mesh.size() }
   claim if succeeds {
@@ -277,7 +291,7 @@ fn observe(job: Job, attempts: [Attempts], edit record: Journal, folder: Path) -
       }
   }
 
-  heard = survey.survey(job, edit record, folder)
+  heard = survey.survey(job, edit record, folder, asks_all)
   List.filled_by(job.mesh.size(), radio => {
     facts_of(job, record, radio, heard[radio], attempts[radio].waves >= job.pace.tries)
   })
@@ -294,16 +308,26 @@ fn facts_of(job: Job, record: Journal, radio: Radio, heard: Heard, has_refused: 
   }
 }
 
-// What to report, once the last survey has been completed.
+// Completes the last survey, and says what to report. It's none if that takes a survey of every
+// radio, which can't happen after one.
 fn conclude(
   job: Job,
   facts: [Facts],
   failed: [Radio],
   edit record: Journal,
   folder: Path,
-) -> Outcome {
+) -> Outcome? {
+  mesh = job.mesh
+  was_held = not trials.holdouts(mesh, record, facts, failed).is_empty()
   seen = ask_left_out(job, facts, edit record, folder)
-  holdouts = trials.holdouts(job.mesh, record, seen, failed)
+
+  // One round can't tell a dead radio from one whose relay was down when it was asked.
+  blamed = mesh.select(radio => verdict(mesh, seen, radio) is :missing)
+  if blamed.any(radio => verdict(mesh, facts, radio) is not :missing) { return none }
+
+  // A trial that turns out to be back may not have soaked, and the other radios may yet go.
+  holdouts = trials.holdouts(mesh, record, seen, failed)
+  if was_held and holdouts.is_empty() { return none }
   Outcome { seen, has_trial: record.trial is not none, holdouts }
 }
 

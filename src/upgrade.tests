@@ -594,6 +594,24 @@ test "a radio that answers over a link that the map lacks is reported and record
   expect journal.load("state", "2.0").order_of("c") is :unsent
 }
 
+test "a radio isn't blamed for a relay that comes or goes during the questions before the report" {
+  run_as_written()
+  sim.set_max_delay(0ms)
+
+  // Both b and c are healthy, and hidden behind d. They take ten seconds each, and b is first.
+  map = "gateway a\nlink b c\nlink a d\nlink d {each("b", "c")}"
+  from_ms = 120_000 + 5000 * each(0..8)
+  up_ms = each(10_000, for_good)
+  set_up_switched(map, [("b", :slow), ("c", :slow), ("d", :only_up(from_ms, from_ms + up_ms))])
+  letters = run_job(Job { ..job_for(map), pace: Pace { ..fake_mesh.pace, parallel: 1 } })
+  expect not letters[1..3].has('!')
+}
+
+test "a radio that's dead beside one that only answers just before the report is missing" {
+  set_up_switched("{unmapped}\nlink c d", [("b", :down(0, for_good)), ("d", :down(0, for_good))])
+  expect run("{mapped}\nlink c d") == "N!N!"
+}
+
 test "a fall-back is on the disk even if the driver breaks for another radio" {
   record_obeyed(["a"])
   Radios.status.answer_next(:answered(Status { version: "1.0", staged: none }))
@@ -696,6 +714,12 @@ test "a trial's line doesn't name a radio that only answers just before the repo
   set_up_switched_trial([("d", :down(0, for_good))])
   Radios.mesh = mesh.parse("{spare_town}\ngateway e")
   expect run(spare_town) == "ooo!N d" and questions_to("e") == 1
+}
+
+test "a trial radio whose link has been taken off the map is still soaked before it passes" {
+  (until_ms, letters, sent) = each((0, "NNNNN", "cba"), (for_good, "oooN? e", ""))
+  set_up_switched_trial([("e", :down(300_000, until_ms))])
+  expect run(spare_town.replace("link d e", "link a e")) == letters and orders_sent() == sent
 }
 
 test "a trial keeps the last route to a radio whose own relay has been lost since it began" {
