@@ -1,10 +1,10 @@
 # Notes
 
 ## Open questions
-- Should a radio that took its order be asked while a neighbor answers on the *old* firmware? The
-  ticket on cut-off radios only names a neighbor on the new one. It's asked, since it may have
-  fallen back, and its last route would otherwise be switched (rule 1). So each hop still waits for
-  `--tries` questions to the wave before it.
+- Should a radio that took its order be asked while a neighbor is on the *old* firmware? The ticket
+  on cut-off radios only names a neighbor on the new one. It's asked, since it may have fallen back,
+  and its last route would otherwise be switched (rule 1). So each hop still waits for the questions
+  to the wave before it.
 - The questions before a report are asked once. But if a relay comes or goes during them, a healthy
   radio behind it would be called missing (rule 3). So in the two cases under "Radios that are cut
   off", the run surveys again. Is that worth the extra questions?
@@ -72,9 +72,10 @@
 
 ### Radios that are cut off
 - A survey leaves out a radio that the state folder has as switched, once its wave's watch is over,
-  unless it's a gateway or a neighbor answers in that survey. Then it gets up to `--tries` questions.
-- Until a trial has passed for good, a neighbor outside it that answers on the old firmware is no
-  reason to ask a trial radio, since that route stays. One that's left behind is a reason.
+  unless it's a gateway, a neighbor answers in that survey, or a neighbor that isn't left behind
+  hasn't had its order.
+- Until a trial has passed for good, a neighbor outside it that's on the old firmware is no reason
+  to ask a trial radio, since that route stays. One that's left behind, and answers, is a reason.
 - Before a report, each radio that the last survey left out gets one question, whatever `--tries`
   is. One that's heard on the old firmware then gets its copy and order in the next run.
 - If those answers would make another radio missing, or clear the last radios that hold a trial

@@ -87,11 +87,18 @@ pub fn reply_for(firmware: Firmware, status: Status) -> Reply {
   :on_old(status.version, status.staged == firmware.sha256)
 }
 
-// Whether a radio has switched, and so can only be heard by way of a neighbor that's been reached.
-fn may_be_cut_off(job: Job, journal: Journal, radio: Radio) -> Bool {
+// Whether a survey leaves a radio out until a neighbor answers. One whose relay may be next to
+// switch is asked at once, since it needs that relay again if it has fallen back.
+fn may_be_cut_off(job: Job, journal: Journal, is_on_trial: [Bool], radio: Radio) -> Bool {
+  mesh = job.mesh
   journal.is_settled
-    and journal.order_of(job.mesh.names[radio]) is :obeyed
-    and not job.mesh.is_gateway[radio]
+    and journal.order_of(mesh.names[radio]) is :obeyed
+    and not mesh.is_gateway[radio]
+    and not mesh.neighbors[radio].any(relay => {
+      journal.order_of(mesh.names[relay]) is :unsent
+        and not job.is_left[relay]
+        and (is_on_trial[relay] or not is_on_trial[radio])
+    })
 }
 
 // Whether a relay's reply is a reason to ask its neighbor.
@@ -106,7 +113,7 @@ fn exposes(job: Job, is_on_trial: [Bool], heard: [Heard], relay: Radio, radio: R
   }
 }
 
-// Asks every radio that could be heard. One that has switched is left out until a neighbor answers,
+// Asks every radio that could be heard. One that's cut off is left out until a neighbor answers,
 // unless `asks_all` is set.
 //
 // Answers come at different times, so a radio could seem lost just because its relay was down when
@@ -124,10 +131,10 @@ pub fn survey(
 
   mesh = job.mesh
   var heard = List.filled(mesh.size(), Heard {})
-  first = mesh.select(radio => asks_all or not may_be_cut_off(job, journal, radio))
+  is_on_trial = trials.on_trial(mesh, journal)
+  first = mesh.select(radio => asks_all or not may_be_cut_off(job, journal, is_on_trial, radio))
   ask_all(job, first, 1, edit heard, edit journal, folder)
 
-  is_on_trial = trials.on_trial(mesh, journal)
   var was_pressed = List.filled(mesh.size(), false)
   loop {
     invariant is_recorded(job, heard, old journal, journal)

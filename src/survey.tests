@@ -110,13 +110,21 @@ test "a radio behind one that's cut off is only left out once it has switched an
   (order, is_settled, asked) = each(
     (Order.obeyed, true, "ab"),
     (Order.in_doubt, true, "abd"),
-    (Order.unsent, true, "abd"),
+    (Order.unsent, true, "abcde"),
     (Order.obeyed, false, "abcde"),
   )
 
   var orders = Journal { ..switched(["b", "c", "e"]), is_settled }
   orders.set("d", order)
   expect who_is_asked(job_for(long_chain), orders) == asked
+}
+
+test "a relay that's left behind is only a reason to ask a switched radio while it answers"
+    with Radios = FakeMesh.new(long_chain) {
+  for edit radio in Radios.radios[2..] { radio.is_new = true }
+  (is_dead, asked) = each((false, "abc"), (true, "ab"))
+  Radios.radios[1].is_bricked = is_dead
+  expect who_is_asked(job_for(long_chain, ["b"]), switched(["c", "d", "e"])) == asked
 }
 
 test "a survey starts at the gateways, and follows the radios that answer on either firmware"
@@ -148,8 +156,8 @@ test "a trial radio isn't asked for the sake of an old route that has to stay"
     has_passed,
   }
 
-  expect who_is_asked(job_for(beside_trial, [leave]), Journal { ..switched(["d", "e"]), trial })
-    == asked
+  orders = Journal { ..switched(["c", "d", "e"]), trial }
+  expect who_is_asked(job_for(beside_trial, [leave]), orders) == asked
 }
 
 test "radios are asked at the same time, up to the limit" {
