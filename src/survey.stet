@@ -16,6 +16,7 @@ pub type Heard {
   pub readonly was_asked: Bool = false,
 }
   claim @reply is :silent or @reply == @last_answer
+  claim @was_asked or @last_answer is :silent
 
 fn Heard.add(edit self, reply: Reply) {
   claim @reply == reply and @was_asked

@@ -265,6 +265,15 @@ spec fn is_fair(standing: Standing, heard: Heard, order: Order, is_left: Bool) -
     and (standing is not :ready or heard.reply is :on_old(_, true))
 }
 
+// Whether a radio's facts agree with what was heard of it, and with the journal.
+spec fn is_faithful(job: Job, record: Journal, radio: Int, heard: Heard, facts: Facts) -> Bool {
+  job.mesh.names.get(radio) is some(name)
+    and facts.reply == heard.reply
+    and facts.was_asked == heard.was_asked
+    and facts.order == record.order_of(name)
+    and facts.is_left == (job.is_left.get(radio) == true and facts.order is not :obeyed)
+}
+
 // Surveys the mesh, and puts what the radios say together with the journal.
 fn observe(
   job: Job,
@@ -283,11 +292,8 @@ fn observe(
     last survey.survey returned heard
       and survey.is_truthful(job, heard)
       and survey.is_corrected(job, heard, old record, record)
-      and every radio, name in job.mesh.names {
-        result[radio].reply == heard[radio].reply
-          and result[radio].order == record.order_of(name)
-          and result[radio].is_left
-            == (job.is_left.get(radio) == true and result[radio].order is not :obeyed)
+      and every radio in 0..result.size {
+        is_faithful(job, record, radio, heard[radio], result[radio])
       }
   }
 
@@ -334,6 +340,23 @@ fn conclude(
 // A relay can carry traffic without answering, and the map can lack a link. So a radio that a
 // survey left out may be there after all.
 fn ask_left_out(job: Job, facts: [Facts], edit record: Journal, folder: Path) -> List<Facts> {
+  require facts.size == job.mesh.size()
+  claim if succeeds { result.size == job.mesh.size() }
+
+  // Their answers count as a survey's do, and what's known of the other radios stays.
+  claim if succeeds {
+    last survey.ask_once returned heard
+      and survey.is_truthful(job, heard)
+      and survey.is_recorded(job, heard, old record, record)
+      and every radio in 0..result.size {
+        if facts[radio].was_asked {
+          result[radio] == facts[radio]
+        } else {
+          is_faithful(job, record, radio, heard[radio], result[radio])
+        }
+      }
+  }
+
   left_out = job.mesh.select(radio => not facts[radio].was_asked)
   heard = survey.ask_once(job, left_out, edit record, folder)
   List.filled_by(job.mesh.size(), radio => {
