@@ -45,6 +45,24 @@ pub spec fn means(firmware: Firmware, status: Status, reply: Reply) -> Bool {
   }
 }
 
+// Whether this radio has been in a round of questions that ran to its end.
+pub spec fn has_asked(radio: Int) -> Bool {
+  any ask_each(_, radios, _, _, _, _) returned _ {
+    any asked in radios { asked == radio }
+  }
+}
+
+// A radio may only be left out if it has taken its order and been watched, and isn't a gateway.
+spec fn skips_only_switched(job: Job, journal: Journal, heard: [Heard]) -> Bool {
+  heard.size == job.mesh.size() and every radio, name in job.mesh.names {
+    if heard[radio].was_asked {
+      has_asked(radio)
+    } else {
+      journal.is_settled and journal.order_of(name) is :obeyed and not job.mesh.is_gateway[radio]
+    }
+  }
+}
+
 // Whether each radio that has answered any question is known to have.
 pub spec fn misses_no_answer(job: Job, heard: [Heard]) -> Bool {
   every Radios.status(name) returned answer {
@@ -129,16 +147,22 @@ pub fn survey(
   claim if succeeds { is_truthful(job, result) and misses_no_answer(job, result) }
   claim if succeeds { is_recorded(job, result, old journal, journal) }
   claim before correct_journal(_, given, _, _, _) { is_truthful(job, given) }
+  claim if succeeds { skips_only_switched(job, old journal, result) }
 
   mesh = job.mesh
   var heard = List.filled(mesh.size(), Heard {})
   is_on_trial = trials.on_trial(mesh, journal)
   first = mesh.select(radio => asks_all or not may_be_cut_off(job, journal, is_on_trial, radio))
+  prove every radio in 0..mesh.size() {
+    first.has(radio) or may_be_cut_off(job, journal, is_on_trial, radio)
+  }
+
   ask_all(job, first, 1, edit heard, edit journal, folder)
 
   var was_pressed = List.filled(mesh.size(), false)
   loop {
     invariant is_recorded(job, heard, old journal, journal)
+    invariant skips_only_switched(job, old journal, heard)
 
     exposed = mesh.select(radio => {
       heard[radio].reply is :silent
@@ -160,6 +184,7 @@ pub fn survey(
   var lost = mesh.select(radio => heard[radio].was_asked and heard[radio].reply is :silent)
   while not lost.is_empty() {
     invariant is_recorded(job, heard, old journal, journal)
+    invariant skips_only_switched(job, old journal, heard)
 
     witnesses = Set.of(lost.flat_map(radio => mesh.neighbors[radio]))
       .keys()
@@ -176,6 +201,9 @@ pub fn ask_once(job: Job, radios: [Radio], edit journal: Journal, folder: Path) 
   claim if succeeds { is_truthful(job, result) and misses_no_answer(job, result) }
   claim if succeeds { is_recorded(job, result, old journal, journal) }
   claim before correct_journal(_, given, _, _, _) { is_truthful(job, given) }
+  claim if succeeds {
+    every radio in radios { has_asked(radio) }
+  }
 
   var heard = List.filled(job.mesh.size(), Heard {})
   ask_all(job, radios, 1, edit heard, edit journal, folder)
@@ -260,6 +288,16 @@ fn ask_all(
   claim if succeeds { is_recorded(job, heard, old journal, journal) }
   claim every radio in 0..heard.size {
     (old heard)[radio].last_answer is :silent or heard[radio].last_answer is not :silent
+  }
+
+  claim if succeeds {
+    every radio in radios { has_asked(radio) }
+  }
+
+  claim if succeeds {
+    every radio in 0..heard.size {
+      heard[radio].was_asked == ((old heard)[radio].was_asked or radios.has(radio))
+    }
   }
 
   claim if succeeds { adds_only_truth(job, old heard, heard) }

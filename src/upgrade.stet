@@ -101,6 +101,11 @@ pub fn upgrade(job: Job, folder: Path) -> Outcome {
       and identical(seen, result.seen)
   }
 
+  // Nothing is reported until every radio has been asked since the last wave.
+  claim if succeeds {
+    has_asked_all(job) and after orders.switch_wave returned _ { has_asked_all(job) }
+  }
+
   // Each of these has its own claims about what it saves.
   claim never uses Journal.save except [
     orders.switch_wave,
@@ -143,6 +148,9 @@ pub fn upgrade(job: Job, folder: Path) -> Outcome {
     }
 
     facts = observe(job, attempts, edit record, folder, asks_all)
+    prove last survey.survey returned heard
+      and every radio in 0..mesh.size() { heard.get(radio)?.reply == facts[radio].reply }
+
     holdouts = trials.holdouts(mesh, record, facts, failed)
     prove if has_soaked
         and holdouts.is_empty()
@@ -151,8 +159,12 @@ pub fn upgrade(job: Job, folder: Path) -> Outcome {
       has_just_passed(job, trial)
     }
 
-    if has_soaked and (job.is_trial_only or not holdouts.is_empty()) {
-      if conclude(job, facts, failed, edit record, folder) is some(outcome) { return outcome }
+    is_held = not holdouts.is_empty()
+    if has_soaked and (job.is_trial_only or is_held) {
+      if conclude(job, facts, failed, is_held, edit record, folder) is some(outcome) {
+        return outcome
+      }
+
       asks_all = true
       continue
     }
@@ -197,7 +209,10 @@ pub fn upgrade(job: Job, folder: Path) -> Outcome {
     absent =
       mesh.select(radio => is_expected(job, facts, radio) and not attempts[radio].was_awaited)
     if absent.is_empty() {
-      if conclude(job, facts, failed, edit record, folder) is some(outcome) { return outcome }
+      if conclude(job, facts, failed, is_held, edit record, folder) is some(outcome) {
+        return outcome
+      }
+
       asks_all = true
       continue
     }
@@ -206,6 +221,10 @@ pub fn upgrade(job: Job, folder: Path) -> Outcome {
     _ = survey.watch(job, absent, edit record, folder, reply => reply is not :silent)
     for radio in absent { attempts[radio].was_awaited = true }
   }
+}
+
+spec fn has_asked_all(job: Job) -> Bool {
+  every radio in 0..job.mesh.size() { survey.has_asked(radio) }
 }
 
 spec fn is_on_disk(record: Journal) -> Bool {
@@ -297,6 +316,10 @@ fn observe(
       }
   }
 
+  claim if succeeds {
+    every radio, seen in result { not seen.was_asked or survey.has_asked(radio) }
+  }
+
   heard = survey.survey(job, edit record, folder, asks_all)
   List.filled_by(job.mesh.size(), radio => {
     facts_of(job, record, radio, heard[radio], attempts[radio].waves >= job.pace.tries)
@@ -320,11 +343,11 @@ fn conclude(
   job: Job,
   facts: [Facts],
   failed: [Radio],
+  was_held: Bool,  // whether that survey held a trial back
   edit record: Journal,
   folder: Path,
 ) -> Outcome? {
   mesh = job.mesh
-  was_held = not trials.holdouts(mesh, record, facts, failed).is_empty()
   seen = ask_left_out(job, facts, edit record, folder)
 
   // One round can't tell a dead radio from one whose relay was down when it was asked.
@@ -342,6 +365,9 @@ fn conclude(
 fn ask_left_out(job: Job, facts: [Facts], edit record: Journal, folder: Path) -> List<Facts> {
   require facts.size == job.mesh.size()
   claim if succeeds { result.size == job.mesh.size() }
+  claim if succeeds {
+    every radio, seen in facts { seen.was_asked or survey.has_asked(radio) }
+  }
 
   // Their answers count as a survey's do, and what's known of the other radios stays.
   claim if succeeds {
@@ -358,6 +384,7 @@ fn ask_left_out(job: Job, facts: [Facts], edit record: Journal, folder: Path) ->
   }
 
   left_out = job.mesh.select(radio => not facts[radio].was_asked)
+  prove every radio, seen in facts { seen.was_asked or left_out.has(radio) }
   heard = survey.ask_once(job, left_out, edit record, folder)
   List.filled_by(job.mesh.size(), radio => {
     if facts[radio].was_asked { return facts[radio] }
