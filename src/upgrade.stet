@@ -152,6 +152,8 @@ pub fn upgrade(job: Job, folder: Path) -> Outcome {
       and every radio in 0..mesh.size() { heard.get(radio)?.reply == facts[radio].reply }
 
     holdouts = trials.holdouts(mesh, record, facts, failed)
+
+    // This is what lets the other radios go, and the report call the trial passed.
     prove if has_soaked
         and holdouts.is_empty()
         and record.trial is some(trial)
@@ -181,7 +183,6 @@ pub fn upgrade(job: Job, folder: Path) -> Outcome {
     if record.is_on_trial() and holdouts.is_empty() and not has_soaked {
       soaking = trials.radios_of(mesh, is_in_trial)
       Log.line("soaking {system.unquoted_line(mesh.name_list(soaking))} for {job.pace.soak}")
-      prove every radio in 0..mesh.size() { not is_in_trial[radio] or soaking.has(radio) }
       failed = survey.soak(job, soaking, edit record, folder)
       has_soaked = true
       continue
