@@ -60,3 +60,78 @@ Each of these was seen. All but the last follow from the ticket, README.md or NO
 - **A very high `--parallel` gets healthy radios called missing, without a warning.** With 5,001
   radios that answer at once, `--parallel 5000 --timeout 1s` listed 768 as missing. `--parallel 32`
   upgraded them all, even with half of that time limit.
+
+## 2027-01-08, of 7b78fb3
+The code is the same as in the review above, so this one looks elsewhere and doesn't repeat it.
+
+**Tried,** on the built program, with a driver that plays a pretend mesh:
+- On a terminal: Ctrl-C during a wave's orders, and a driver that asks for a password.
+- Garbled statuses, a driver that ignores SIGTERM, a worker that's paused for longer than
+  `--timeout`, a copy that hangs, and too few open files.
+- A state folder that's removed during a run, an image from a pipe, a wrong `--to`, and huge times.
+- Following the report's advice, renaming radios, and the order of the roofs with `--leave`.
+- 900 drawn meshes of 4 to 12 radios that are slow to rejoin. The 300 healthy ones kept to `plan`'s
+  waves. The 300 with a radio that always falls back finished once it was mended. In the 300 with
+  several faults, following the advice came to an end and no healthy radio was called missing.
+
+### Bugs
+Each was run with `--wait 300ms --notice 60ms --timeout 300ms`.
+
+**1. One radio that asks for a password ends every run, and `--leave` doesn't help.**
+- Input: a gateway `g` with a chain `g a b c` and a leaf `mill`. Run from a terminal. Once `c` has
+  its order, the driver's calls for `mill` do `read x </dev/tty`, as ssh does for a password or an
+  unknown host key. Then run again with `--leave mill`.
+- Right: the message names `mill`, and the second run upgrades the other four. README.md suggests a
+  script around ssh, and says that `--leave` goes on without a radio. NOTES.md only ends that run
+  for a driver that can't be started, and this one starts. The owner had the same thing mended for
+  exit code 127.
+- Seen: both runs ended with exit code 2, no report and "can't run the driver: … it needed the
+  terminal", which names no radio. `c` stayed cut off. The only advice was "use group: :inherit",
+  which isn't an option. With no terminal, the second run upgraded the four and exited with 0.
+
+**2. A garbled status of two words counts as a fall-back, and erases a confirmed order.**
+- Input: a healthy chain `g a b`. `b` confirms its order and boots the new version. In the survey
+  after its watch, one status call for it prints `Connection refused` and exits with 0, as a driver
+  does if a pipeline hides a failure.
+- Right: by NOTES.md, "a status that can't be read is logged, and counts as no answer", and
+  `refused` is no SHA-256. All three radios are upgraded.
+- Seen: nothing was logged about the status, and `b`'s order was dropped from orders.json. The
+  upgrade stopped with `b` cut off, and the report listed it as missing, with "hasn't had its
+  order". The same line during the watch put the order in doubt, which stopped the next run too.
+  `No route to host` in its place was logged, and did no harm.
+
+**3. A relay that carries traffic without answering stops the whole mesh, and the map is blamed.**
+- Input: gateways `g` and `h`, with separate chains `g m x` and `h a b c d`. Once `d` has its order,
+  `m` stops answering but goes on relaying, which the ticket says that a relay can do.
+- Right: `h`'s five radios are upgraded, as they are when `m` dies outright. By NOTES.md, once some
+  are cut off, a radio that holds things up "stops only the radios on its route and those that
+  couldn't come back without them". Its exception is for a radio with no route "that the map knows",
+  but `x`'s route is on the map.
+- Seen: nothing more was switched, and `d` stayed cut off. `x` "answers by no known route, so mend
+  the map", though the map is right.
+- With the links `x d` and `d e` as well, the report's advice to "go on without them by adding
+  --leave m" fails too. That run switched nothing and listed no roof as holding things up, with
+  three radios cut off. It took `--leave x` too, which gives up a healthy radio.
+
+### For the owner to decide
+Each of these was seen, and no rule forbids it.
+- **A gateway's name can decide whether the town stays dark.** Gateways `g` and `spare` both link to
+  `s`, which always falls back, and the town is the chain `g a b c`. `g` was kept as the route to
+  `s`, `spare` was switched, and `a`, `b` and `c` stayed cut off. With `spare` renamed `aux`, that
+  one was kept, and every radio answered. In 2 of the 300 drawn meshes with such a radio, keeping
+  another route of the same length would have left fewer cut off.
+- **A trial that falls back after `--trial-only` doesn't stop the upgrade.** Both trial radios went
+  back to the old firmware between the runs. The next run switched them again, soaked them and
+  upgraded the town. It said `Trial passed`, and nothing of the fall-backs, which are what a week of
+  living with the firmware would be for.
+- **A copy that hangs keeps unrelated radios dark.** With separate chains `g x y` and `h a b`, `y`
+  fell back and its new copies hung. At a hundredth of the default times, `a` was ordered 30.6 s
+  after `b`, where the watch takes 3 s. At the defaults that's 45 more minutes with `b` cut off.
+- **A radio that was left behind can be the first roof, ahead of a dead one.** With the routes
+  `g mill barn` and `g attic barn`, `--leave attic` and a `mill` that never comes back, the healthy
+  `attic` came first, by its name, and got the credit for `barn`. `mill` came second with no reason.
+- **A misspelled `--to` ends in a visit to a healthy roof.** With `--to v2.0` for `2.0`, the chain
+  `g a b` was upgraded, and then `b` was ordered twice more. The report had none upgraded, and said
+  that `b` "runs 2.0, and didn't switch when told to".
+- **An image from a pipe is accepted,** as in `<(cat image)`, though the driver can't read it. Every
+  copy failed, and every radio was listed as a roof to visit.
