@@ -60,3 +60,34 @@ test "a driver that can't be started is broken, even for a radio that's given up
   Exec.register("/opt/driver", Script { runnable: false })
   with Radios = driver { expect Radios.status("mill") is :broken(_) }
 }
+
+// Has the terminal stop the driver's next run with SIGTTIN, as it does at a password prompt.
+fn prompt_next() {
+  Exec.register("/opt/driver", Script { steps: [:stdout("2.0\n"), :sleep(1h)] })
+  Exec.wait.answer_next(:stopped(21))
+}
+
+test "a call that needs the terminal is a failed call for a radio that's given up" {
+  prompt_next()
+  with Radios = driver {
+    match each("status", "copy", "switch") {
+      "status" => expect Radios.status("mill") is :silent
+      "copy" => expect Radios.stage("mill") is :unconfirmed
+      else => expect Radios.switch("mill") is :unconfirmed
+    }
+  }
+}
+
+test "a call that needs the terminal is an error for any other radio, and names it and the call" {
+  prompt_next()
+  call = each("status", "copy", "switch")
+  problem = "the driver's {call} call for barn needed the terminal"
+  error = DriverError { message: "{problem}; mend the driver, or add --leave barn" }
+  with Radios = driver {
+    match call {
+      "status" => expect Radios.status("barn") == :broken(error)
+      "copy" => expect Radios.stage("barn") == :broken(error)
+      else => expect Radios.switch("barn") == :broken(error)
+    }
+  }
+}
