@@ -42,8 +42,10 @@ const max_status_bytes = 1 << 16
 
 // Returns the output of a run that succeeded, or none if the driver didn't get through.
 fn Driver.run(self, call: Str, name: Str, command: Command, output: exec.Stdio) -> List<u8>? {
-  // No exit code ends the upgrade for a radio that's given up.
-  claim if fails and @given_up.has(name) { exec.run failed _ }
+  // Once the driver has started, nothing that it does ends the upgrade for a radio that's given up.
+  claim if fails and @given_up.has(name) {
+    any exec.run failed error { error.result.status is :not_runnable | :failed(_) }
+  }
 
   _ = semaphore.with_permit(Starts, () => tasks.sleep(0s)) catch tasks.CancelReason(_) {
     return none
