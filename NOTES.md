@@ -19,7 +19,7 @@
 6. A worker that is stopped and started again never forgets an order that it may have sent.
 7. A worker that dies forgets no confirmation or fall-back that it heard more than a second before,
    as long as the disk keeps up.
-8. A driver's 126 or 127 for a radio that's left behind never ends the run.
+8. A driver's 126 or 127, or its password prompt, never ends the run for a radio that's left behind.
 9. No radio outside a trial is told to switch until the trial has passed, however runs are stopped
    and restarted.
 10. A trial never takes the last known route from a radio that awaits its order.
@@ -66,7 +66,7 @@
 - For a radio that `--leave` names or gives up, 126 or 127 is a failed call like any other, and is
   logged with its name. That goes for one that has confirmed its order too. For any other radio it
   ends the run, with exit code 2, no report, and a message that has the radio, the call and the
-  code.
+  code. A call that needs the terminal is treated in the same way.
 - A status that can't be read is logged, and counts as no answer.
 - A driver may leave processes running. If one keeps a status call's output open, that's no answer.
 

@@ -55,23 +55,32 @@ fn Driver.run(self, call: Str, name: Str, command: Command, output: exec.Stdio) 
   ended = exec.run(command, options, max_output_bytes: max_status_bytes) catch e {
     match e.result.status {
       :timed_out | :canceled | :too_large | :exited(_) | :killed(_) => return none
-      :not_runnable | :needs_terminal | :failed(_) => {
-        fail DriverError { message: "can't run the driver: {e}" }
+      :not_runnable | :failed(_) => fail DriverError { message: "can't run the driver: {e}" }
+      :needs_terminal => {
+        @report_fault(call, name, "needed the terminal")
+        return none
       }
     }
   }
 
   // These are a shell's codes for a command that it couldn't start, here or on the radio.
   if ended.status is :exited(code) and code is 126 | 127 {
-    problem = "the driver's {call} call for {name} exited with {code}"
-    if not @given_up.has(name) {
-      fail DriverError { message: "{problem}; mend the driver, or add --leave {name}" }
-    }
-
-    Log.line("{system.unquoted_line(problem)}; going on, since it's left behind")
+    @report_fault(call, name, "exited with {code}")
   }
 
   copy ended.output_if_ok()
+}
+
+// A fault that only the operator can mend ends the run, unless its radio is given up.
+fn Driver.report_fault(self, call: Str, name: Str, fault: Str) {
+  claim succeeds == @given_up.has(name)
+
+  problem = "the driver's {call} call for {name} {fault}"
+  if not @given_up.has(name) {
+    fail DriverError { message: "{problem}; mend the driver, or add --leave {name}" }
+  }
+
+  Log.line("{system.unquoted_line(problem)}; going on, since it's left behind")
 }
 
 fn parse_status(output: [u8]) -> Status? {
