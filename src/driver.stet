@@ -84,6 +84,10 @@ fn Driver.report_fault(self, call: Str, name: Str, fault: Str) {
 }
 
 fn parse_status(output: [u8]) -> Status? {
+  claim if result is some(status) and status.staged is some(sha256) {
+    sha256.size == 64 and every digit in sha256.bytes { digit is '0'..='9' | 'a'..='f' }
+  }
+
   match (try output.utf8()).words().list() {
     [version] if is_version(version) => Status { version, staged: none }
     [version, sha256] if is_version(version) => Status { version, staged: sha256.lower_ascii() }

@@ -1,7 +1,7 @@
 // These tests run the real main on a simulated machine.
 import exec { Script }
 import json
-import server/scenarios { CommandResult, run_command, write_file }
+import server/scenarios { CommandResult, read_file, run_command, write_file }
 
 with scenarios
 
@@ -132,6 +132,37 @@ test "the checksum covers all of a large image" {
     Exec.register("/opt/driver", Script { steps: [:stdout(status)] })
     _ = run_command("{upgrade_town} --tries 1 --wait 1s")
     expect runs_of("copy") == 0 and runs_of("switch") == 1
+  })
+}
+
+// Ways to get a word that's no SHA-256.
+type Damage = cut(Place) | extend(Place) | overwrite(Place, NotHex)
+type Place = Int where 1 <= it <= 64
+type NotHex = u8 where it is '!'..='~' and it is not '0'..='9' | 'a'..='f' | 'A'..='F'
+
+test "a status whose second word is no SHA-256 is logged, and changes nothing in the state folder" (
+  damage: Damage,
+  is_new: Bool,
+  order: journal.Order,
+) {
+  run_as_written()
+  set_time_limit(120s)
+  word = match damage {
+    :cut(place) => image_sha256[..place - 1] + image_sha256[place..]
+    :extend(place) => image_sha256 + image_sha256[..place]
+    :overwrite(place, byte) => "{image_sha256[..place - 1]}{Char(byte)}{image_sha256[place..]}"
+  }
+
+  orders = Map.of(["barn", "hall", "mill", "silo"], name => (copy name, order))
+  saved = json.encode(journal.Journal { version: "2.0", orders })
+  with_image(() => {
+    write_file("state/orders.json", saved)
+    status = "{if is_new { "2.0" } else { "1.0" }} {word}\n"
+    Exec.register("/opt/driver", Script { steps: [:stdout(status)] })
+    result = run_command("{upgrade_town} --tries 1 --wait 1ms")
+    expect read_file("state/orders.json") == saved
+    expect result.stderr.contains("hall: the driver's status isn't")
+    expect result.stdout.starts_with("Upgraded: 0\nStill on the old firmware: 0\n")
   })
 }
 
