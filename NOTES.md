@@ -26,6 +26,7 @@
 11. When nothing goes wrong, leaving radios out of a survey changes no wave, and the time between
     two waves doesn't grow with the radios that the waves before those two cut off.
 12. No report calls a radio missing or unknown without having asked it since the last wave.
+13. A status that can't be read changes nothing in the state folder.
 
 ## Other rules
 - A silent radio that hasn't confirmed an order still awaits it. So it keeps its relays on the old
@@ -67,7 +68,6 @@
   logged with its name. That goes for one that has confirmed its order too. For any other radio it
   ends the run, with exit code 2, no report, and a message that has the radio, the call and the
   code. A call that needs the terminal is treated in the same way.
-- A status that can't be read is logged, and counts as no answer.
 - A driver may leave processes running. If one keeps a status call's output open, that's no answer.
 
 ### Radios that are cut off

@@ -90,9 +90,16 @@ fn parse_status(output: [u8]) -> Status? {
 
   match (try output.utf8()).words().list() {
     [version] if is_version(version) => Status { version, staged: none }
-    [version, sha256] if is_version(version) => Status { version, staged: sha256.lower_ascii() }
+    [version, sha256] if is_version(version) and is_sha256(sha256) => Status {
+      version,
+      staged: sha256.lower_ascii(),
+    }
     else => none
   }
+}
+
+fn is_sha256(word: Str) -> Bool {
+  word.size == 64 and word.bytes.all(byte => byte.to_digit(16) is not none)
 }
 
 // A version goes in the report, so a radio mustn't be able to put control characters in it.

@@ -12,9 +12,11 @@ fn status_with(script: Script) -> Radios.status {
   with Radios = driver { tasks.limit_waits(20s, () => Radios.status("barn")) }
 }
 
+const sha256 = "0123456789abcdef".repeat(4)
+
 test "each call is one run of the driver" {
-  expect status_with(Script { steps: [:stdout("1.0 FEED\n")] })
-    == :answered(Status { version: "1.0", staged: "feed" })
+  expect status_with(Script { steps: [:stdout("1.0 {each(sha256, sha256.upper_ascii())}\n")] })
+    == :answered(Status { version: "1.0", staged: sha256 })
 
   with Radios = driver {
     expect Radios.stage("barn") is :confirmed
@@ -34,7 +36,15 @@ test "a run that fails confirms nothing, whatever it printed" {
 }
 
 test "a garbled status isn't an answer" {
-  output = each("", "a b c", "\u{1b}[2J", "\u{1b}[2J feed", "2".repeat(70_000))
+  output = each(
+    "",
+    "a b c",
+    "\u{1b}[2J",
+    "\u{1b}[2J {sha256}",
+    "Connection refused",
+    "1.0 feed",
+    "2".repeat(70_000),
+  )
   expect status_with(Script { steps: [:stdout(output)] }) is :silent
 }
 

@@ -161,7 +161,7 @@ test "a status whose second word is no SHA-256 is logged, and changes nothing in
     Exec.register("/opt/driver", Script { steps: [:stdout(status)] })
     result = run_command("{upgrade_town} --tries 1 --wait 1ms")
     expect read_file("state/orders.json") == saved
-    expect result.stderr.contains("hall: the driver's status isn't")
+    expect result.stderr.contains("\"hall\": the driver's status isn't")
     expect result.stdout.starts_with("Upgraded: 0\nStill on the old firmware: 0\n")
   })
 }

@@ -19,4 +19,4 @@ Still on the old firmware: 0
 Missing: 0
 Unknown: 0
 END
-grep -q "^b: the driver's status isn't" log
+grep -q "^\"b\": the driver's status isn't" log
