@@ -5,6 +5,7 @@ import ./facts { Verdict }
 import ./fake_mesh { FakeMesh, FakeRadio, Quirk, job_for }
 import ./job { Pace }
 import ./radios { DriverError, Status }
+import ./report
 
 //   a - b - d - e
 //   |       |
@@ -906,4 +907,56 @@ test "lost calls, a failing disk and crashes let no radio go ahead of a trial"
   outcome = run_refereed(spare_town, ["d", "e"], given_up.map(name => name[..]))
   expect outcome.holdouts == if is_bad { ["e"] } else { [] }
   expect outcome.seen.all(radio => radio.reply is :on_new) == not is_bad
+}
+
+// Passes a trial on a healthy mesh by --trial-only, and returns the job for the next run. By then,
+// the mesh has its drawn outages.
+fn set_up_tried(roofs: Roofs, trial_size: u8) -> Job {
+  map = set_up_generated(roofs)
+  quirks = Radios.radios.map(radio => radio.quirk)
+  set_up(map, [])
+  pace = Pace { ..fake_mesh.pace, soak: short_soak }
+  job = Job { ..job_for(map), pace, trial: trial_for(map, 1 + trial_size % 4) }
+  expect upgrade(Job { ..job, is_trial_only: true }, "state").holdouts.is_empty()
+
+  for radio, quirk in quirks {
+    if quirk is :down(from, until) {
+      Radios.radios[radio].quirk = :down(Sim.now(), Sim.now() + (until - from) / 5)
+    }
+  }
+
+  job
+}
+
+// Runs an upgrade, and puts the radios whose bits are set back on the old firmware after `delay`.
+fn run_with_fall_backs(job: Job, bits: u8, delay: Duration) -> Outcome {
+  (_, outcome) = tasks.all(
+    () => {
+      if delay > 0s { _ = tasks.sleep(delay) }
+      for radio, name in job.mesh.names {
+        if job.trial.has(name) and (bits >> radio) % 2 == 1 { Radios.radios[radio].is_new = false }
+      }
+    },
+    () => upgrade(job, "state"),
+  )
+
+  outcome
+}
+
+test "whenever trial radios fall back, no radio that takes every copy is blamed for lacking one" (
+  roofs: Roofs,
+  trial_size: u8,
+  fallen_bits: u8,
+  delay: u8,
+) {
+  set_time_limit(120s)
+  job = set_up_tried(roofs, trial_size)
+  outcome = run_with_fall_backs(job, fallen_bits, 1s * (delay % 25))
+  lines = report.report(job.mesh, outcome.seen).lines().map(line => copy line)
+  for radio, name in job.mesh.names {
+    if outcome.seen[radio].reply is :on_old(_, false) {
+      expect lines.filter(line => line.contains(name))
+        == ["  {name}: runs 1.0, and awaits its copy"]
+    }
+  }
 }
