@@ -60,6 +60,8 @@
   upgrade goes on without it, and the exit code is 1.
 - Roofs that hold up the upgrade are listed first. After that, each roof is the one with the most
   unknown radios behind it that no earlier roof has, and ties go by name.
+- A radio that needs a copy, and has tries left for it when a run ends, "awaits its copy", whatever
+  its route. It's no roof to visit, and the rest of the report takes it to be ready.
 - A map is refused if a radio has no route to a gateway, or if two names differ only in case. A name
   has ASCII letters, digits and `. _ - :`, and begins with a letter or a digit.
 - A state folder belongs to one `--to` version, and to one running worker.

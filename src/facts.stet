@@ -7,9 +7,10 @@ import ./waves { Standing }
 pub data Facts {
   reply: Reply,
   order: Order = :unsent,
-  is_left: Bool = false,      // The operator has given it up.
-  has_refused: Bool = false,  // It has had all the orders that it's going to get.
-  was_asked: Bool = true,     // If not, it counts as silent.
+  is_left: Bool = false,          // The operator has given it up.
+  has_refused: Bool = false,      // It has had all the orders that it's going to get.
+  has_copies_left: Bool = false,  // The run hasn't used up its tries at a copy.
+  was_asked: Bool = true,         // If not, it counts as silent.
 }
 
 pub fn Facts.standing(self) -> Standing {
@@ -25,6 +26,20 @@ pub fn Facts.standing(self) -> Standing {
     :on_old(_, has_firmware) => if has_firmware and not @has_refused { :ready } else { :stuck }
     :silent => if @is_left or @order is :obeyed { :excused } else { :silent }
   }
+}
+
+// Whether a radio needs a copy of the firmware, and would get one if the run went on.
+pub fn Facts.awaits_copy(self) -> Bool {
+  @reply is :on_old(_, false) and not @is_left and not @has_refused and @has_copies_left
+}
+
+// The facts as they'll be once any copy that the radio awaits has arrived.
+pub fn Facts.once_copied(self) -> Facts {
+  if @awaits_copy() and @reply is :on_old(version, _) {
+    return Facts { ..self, reply: :on_old(version, true) }
+  }
+
+  self
 }
 
 pub table Verdict | heading: Str {

@@ -115,7 +115,9 @@ test "only a radio that shows the image's own checksum is switched" {
   with_image(() => {
     Exec.register("/opt/driver", Script { steps: [:stdout("1.0 {image_sha256}\n")] })
     set_status("mill", "1.0 {image_sha256.replace("c", "d")}\n")
-    expect run_command("{upgrade_town} --tries 2").exit_code == 1
+    result = run_command("{upgrade_town} --tries 2")
+    expect result.exit_code == 1
+      and result.stdout.contains("mill: runs 1.0, and has no intact copy")
     expect runs_of("copy") == 2 and runs_of("switch") == 0
 
     set_status("mill", "1.0 {image_sha256}\n")

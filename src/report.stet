@@ -50,7 +50,7 @@ fn entries_for(mesh: Mesh, facts: [Facts]) -> List<Entry> {
   require facts.size == mesh.size()
   claim are_for_each_radio(mesh, facts, result)
 
-  standings = facts.map(radio => radio.standing())
+  standings = facts.map(radio => radio.once_copied().standing())
   tree = waves.old_routes(mesh, standings)
   held_for = waves.holds(mesh, standings, tree)
   List.filled_by(mesh.size(), radio => {
@@ -79,6 +79,7 @@ fn list_of(entries: [Entry], kind: Verdict) -> Text {
 
 fn why_old(facts: Facts, has_route: Bool, held_for: Text?) -> Text {
   if facts.is_left { return "and was left behind" }
+  if facts.awaits_copy() { return "and awaits its copy" }
   if not has_route {
     return "and answers by no known route, so mend the map or leave it behind"
   }

@@ -40,20 +40,20 @@ pub fn visits(mesh: Mesh, facts: [Facts]) -> List<Visit> {
 fn needs_visit(mesh: Mesh, facts: [Facts], radio: Radio) -> Bool {
   require facts.size == mesh.size(), radio < mesh.size()
 
-  // Nobody is sent up to a radio that's only hidden, or that's upgraded.
+  // Nobody is sent up to a radio that's only hidden, that's upgraded, or that awaits its copy.
   claim if result and facts[radio].reply is :silent {
     mesh.is_gateway[radio]
       or any relay in mesh.neighbors[radio] { facts[relay].reply is not :silent }
   }
 
-  claim if facts[radio].reply is :on_new { not result }
+  claim if facts[radio].reply is :on_new or facts[radio].awaits_copy() { not result }
 
   linked = mesh.neighbors[radio]
   match verdict(mesh, facts, radio) {
     :upgraded => false
     :missing => true
     :not_switched => {
-      facts[radio].standing() is :stuck
+      facts[radio].once_copied().standing() is :stuck
         or (facts[radio].is_left and linked.any(next => facts[next].reply is :silent))
     }
     // One that took its order only needs its relays to follow.

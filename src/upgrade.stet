@@ -96,7 +96,7 @@ pub fn upgrade(job: Job, folder: Path) -> Outcome {
   // What's reported comes from the last survey, and from the radios that it left out.
   claim if succeeds {
     last observe returned surveyed
-      and last ask_left_out(_, given, _, _) returned seen
+      and last ask_left_out(_, _, given, _, _) returned seen
       and identical(given, surveyed)
       and identical(seen, result.seen)
   }
@@ -163,7 +163,7 @@ pub fn upgrade(job: Job, folder: Path) -> Outcome {
 
     is_held = not holdouts.is_empty()
     if has_soaked and (job.is_trial_only or is_held) {
-      if conclude(job, facts, failed, is_held, edit record, folder) is some(outcome) {
+      if conclude(job, attempts, facts, failed, is_held, edit record, folder) is some(outcome) {
         return outcome
       }
 
@@ -171,8 +171,7 @@ pub fn upgrade(job: Job, folder: Path) -> Outcome {
       continue
     }
 
-    lacking =
-      mesh.select(radio => needs_copy(facts[radio]) and attempts[radio].copies < job.pace.tries)
+    lacking = mesh.select(radio => facts[radio].awaits_copy())
     if not lacking.is_empty() {
       if lacking.any(radio => attempts[radio].copies > 0) { survey.pause(job) }
       copy_firmware(job, lacking)
@@ -210,7 +209,7 @@ pub fn upgrade(job: Job, folder: Path) -> Outcome {
     absent =
       mesh.select(radio => is_expected(job, facts, radio) and not attempts[radio].was_awaited)
     if absent.is_empty() {
-      if conclude(job, facts, failed, is_held, edit record, folder) is some(outcome) {
+      if conclude(job, attempts, facts, failed, is_held, edit record, folder) is some(outcome) {
         return outcome
       }
 
@@ -323,17 +322,18 @@ fn observe(
 
   heard = survey.survey(job, edit record, folder, asks_all)
   List.filled_by(job.mesh.size(), radio => {
-    facts_of(job, record, radio, heard[radio], attempts[radio].waves >= job.pace.tries)
+    facts_of(job, record, radio, heard[radio], attempts[radio])
   })
 }
 
-fn facts_of(job: Job, record: Journal, radio: Radio, heard: Heard, has_refused: Bool) -> Facts {
+fn facts_of(job: Job, record: Journal, radio: Radio, heard: Heard, tried: Attempts) -> Facts {
   order = record.order_of(job.mesh.names[radio])
   Facts {
     reply: heard.reply,
     order,
     is_left: job.is_left[radio] and order is not :obeyed,
-    has_refused,
+    has_refused: tried.waves >= job.pace.tries,
+    has_copies_left: tried.copies < job.pace.tries,
     was_asked: heard.was_asked,
   }
 }
@@ -342,6 +342,7 @@ fn facts_of(job: Job, record: Journal, radio: Radio, heard: Heard, has_refused: 
 // radio, which can't happen after one.
 fn conclude(
   job: Job,
+  attempts: [Attempts],
   facts: [Facts],
   failed: [Radio],
   was_held: Bool,  // whether that survey held a trial back
@@ -349,7 +350,7 @@ fn conclude(
   folder: Path,
 ) -> Outcome? {
   mesh = job.mesh
-  seen = ask_left_out(job, facts, edit record, folder)
+  seen = ask_left_out(job, attempts, facts, edit record, folder)
 
   // One round can't tell a dead radio from one whose relay was down when it was asked.
   blamed = mesh.select(radio => verdict(mesh, seen, radio) is :missing)
@@ -363,7 +364,13 @@ fn conclude(
 
 // A relay can carry traffic without answering, and the map can lack a link. So a radio that a
 // survey left out may be there after all.
-fn ask_left_out(job: Job, facts: [Facts], edit record: Journal, folder: Path) -> List<Facts> {
+fn ask_left_out(
+  job: Job,
+  attempts: [Attempts],
+  facts: [Facts],
+  edit record: Journal,
+  folder: Path,
+) -> List<Facts> {
   require facts.size == job.mesh.size()
   claim if succeeds { result.size == job.mesh.size() }
   claim if succeeds {
@@ -389,12 +396,8 @@ fn ask_left_out(job: Job, facts: [Facts], edit record: Journal, folder: Path) ->
   heard = survey.ask_once(job, left_out, edit record, folder)
   List.filled_by(job.mesh.size(), radio => {
     if facts[radio].was_asked { return facts[radio] }
-    facts_of(job, record, radio, heard[radio], facts[radio].has_refused)
+    facts_of(job, record, radio, heard[radio], attempts[radio])
   })
-}
-
-fn needs_copy(facts: Facts) -> Bool {
-  facts.reply is :on_old(_, false) and not facts.is_left and not facts.has_refused
 }
 
 // Whether a copy arrived intact is for the next survey to say.

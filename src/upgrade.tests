@@ -591,7 +591,8 @@ test "a radio that answers over a link that the map lacks is reported and record
   Radios.radios[0].quirk = :garbles(3)
   Radios.radios[2].is_new = false
   seen = upgrade(job_for(mapped, leave: ["c"]), "state").seen
-  expect seen[2] == Facts { reply: :on_old("1.0", false), order: :unsent, is_left: true }
+  expect seen[2]
+    == Facts { reply: :on_old("1.0", false), order: :unsent, is_left: true, has_copies_left: true }
   expect journal.load("state", "2.0").order_of("c") is :unsent
 }
 
