@@ -40,3 +40,32 @@ Roofs to visit first:
   1. m
 Trial not passed: m t
 END
+grep -q '^t fell back' log
+
+# The relay comes back on the old firmware too. That fails the trial, but only for one run.
+rm m.new m.dead
+expect_upgrade 1 <<END
+Upgraded: 1
+  spare
+Still on the old firmware: 4
+$others
+  m: runs 1.0, and awaits its copy
+  t: runs 1.0, and awaits its copy
+Missing: 0
+Unknown: 0
+Trial not passed: m t
+END
+[ "$(grep 'fell back' log)" = 'm fell back to the old firmware' ]
+
+expect_upgrade 0 <<END
+Upgraded: 5
+  a
+  g
+  m
+  spare
+  t
+Still on the old firmware: 0
+Missing: 0
+Unknown: 0
+Trial passed
+END
