@@ -961,3 +961,20 @@ test "whenever trial radios fall back, no radio that takes every copy is blamed 
     }
   }
 }
+
+test "whenever an earlier run's trial radio is heard to fall back, it fails and no order follows" (
+  roofs: Roofs,
+  trial_size: u8,
+  fallen_bits: u8,
+  delay: u8,
+) {
+  set_time_limit(120s)
+  job = set_up_tried(roofs, trial_size)
+  (sent, asked) = (orders_sent(), Radios.status.calls.size)
+  outcome = run_with_fall_backs(job, fallen_bits, 1s * (delay % 25))
+  for call in Radios.status.calls[asked..] {
+    if job.trial.has(call.args.name) and call.result is :answered(Status { version: "1.0", .. }) {
+      expect outcome.holdouts.has(call.args.name) and orders_sent() == sent
+    }
+  }
+}
