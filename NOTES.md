@@ -8,6 +8,9 @@
 - The questions before a report are asked once. But if a relay comes or goes during them, a healthy
   radio behind it would be called missing (rule 3). So in the two cases under "Radios that are cut
   off", the run surveys again. Is that worth the extra questions?
+- Should a fall-back fail a trial if the last run was stopped during a wave's watch? The ticket asks
+  that the radio began the run "with its watch over", but the state folder only records that some
+  wave was still being watched. So in that run no trial radio counts, and each gets another order.
 
 ## Rules that must always hold
 1. A radio is never told to switch while it's the only known route to one still awaiting its order.
@@ -99,6 +102,9 @@
 - From the soak until the first order outside the trial, every survey has to find all of the trial
   on the new version. If one doesn't, or the soak failed, the run reports at once. Nothing more is
   copied or ordered, even in the trial.
+- A trial radio that falls back after an earlier run switched it ends the run in the same way,
+  whichever question finds that out, and whatever the radio answers later. That goes for one that's
+  left behind too. Until the soak, one that this run switched just gets another order.
 - A trial radio that's left behind, or has been taken off the map, still has to answer.
 - A trial passes for good in the same save as the first order outside it. A radio outside it that's
   only found on the new version doesn't do that. From then on the report says `Trial passed`,

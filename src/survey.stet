@@ -1,6 +1,7 @@
 // Asks the radios how they are, and corrects the journal by what they say.
 import tasks
 import ./backlog { Entry }
+import ./fall_backs
 import ./job { Firmware, Job }
 import ./journal { Journal, Order, are_alike, is_change_saved }
 import ./mesh { Radio }
@@ -379,7 +380,11 @@ fn ask(job: Job, radio: Radio, tries: Int) -> Reply {
     if attempt > 0 { pause(job) }
     answer = tasks.limit_waits(job.pace.timeout, () => Radios.status(job.mesh.names[radio]))
     match answer {
-      :answered(status) => return reply_for(job.firmware, status)
+      :answered(status) => {
+        reply = reply_for(job.firmware, status)
+        if reply is :on_old(_, _) { fall_backs.note_old_answer(job.mesh, radio) }
+        return reply
+      }
       :broken(error) => fail error
       :silent | :timed_out | :canceled | :malformed => if tasks.is_canceled() {
         fail Interrupted {}

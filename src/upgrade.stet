@@ -3,6 +3,7 @@ import system
 import tasks
 import ./backlog
 import ./facts { Facts, verdict }
+import ./fall_backs
 import ./job { Job }
 import ./journal { Journal, Order, Trial, are_alike, is_change_saved }
 import ./mesh { Radio }
@@ -123,6 +124,7 @@ pub fn upgrade(job: Job, folder: Path) -> Outcome {
   trials.adopt(job, edit record, folder)
   mesh = job.mesh
   is_in_trial = trials.members(mesh, record.trial?.radios else [])
+  fall_backs.begin(mesh, record)
   if not record.is_settled {
     Log.line("waiting for the orders of an earlier run to take effect")
     ordered = mesh.select(radio => record.order_of(mesh.names[radio]) is not :unsent)
@@ -130,7 +132,7 @@ pub fn upgrade(job: Job, folder: Path) -> Outcome {
   }
 
   var attempts = List.filled(mesh.size(), Attempts {})
-  var has_soaked = false, failed = List<Radio>()
+  var has_soaked = false, failed_soak = List<Radio>()
   var asks_all = false  // set until the next wave, once leaving radios out has been misleading
   loop {
     invariant record.is_settled and is_on_disk(record)
@@ -143,7 +145,7 @@ pub fn upgrade(job: Job, folder: Path) -> Outcome {
     invariant if has_soaked {
       record.trial is not none
         and last survey.soak(_, soaked, _, _) returned found
-        and found == failed
+        and found == failed_soak
         and every radio in 0..mesh.size() { not is_in_trial[radio] or soaked.has(radio) }
     }
 
@@ -151,6 +153,7 @@ pub fn upgrade(job: Job, folder: Path) -> Outcome {
     prove last survey.survey returned heard
       and every radio in 0..mesh.size() { heard.get(radio)?.reply == facts[radio].reply }
 
+    failed = fall_backs.so_far() + copy failed_soak
     holdouts = trials.holdouts(mesh, record, facts, failed)
 
     // This is what lets the other radios go, and the report call the trial passed.
@@ -162,7 +165,8 @@ pub fn upgrade(job: Job, folder: Path) -> Outcome {
     }
 
     is_held = not holdouts.is_empty()
-    if has_soaked and (job.is_trial_only or is_held) {
+    has_trial_failed = is_held and (has_soaked or not failed.is_empty())
+    if has_trial_failed or (has_soaked and job.is_trial_only) {
       if conclude(job, attempts, facts, failed, is_held, edit record, folder) is some(outcome) {
         return outcome
       }
@@ -182,7 +186,7 @@ pub fn upgrade(job: Job, folder: Path) -> Outcome {
     if record.is_on_trial() and holdouts.is_empty() and not has_soaked {
       soaking = trials.radios_of(mesh, is_in_trial)
       Log.line("soaking {system.unquoted_line(mesh.name_list(soaking))} for {job.pace.soak}")
-      failed = survey.soak(job, soaking, edit record, folder)
+      failed_soak = survey.soak(job, soaking, edit record, folder)
       has_soaked = true
       continue
     }

@@ -749,6 +749,40 @@ test "a radio that falls back in the soak isn't ordered again in that run" {
   )
 }
 
+test "a trial that fell back between runs fails before any copy, and the next run tries afresh" {
+  set_up_switched_trial()
+  for edit radio in Radios.radios { radio.is_new = false }
+  expect run_job(Job { ..trial_job(), is_trial_only: each(false, true) }) == "ooooo d e"
+  expect Radios.stage never called and orders_sent() == ""
+  expect run(spare_town) == "NNNNN"
+}
+
+test "one answer on the old firmware fails a trial, even if the same survey then hears the new" {
+  // d is asked fourth, and again as a witness to c's silence.
+  set_up_switched_trial([("c", :down(0, for_good))])
+  on_old = Radios.status.answered(Status { version: "1.0", staged: none })
+  for answer in [on_old, on_old, :silent, on_old] { Radios.status.answer_next(answer) }
+  expect run(spare_town, leave: ["c"]) == "oo!NN d" and orders_sent() == ""
+}
+
+test "a trial radio whose order was in doubt, or still being watched, gets another" {
+  set_up_switched_trial()
+  for edit radio in Radios.radios { radio.is_new = false }
+  (order, is_settled) = each((Order.in_doubt, true), (Order.obeyed, false))
+  orders: Map<Text, Order> = Map.of_pairs([("d", order), ("e", order)])
+  Journal { ..journal.load("state", "2.0"), orders, is_settled }.save("state")
+  expect run(spare_town) == "NNNNN" and orders_sent() == "edcba"
+}
+
+test "a trial that has passed for good, in this run or an earlier one, survives a fall-back" {
+  set_up_switched_trial()
+  is_resumed = each(false, true)
+  if is_resumed { run_for(660s, spare_town) }
+  outcome = run_with_fall_backs(trial_job(), 0xff, if is_resumed { 0s } else { 660s })
+  expect facts.is_complete(outcome.seen) and outcome.holdouts.is_empty()
+  expect Radios.switch.calls.size == 5
+}
+
 test "a trial has to answer in the survey that the first wave outside it is judged on" {
   // The soak passes, and e is lost while a is waited for.
   set_up_switched_trial([("a", :down(500_000, 680_000)), ("e", :down(650_000, for_good))])
