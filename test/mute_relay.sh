@@ -1,0 +1,57 @@
+#!/bin/sh
+# Tries two chains. Once c has switched, m goes on relaying for x but never answers.
+set -e
+. "$(dirname "$0")/helpers.sh"
+
+# Takes a new folder, and any more lines for the map.
+set_up_chains() {
+  set_up "$1" "gateway g, gateway h, link g m, link m x, link h a, link a b, link b c, $2" \
+    '[ $1 = m ] && [ -e c.new ] && exit 1' <<END
+  m) via m g ;;
+  x) via x m g ;;
+  a) via a h ;;
+  b) via b a h ;;
+  c) via c b a h ;;
+END
+}
+
+set_up_chains separate
+expect_upgrade 1 <<END
+Upgraded: 4
+  a
+  b
+  c
+  h
+Still on the old firmware: 2
+  g: runs 1.0, and is kept as a route to m
+  x: runs 1.0, and is behind a relay that doesn't answer
+Missing: 1
+  m: hasn't had its order, and doesn't answer
+Unknown: 0
+Roofs to visit first:
+  1. m: holds up the upgrade
+Run again when those are mended, or go on without them by adding --leave m
+END
+cd ..
+
+# With another link on the map, x isn't left behind along with m.
+set_up_chains joined 'link x c'
+touch c.new
+mkdir state
+echo '{"version":"2.0","orders":{"c":"obeyed"},"is_settled":true}' > state/orders.json
+expect_upgrade 1 --leave m <<END
+Upgraded: 5
+  a
+  b
+  c
+  g
+  h
+Still on the old firmware: 0
+Missing: 0
+Unknown: 2
+  m: was left behind, and may only be out of reach
+  x: hasn't had its order, and may only be out of reach
+Roofs to visit first:
+  1. m
+  2. x
+END
