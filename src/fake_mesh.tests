@@ -30,6 +30,7 @@ pub type Quirk =
   | down(from_ms: Int, until_ms: Int)
   | only_up(from_ms: Int, until_ms: Int)
   | hangs  // It never answers, and nothing tells the caller so.
+  | mute  // It relays, but never answers.
   | slow  // Each answer takes ten seconds.
   | garbles(Int)  // This many copies arrive damaged.
   | falls_back(Int)  // After this many orders it comes back on the old firmware, without its copy.
@@ -106,6 +107,7 @@ fn FakeMesh.reach(edit self, name: Str) -> Size? {
   target = @mesh.find(name) else panic("the worker called a radio that isn't on the map")
   if @radios[target].quirk is :hangs { Sim.delay(3_600_000) }
   if @radios[target].quirk is :slow { Sim.delay(10_000) }
+  if @radios[target].quirk is :mute { return none }
   if @connected(radio => radio.is_up()).has(target) { target } else { none }
 }
 

@@ -1012,3 +1012,52 @@ test "whenever an earlier run's trial radio is heard to fall back, it fails and 
     }
   }
 }
+
+// The radios that a run's report advises leaving behind.
+fn advised(job: Job, outcome: Outcome) -> List<Text> {
+  text = report.report(job.mesh, outcome.seen)
+  flags = text.cut_text("by adding").1 else return []
+  flags.words().filter(word => word != "--leave").map(name => copy name)
+}
+
+// Resumes an upgrade after some of its waves, with this quirk for the drawn radios that are down.
+// Returns the radios that get an order, and those that the report advises leaving behind.
+fn resume_with(
+  quirk: Quirk,
+  roofs: Roofs,
+  waves_done: Int,
+  leaves: Bool,
+) -> (Set<Text>, Set<Text>) {
+  map = set_up_generated(roofs)
+  names = copy Radios.mesh.names
+  for at, roof in roofs {
+    Radios.radios[at].quirk = match roof.quirk % 8 {
+      1 | 2 => quirk
+      3 => :garbles(9)
+      else => :healthy
+    }
+  }
+
+  switched = waves.rehearse(Radios.mesh).first_items(waves_done).flat_map(wave => wave)
+  record_obeyed(switched.map(radio => names[radio][..]))
+  for radio in switched {
+    Radios.radios[radio] = FakeRadio { quirk: :healthy, is_new: true, is_awaiting: false }
+  }
+
+  given_up = Radios.mesh.select(radio => leaves and Radios.radios[radio].quirk == quirk)
+  job = job_for(map, given_up.first_items(1).map(radio => names[radio][..]))
+  for radio, is_left in job.is_left { Radios.radios[radio].is_left = is_left }
+  sent = Radios.switch.calls.size
+  outcome = upgrade(job, "state")
+  (Set.of(Radios.switch.calls[sent..].map(call => call.args.name)), Set.of(advised(job, outcome)))
+}
+
+test "on any mesh, relays that go mute lead to the same orders and advice as relays that die" (
+  roofs: Roofs,
+  waves_done: u8,
+  leaves: Bool,
+) {
+  set_time_limit(120s)
+  expect resume_with(:mute, roofs, waves_done % 3, leaves)
+    == resume_with(:down(0, for_good), roofs, waves_done % 3, leaves)
+}
