@@ -40,7 +40,12 @@
   unless every radio that awaits one is ready.
 - Once some are cut off, a radio that holds things up stops only the radios on its route and those
   that couldn't come back without them. A silent one holds all of its neighbors and their routes.
-- While a radio answers on the old firmware by no route that the map knows, nothing is switched.
+- While a radio answers on the old firmware by no route that the map knows, even by way of silent
+  relays that haven't confirmed an order, nothing is switched.
+- A radio that answers from behind such a relay still gets its copy, isn't waited for, and isn't
+  counted among a roof's unknown radios. It's only a roof itself where a silent one would hold up
+  the upgrade, as beside an upgraded neighbor. A silent radio beyond it can be missing, and is then
+  a roof that holds nothing up.
 - A silent radio is missing if it's a gateway, or if a neighbor answers on the firmware that it
   should be running. If its order is in doubt, that takes a neighbor on each firmware.
 - A radio that took its order, and is silent beside an upgraded neighbor, is missing, even if its
@@ -60,7 +65,7 @@
 - A radio that's left behind still relays orders while it answers, but only to radios that have no
   other route. While it's silent, no route over it is kept.
 - A radio whose last route is a silent one that's left behind isn't itself listed as left. The
-  upgrade goes on without it, and the exit code is 1.
+  upgrade goes on without it, even if it answers, and the exit code is 1.
 - Roofs that hold up the upgrade are listed first. After that, each roof is the one with the most
   unknown radios behind it that no earlier roof has, and ties go by name.
 - A radio that needs a copy, and has tries left for it when a run ends, "awaits its copy", whatever

@@ -1,6 +1,7 @@
 // What's known of each radio after a survey, and what follows from it.
 import ./journal { Order }
 import ./mesh { Mesh, Radio }
+import ./routes { has_route }
 import ./survey { Reply }
 import ./waves { Standing }
 
@@ -40,6 +41,55 @@ pub fn Facts.once_copied(self) -> Facts {
   }
 
   self
+}
+
+// The facts that waves and advice go by. A relay can carry traffic without answering, but can't be
+// counted on to, so a radio that only answers by way of one is taken to be silent too.
+pub fn discount(mesh: Mesh, facts: [Facts]) -> List<Facts> {
+  require facts.size == mesh.size()
+  claim result.size == facts.size and every radio, seen in facts {
+    result[radio]
+      == if is_behind_silence(
+        mesh,
+        facts.map(each => each.reply),
+        facts.map(each => each.order),
+        radio,
+      ) {
+        Facts { ..seen, reply: :silent }
+      } else {
+        seen
+      }
+  }
+
+  is_on_old = facts.map(seen => seen.reply is :on_old(_, _))
+  may_be_on_old = facts.map(seen => {
+    seen.reply is :on_old(_, _) or (seen.reply is :silent and seen.order is not :obeyed)
+  })
+
+  known = routes.shortest(mesh, is_on_old)
+  possible = routes.shortest(mesh, may_be_on_old)
+  List.filled_by(mesh.size(), radio => {
+    is_behind = is_on_old[radio] and known[radio] is none and possible[radio] is not none
+    if is_behind { Facts { ..facts[radio], reply: :silent } } else { facts[radio] }
+  })
+}
+
+// Whether a radio answers on the old firmware, and the map only gives it a route by way of silent
+// relays that haven't confirmed an order.
+pub spec fn is_behind_silence(mesh: Mesh, replies: [Reply], orders: [Order], radio: Int) -> Bool {
+  replies.get(radio) is some(:on_old(_, _))
+    and not has_route(mesh, old_relays(replies), radio)
+    and has_route(mesh, possible_relays(replies, orders), radio)
+}
+
+spec fn old_relays(replies: [Reply]) -> [Bool] { replies.map(reply => reply is :on_old(_, _)) }
+
+spec fn possible_relays(replies: [Reply], orders: [Order]) -> [Bool] {
+  range_list(0, replies.size).map(radio => match replies[radio] {
+    :on_old(_, _) => true
+    :on_new => false
+    :silent => orders.get(radio) != :obeyed
+  })
 }
 
 pub table Verdict | heading: Str {

@@ -1,5 +1,5 @@
 // The report that ends an upgrade.
-import ./facts { Facts, Verdict, verdict }
+import ./facts { Facts, Verdict, discount, verdict }
 import ./mesh { Mesh, Radio }
 import ./roofs { Visit }
 import ./waves
@@ -50,7 +50,8 @@ fn entries_for(mesh: Mesh, facts: [Facts]) -> List<Entry> {
   require facts.size == mesh.size()
   claim are_for_each_radio(mesh, facts, result)
 
-  standings = facts.map(radio => radio.once_copied().standing())
+  judged = discount(mesh, facts)
+  standings = judged.map(radio => radio.once_copied().standing())
   tree = waves.old_routes(mesh, standings)
   held_for = waves.holds(mesh, standings, tree)
   List.filled_by(mesh.size(), radio => {
@@ -60,7 +61,8 @@ fn entries_for(mesh: Mesh, facts: [Facts]) -> List<Entry> {
       :silent => ": {why_silent(facts[radio], kind)}"
       :on_old(version, _) => {
         waiting = held_for[radio].map(other => mesh.names[other])
-        ": runs {version}, {why_old(facts[radio], tree[radio] is not none, waiting)}"
+        is_behind = judged[radio].reply is :silent
+        ": runs {version}, {why_old(facts[radio], is_behind, tree[radio] is not none, waiting)}"
       }
     }
 
@@ -77,9 +79,10 @@ fn list_of(entries: [Entry], kind: Verdict) -> Text {
   text
 }
 
-fn why_old(facts: Facts, has_route: Bool, held_for: Text?) -> Text {
+fn why_old(facts: Facts, is_behind: Bool, has_route: Bool, held_for: Text?) -> Text {
   if facts.is_left { return "and was left behind" }
   if facts.awaits_copy() { return "and awaits its copy" }
+  if is_behind { return "and is behind a relay that doesn't answer" }
   if not has_route {
     return "and answers by no known route, so mend the map or leave it behind"
   }

@@ -52,6 +52,25 @@ test "a radio that answers by no known route is pointed out" {
     .contains("c: runs 1.0, and answers by no known route")
 }
 
+test "a radio that answers from behind a silent relay that may be on the old firmware says so" {
+  relay = Facts { reply: :silent, order: each(:unsent, :in_doubt), is_left: each(false, true) }
+  behind = each(ready, Facts { reply: :on_old("1.0", false) }, Facts { ..ready, has_refused: true })
+  text = report_of("gateway a\nlink a b\nlink b c\nlink c d", [ready, relay, behind, behind])
+  expect text.count(": runs 1.0, and is behind a relay that doesn't answer\n") == 2
+  expect text.contains("  1. b") and not text.contains("  2. ")
+}
+
+test "a radio that's missing beyond a mute relay is a roof to visit, but only the relay holds up" {
+  silent = Facts { reply: :silent }
+  expect report_of("gateway a\nlink a b\nlink b c\nlink c d", [ready, silent, ready, silent])
+    .ends_with("""
+      Roofs to visit first:
+        1. b: holds up the upgrade
+        2. d
+      Run again when those are mended, or go on without them by adding --leave b
+      """)
+}
+
 test "a gateway that's left behind is visited for the radios that it cuts off" {
   expect report_of("gateway a\nlink a b", [Facts { ..ready, is_left: true }, dark])
     .ends_with("1. a: could bring back 1 unknown radio")

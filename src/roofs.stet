@@ -1,6 +1,6 @@
 // Chooses the roofs that are worth a visit, and their order.
 import graph { Graph }
-import ./facts { Facts, verdict }
+import ./facts { Facts, discount, verdict }
 import ./mesh { Mesh, Radio }
 
 pub data Visit {
@@ -12,17 +12,25 @@ pub data Visit {
 // Lists the radios that hold up the upgrade first. Among those, and then among the rest, each roof
 // is the one that could bring the most unknown radios back in touch.
 pub fn visits(mesh: Mesh, facts: [Facts]) -> List<Visit> {
-  is_roof = List.filled_by(mesh.size(), radio => needs_visit(mesh, facts, radio))
+  judged = discount(mesh, facts)
+  is_unfinished = judged.any(radio => radio.standing().is_relay)
+  holds_up = List.filled_by(mesh.size(), radio => {
+    is_unfinished
+      and judged[radio].standing() is :stuck | :silent
+      and not facts[radio].awaits_copy()
+      and needs_visit(mesh, judged, radio)
+  })
+
+  // A radio that answers from behind a silent relay is only listed if it holds things up.
+  is_roof = List.filled_by(mesh.size(), radio => {
+    holds_up[radio] or (judged[radio] == facts[radio] and needs_visit(mesh, facts, radio))
+  })
+
   is_hidden =
     List.filled_by(mesh.size(), radio => facts[radio].reply is :silent and not is_roof[radio])
   var pockets = Pockets.new(mesh, is_hidden), listed = List<Visit>()
-  is_unfinished = facts.any(radio => radio.standing().is_relay)
   for is_holding_up in [true, false] {
-    var roofs = mesh.select(radio => {
-      is_roof[radio]
-        and is_holding_up == (is_unfinished and facts[radio].standing() is :stuck | :silent)
-    })
-
+    var roofs = mesh.select(radio => is_roof[radio] and holds_up[radio] == is_holding_up)
     while roofs.find_max_by(radio => (pockets.size_behind(mesh, radio), -radio)) is some(best) {
       uncovers = pockets.size_behind(mesh, roofs[best])
       if uncovers == 0 { break }

@@ -2,7 +2,7 @@
 import system
 import tasks
 import ./backlog
-import ./facts { Facts, verdict }
+import ./facts { Facts, discount, is_behind_silence, verdict }
 import ./fall_backs
 import ./job { Job }
 import ./journal { Journal, Order, Trial, are_alike, is_change_saved }
@@ -191,14 +191,15 @@ pub fn upgrade(job: Job, folder: Path) -> Outcome {
       continue
     }
 
-    standings = facts.map(radio => radio.standing())
+    judged = discount(mesh, facts)
+    standings = judged.map(radio => radio.standing())
     wave = if holdouts.is_empty() {
       waves.next_wave(mesh, standings)
     } else {
       waves.next_trial_wave(mesh, standings, is_in_trial)
     }
 
-    if not wave.is_empty() and may_switch(facts) {
+    if not wave.is_empty() and may_switch(judged) {
       Log.line("switching {system.unquoted_line(mesh.name_list(wave))}")
       orders.switch_wave(job, standings, wave, edit record, folder)
       for radio in wave {
@@ -270,21 +271,35 @@ spec fn has_just_passed(job: Job, trial: Trial) -> Bool {
 }
 
 spec fn is_judged_fairly(job: Job, record: Journal, standings: [Standing]) -> Bool {
+  recorded = job.mesh.names.map(name => record.order_of(name))
   last survey.survey returned heard
     and heard.size == job.mesh.size()
     and standings.size == heard.size
-    and every radio, name in job.mesh.names {
-      is_fair(standings[radio], heard[radio], record.order_of(name), job.is_left.get(radio) == true)
+    and every radio, order in recorded {
+      is_fair(
+        standings[radio],
+        heard[radio],
+        order,
+        job.is_left.get(radio) == true,
+        is_behind_silence(job.mesh, heard.map(each => each.reply), recorded, radio),
+      )
     }
 }
 
 // A radio is owed a route unless it has switched or is left behind, and can only give one if it has
-// just answered on the old firmware.
-spec fn is_fair(standing: Standing, heard: Heard, order: Order, is_left: Bool) -> Bool {
+// just answered on the old firmware, and isn't behind a silent relay.
+spec fn is_fair(
+  standing: Standing,
+  heard: Heard,
+  order: Order,
+  is_left: Bool,
+  is_behind: Bool,
+) -> Bool {
+  can_relay = heard.reply is :on_old(_, _) and not is_behind
   has_switched = heard.last_answer is :on_new or (heard.last_answer is :silent and order is :obeyed)
   (standing is :ready | :stuck | :silent) == not (has_switched or is_left)
-    and (standing is :ready | :stuck) == (heard.reply is :on_old(_, _) and not is_left)
-    and (standing is :left) == (heard.reply is :on_old(_, _) and is_left)
+    and (standing is :ready | :stuck) == (can_relay and not is_left)
+    and (standing is :left) == (can_relay and is_left)
     and (standing is not :ready or heard.reply is :on_old(_, true))
 }
 

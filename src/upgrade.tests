@@ -596,6 +596,13 @@ test "a radio that answers over a link that the map lacks is reported and record
   expect journal.load("state", "2.0").order_of("c") is :unsent
 }
 
+test "a radio that answers with no route, even over silent relays, stops the other gateways too" {
+  set_up("{unmapped}\ngateway d", [])
+  record_obeyed(["b"])
+  Radios.radios[1] = FakeRadio { quirk: :healthy, is_new: true, is_awaiting: false }
+  expect run("{mapped}\ngateway d") == "o?oo" and orders_sent() == ""
+}
+
 test "a radio isn't blamed for a relay that comes or goes during the questions before the report" {
   run_as_written()
   sim.set_max_delay(0ms)
