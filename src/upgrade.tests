@@ -3,9 +3,10 @@ import sim
 import system { FakeDisk }
 import ./facts { Verdict }
 import ./fake_mesh { FakeMesh, FakeRadio, Quirk, job_for }
-import ./job { Pace }
+import ./job { Pace, left_behind }
 import ./radios { DriverError, Status }
 import ./report
+import ./roofs { visits }
 
 //   a - b - d - e
 //   |       |
@@ -1067,4 +1068,51 @@ test "on any mesh, relays that go mute lead to the same orders and advice as rel
   set_time_limit(120s)
   expect resume_with(:mute, roofs, waves_done % 3, leaves)
     == resume_with(:down(0, for_good), roofs, waves_done % 3, leaves)
+}
+
+// Whether the same command would be refused, with a --leave for each of these radios as well.
+fn is_refused(job: Job, more: [Text]) -> Bool {
+  given_up = job.mesh.select(radio => job.is_left[radio] or more.has(job.mesh.names[radio]))
+  next = Job { ..job, is_left: left_behind(job.mesh, given_up) }
+  _ = trials.choose(next, journal.load("state", "2.0")) catch trials.TrialError(_) { return true }
+  false
+}
+
+test "on any mesh and in any trial, the next run accepts the report's advice" (
+  roofs: Roofs,
+  trial_bits: u8,
+  leaves: Bool,
+  is_named: Bool,
+) {
+  set_time_limit(120s)
+  map = set_up_generated(roofs)
+  names = copy Radios.mesh.names
+  leave = if leaves { names.last_items(1) } else { [] }
+  var job = job_for(map, leave.map(name => name[..]))
+  job.pace.soak = short_soak
+
+  // Takes the first trial that works, counting up from the drawn one. An empty one always does.
+  for bits in Int(trial_bits) + 1..=256 {
+    job.trial = job.mesh.names_where(radio => (bits >> radio) % 2 == 1)
+    if not is_refused(job, []) { break }
+  }
+
+  if not is_named {
+    _ = run_job(job)
+    job.trial = []
+  }
+
+  outcome = upgrade(job, "state")
+  advice = advised(job, outcome)
+  holders = visits(job.mesh, outcome.seen)
+    .filter(visit => visit.is_holding_up)
+    .map(visit => names[visit.radio])
+  if advice.is_empty() {
+    expect holders.is_empty() or is_refused(job, holders)
+    return
+  }
+
+  expect not is_refused(job, advice)
+  expect advice[..holders.size] == holders and advice[holders.size..].is_sorted()
+  expect advice == holders or is_refused(job, holders)
 }
