@@ -30,6 +30,7 @@
     two waves doesn't grow with the radios that the waves before those two cut off.
 12. No report calls a radio missing or unknown without having asked it since the last wave.
 13. A status that can't be read changes nothing in the state folder.
+14. No report advises a `--leave` that the next run would refuse.
 
 ## Other rules
 - A silent radio that hasn't confirmed an order still awaits it. So it keeps its relays on the old

@@ -132,7 +132,7 @@ fn run_upgrade(map: cli.File, image: cli.File, options: Upgrade) -> u8 {
   // It prints the report on what the upgrade last saw, and nothing else.
   claim if succeeds {
     last upgrade.upgrade(done, _) returned outcome
-      and last report.report(town, shown) returned text
+      and last report.report(town, shown, _) returned text
       and identical(town, done.mesh)
       and shown == outcome.seen
       and io.printed()
@@ -169,7 +169,7 @@ fn run_upgrade(map: cli.File, image: cli.File, options: Upgrade) -> u8 {
     upgrade.upgrade(request, options.state.path())
   }
 
-  var text = report.report(request.mesh, outcome.seen)
+  var text = report.report(request.mesh, outcome.seen, outcome.trial_to_check)
   if outcome.has_trial { text += report.on_trial(outcome.holdouts) }
   io.write_stdout(text)
   is_done = options.trial_only or facts.is_complete(outcome.seen)

@@ -2,12 +2,13 @@
 import ./facts { Facts, Verdict, discount, verdict }
 import ./mesh { Mesh, Radio }
 import ./roofs { Visit }
+import ./trials
 import ./waves
 
 // A radio's line in the report, and the list that it goes in.
 data Entry { name: Text, verdict: Verdict, note: Text }
 
-pub fn report(mesh: Mesh, facts: [Facts]) -> Text {
+pub fn report(mesh: Mesh, facts: [Facts], trial_to_check: [Text]) -> Text {
   // It begins with the four lists, and each radio is in just the one for its verdict.
   claim any entries: List<Entry> {
     are_for_each_radio(mesh, facts, entries) and four_lists(entries).is_prefix_of(result.bytes)
@@ -17,7 +18,8 @@ pub fn report(mesh: Mesh, facts: [Facts]) -> Text {
   var text = ""
   for kind in Verdict.all { text += list_of(entries, kind) }
   prove text.bytes == four_lists(entries)
-  text + advice(mesh, roofs.visits(mesh, facts))
+  visits = roofs.visits(mesh, facts)
+  text + roof_list(mesh, visits) + advice(mesh, facts, visits, trial_to_check)
 }
 
 // The line that ends the report if there's a trial.
@@ -102,7 +104,7 @@ fn why_silent(facts: Facts, kind: Verdict) -> Text {
   "{history}, and {if kind is :missing { "doesn't answer" } else { "may only be out of reach" }}"
 }
 
-fn advice(mesh: Mesh, visits: [Visit]) -> Text {
+fn roof_list(mesh: Mesh, visits: [Visit]) -> Text {
   if visits.is_empty() { return "" }
   var text = "Roofs to visit first:\n"
   for index, visit in visits {
@@ -116,8 +118,17 @@ fn advice(mesh: Mesh, visits: [Visit]) -> Text {
     text += "  {index + 1}. {mesh.names[visit.radio]}{colon}{reasons.join(", and ")}\n"
   }
 
-  flags =
-    visits.filter(visit => visit.is_holding_up).map(visit => "--leave {mesh.names[visit.radio]}")
-  if flags.is_empty() { return text }
-  text + "Run again when those are mended, or go on without them by adding {flags.join(" ")}\n"
+  text
+}
+
+// The line that says how to go on, if any radio holds things up.
+fn advice(mesh: Mesh, facts: [Facts], visits: [Visit], trial_to_check: [Text]) -> Text {
+  holders = visits.filter(visit => visit.is_holding_up).map(visit => visit.radio)
+  if holders.is_empty() { return "" }
+  given_up = mesh.select(radio => facts[radio].is_left) + holders
+  more = trials.also_to_leave(mesh, trial_to_check, given_up)
+    else return "Run again when those are mended, or choose another trial\n"
+
+  flags = (holders + more).map(radio => "--leave {mesh.names[radio]}")
+  "Run again when those are mended, or go on without them by adding {flags.join(" ")}\n"
 }

@@ -5,7 +5,9 @@ const dark = Facts { reply: :silent, order: :obeyed }
 const ready = Facts { reply: :on_old("1.0", true) }
 
 // The facts are those of the radios a, b, c and so on.
-fn report_of(map: Str, facts: [Facts]) -> Text { report(mesh.parse(map), facts).trim() }
+fn report_of(map: Str, facts: [Facts], trial: [Text] = []) -> Text {
+  report(mesh.parse(map), facts, trial).trim()
+}
 
 test "a roof that uncovers the same radios as an earlier one can wait" {
   map = "gateway a\nlink a b\nlink a c\nlink a d\nlink b e\nlink c e\nlink e f\nlink d g"
@@ -80,6 +82,21 @@ test "a radio without the firmware holds up the upgrade even if no other is read
   facts = [Facts { reply: :on_old("1.0", false) }, Facts { reply: :silent }]
   expect report_of("gateway a\nlink a b", facts)
     .contains("1. a: holds up the upgrade\n  2. b: holds up the upgrade\n")
+}
+
+test "in a trial, the advice ends with the radios that would depend on it, unless they're left" {
+  // Without e, f has no route at all, and b and c only have one over the trial.
+  map = "gateway a\nlink a e\nlink e c\nlink c b\nlink b d\ngateway d\nlink e f"
+  (is_left, flags) = each((false, "--leave e --leave b --leave c"), (true, "--leave e --leave b"))
+  silent = Facts { reply: :silent }
+  expect report_of(map, [ready, ready, Facts { ..ready, is_left }, ready, silent, silent], ["d"])
+    .ends_with("by adding {flags}")
+}
+
+test "no --leave is advised while one that's already given would get the trial refused" {
+  facts = [ready, Facts { reply: :silent }, Facts { ..ready, is_left: true }]
+  expect report_of("gateway a\nlink a b\ngateway c", facts, ["c"])
+    .ends_with("\nRun again when those are mended, or choose another trial")
 }
 
 // What the report says of b, which is beside a gateway on the old firmware.

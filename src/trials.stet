@@ -1,6 +1,6 @@
 // A trial is a few radios that have to run the new firmware for a while before any other gets it.
 import ./facts { Facts }
-import ./job { Job }
+import ./job { Job, left_behind }
 import ./journal { Journal, Trial }
 import ./mesh { Mesh, Radio }
 import ./routes
@@ -51,6 +51,26 @@ pub fn check(mesh: Mesh, names: [Text], is_left: [Bool]) {
     + fault("no route from a gateway over the trial alone", unheard)
     + fault("no route without the trial", dependent)
   fail TrialError { message: "the trial is refused{faults}" }
+}
+
+// The radios of the recorded trial, if the next run is going to check it.
+pub fn due_for_check(record: Journal) -> List<Text> {
+  if record.trial is some(trial) and needs_check(record, trial) { trial.radios } else { [] }
+}
+
+fn needs_check(record: Journal, trial: Trial) -> Bool {
+  not record.has_orders() and not trial.has_passed
+}
+
+// The radios that have to be given up along with these, if a trial isn't to be refused. It's none
+// if the trial would be refused anyway.
+pub fn also_to_leave(mesh: Mesh, names: [Text], given_up: [Radio]) -> List<Radio>? {
+  is_in_trial = members(mesh, names)
+  is_left = left_behind(mesh, given_up)
+  is_lost = left_behind(mesh, given_up + radios_of(mesh, is_in_trial))
+  dependent = mesh.select(radio => is_lost[radio] and not is_left[radio] and not is_in_trial[radio])
+  check(mesh, names, left_behind(mesh, given_up + dependent)) catch TrialError(_) { return none }
+  dependent
 }
 
 // The radios of a group that have no route over that group alone.
@@ -149,7 +169,7 @@ pub fn choose(job: Job, record: Journal) -> Trial? {
     }
   }
 
-  if not record.has_orders() and not trial.has_passed { check(job.mesh, trial.radios, job.is_left) }
+  if needs_check(record, trial) { check(job.mesh, trial.radios, job.is_left) }
   trial
 }
 

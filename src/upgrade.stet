@@ -23,7 +23,8 @@ type Attempts {
 pub data Outcome {
   seen: List<Facts>,  // the last that was seen of each radio
   has_trial: Bool,
-  holdouts: List<Text>,  // A trial has passed if there are none.
+  holdouts: List<Text>,        // A trial has passed if there are none.
+  trial_to_check: List<Text>,  // The next run is refused if it can't work with these as its trial.
 }
 
 // Goes as far as it safely can.
@@ -378,7 +379,12 @@ fn conclude(
   // A trial that turns out to be back may not have soaked, and the other radios may yet go.
   holdouts = trials.holdouts(mesh, record, seen, failed)
   if was_held and holdouts.is_empty() { return none }
-  Outcome { seen, has_trial: record.trial is not none, holdouts }
+  Outcome {
+    seen,
+    has_trial: record.trial is not none,
+    holdouts,
+    trial_to_check: trials.due_for_check(record),
+  }
 }
 
 // A relay can carry traffic without answering, and the map can lack a link. So a radio that a

@@ -995,7 +995,8 @@ test "whenever trial radios fall back, no radio that takes every copy is blamed 
   set_time_limit(120s)
   job = set_up_tried(roofs, trial_size)
   outcome = run_with_fall_backs(job, fallen_bits, 1s * (delay % 25))
-  lines = report.report(job.mesh, outcome.seen).lines().map(line => copy line)
+  lines =
+    report.report(job.mesh, outcome.seen, outcome.trial_to_check).lines().map(line => copy line)
   for radio, name in job.mesh.names {
     if outcome.seen[radio].reply is :on_old(_, false) {
       expect lines.filter(line => line.contains(name))
@@ -1023,7 +1024,7 @@ test "whenever an earlier run's trial radio is heard to fall back, it fails and 
 
 // The radios that a run's report advises leaving behind.
 fn advised(job: Job, outcome: Outcome) -> List<Text> {
-  text = report.report(job.mesh, outcome.seen)
+  text = report.report(job.mesh, outcome.seen, outcome.trial_to_check)
   flags = text.cut_text("by adding").1 else return []
   flags.words().filter(word => word != "--leave").map(name => copy name)
 }
@@ -1090,6 +1091,7 @@ test "on any mesh and in any trial, the next run accepts the report's advice" (
   leave = if leaves { names.last_items(1) } else { [] }
   var job = job_for(map, leave.map(name => name[..]))
   job.pace.soak = short_soak
+  for radio, is_left in job.is_left { Radios.radios[radio].is_left = is_left }
 
   // Takes the first trial that works, counting up from the drawn one. An empty one always does.
   for bits in Int(trial_bits) + 1..=256 {
