@@ -1,16 +1,11 @@
 # Notes
 
 ## Open questions
-- Should a radio that took its order be asked while a neighbor is on the *old* firmware? The ticket
-  on cut-off radios only names a neighbor on the new one. It's asked, since it may have fallen back,
-  and its last route would otherwise be switched (rule 1). So each hop still waits for the questions
-  to the wave before it.
-- The questions before a report are asked once. But if a relay comes or goes during them, a healthy
-  radio behind it would be called missing (rule 3). So in the two cases under "Radios that are cut
-  off", the run surveys again. Is that worth the extra questions?
 - Should a fall-back fail a trial if the last run was stopped during a wave's watch? The ticket asks
   that the radio began the run "with its watch over", but the state folder only records that some
   wave was still being watched. So in that run no trial radio counts, and each gets another order.
+- Should the advice ever name a radio that answers from behind a mute relay? The ticket wants it "as
+  if it were silent too", and a silent radio beside an upgraded one is named. So this one is too.
 
 ## Rules that must always hold
 1. A radio is never told to switch while it's the only known route to one still awaiting its order.
@@ -27,7 +22,8 @@
    and restarted.
 10. A trial never takes the last known route from a radio that awaits its order.
 11. When nothing goes wrong, leaving radios out of a survey changes no wave, and the time between
-    two waves doesn't grow with the radios that the waves before those two cut off.
+    two waves doesn't grow with the radios that the waves before those two cut off. Rule 1 outranks
+    this, also beside a radio that's left behind.
 12. No report calls a radio missing or unknown without having asked it since the last wave.
 13. A status that can't be read changes nothing in the state folder.
 14. No report advises a `--leave` that the next run would refuse.
