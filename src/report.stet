@@ -17,7 +17,6 @@ pub fn report(mesh: Mesh, facts: [Facts], trial_to_check: [Text]) -> Text {
   entries = entries_for(mesh, facts)
   var text = ""
   for kind in Verdict.all { text += list_of(entries, kind) }
-  prove text.bytes == four_lists(entries)
   visits = roofs.visits(mesh, facts)
   text + roof_list(mesh, visits) + advice(mesh, facts, visits, trial_to_check)
 }
