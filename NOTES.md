@@ -1,12 +1,5 @@
 # Notes
 
-## Open questions
-- Should a fall-back fail a trial if the last run was stopped during a wave's watch? The ticket asks
-  that the radio began the run "with its watch over", but the state folder only records that some
-  wave was still being watched. So in that run no trial radio counts, and each gets another order.
-- Should the advice ever name a radio that answers from behind a mute relay? The ticket wants it "as
-  if it were silent too", and a silent radio beside an upgraded one is named. So this one is too.
-
 ## Rules that must always hold
 1. A radio is never told to switch while it's the only known route to one still awaiting its order.
 2. Radios being switched together are judged together: none of them counts as a route, for the
@@ -41,8 +34,8 @@
   relays that haven't confirmed an order, nothing is switched.
 - A radio that answers from behind such a relay still gets its copy, isn't waited for, and isn't
   counted among a roof's unknown radios. It's only a roof itself where a silent one would hold up
-  the upgrade, as beside an upgraded neighbor. A silent radio beyond it can be missing, and is then
-  a roof that holds nothing up.
+  the upgrade, as beside an upgraded neighbor, and then the advice names it. A silent radio beyond
+  it can be missing, and is then a roof that holds nothing up.
 - A silent radio is missing if it's a gateway, or if a neighbor answers on the firmware that it
   should be running. If its order is in doubt, that takes a neighbor on each firmware.
 - A radio that took its order, and is silent beside an upgraded neighbor, is missing, even if its
@@ -106,7 +99,8 @@
   copied or ordered, even in the trial.
 - A trial radio that falls back after an earlier run switched it ends the run in the same way,
   whichever question finds that out, and whatever the radio answers later. That goes for one that's
-  left behind too. Until the soak, one that this run switched just gets another order.
+  left behind too. Until the soak, one that this run switched just gets another order. So does
+  any, if the last run was stopped during a wave's watch.
 - A trial radio that's left behind, or has been taken off the map, still has to answer.
 - A trial passes for good in the same save as the first order outside it. A radio outside it that's
   only found on the new version doesn't do that. From then on the report says `Trial passed`,
