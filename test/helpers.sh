@@ -23,14 +23,21 @@ if [ -e "\$1.copied" ]; then echo "\$(runs \$1) $(sha256sum image | cut -d ' ' -
 END
 }
 
-# Takes the exit code to expect and then any more options, and reads the report to expect.
+# Starts from a run in which this radio confirmed its order.
+record_obeyed() {
+  mkdir state
+  echo '{"version":"2.0","orders":{"'$1'":"obeyed"},"is_settled":true}' > state/orders.json
+}
+
+# Takes the exit code to expect and then any more options, which override those below. Reads the
+# report to expect, and leaves the log in the file `log`.
 expect_upgrade() {
   cat > expected
   expected_code=$1
   shift
   code=0
-  "$PROGRAM" upgrade map image --to 2.0 --driver sh --state state --tries 1 --wait 300ms \
-    --notice 100ms --soak 300ms "$@" > out 2> log || code=$?
+  timeout 60 "$PROGRAM" upgrade map image --to 2.0 --driver sh --state state --tries 1 \
+    --wait 300ms --notice 100ms --soak 300ms "$@" > out 2> log || code=$?
   cat log
   diff expected out
   [ $code = $expected_code ]

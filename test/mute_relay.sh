@@ -37,8 +37,7 @@ cd ..
 # With another link on the map, x isn't left behind along with m.
 set_up_chains joined 'link x c'
 touch c.new
-mkdir state
-echo '{"version":"2.0","orders":{"c":"obeyed"},"is_settled":true}' > state/orders.json
+record_obeyed c
 expect_upgrade 1 --leave m <<END
 Upgraded: 5
   a

@@ -1,37 +1,25 @@
 #!/bin/sh
-# Shows what the built program, $PROGRAM, has on the disk while one of its calls hangs. The driver
-# is sh, so the files status, copy and switch are its scripts. Two seconds into the call, they copy
-# the state folder to `cut`, as a power cut would have left it.
+# Shows what's on the disk while one of a run's calls hangs. Two seconds into the call, the driver
+# copies the state folder to `cut`, as a power cut would have left it.
 set -e
+. "$(dirname "$0")/helpers.sh"
 
-set_up() {
-  mkdir "$1"
-  cd "$1"
-  printf 'gateway gw\nlink gw barn\nlink gw mill\n' > map
-  echo firmware > image
-  echo 'exit 0' > copy
-  echo 'touch "$1.new"' > switch
-  cat > status <<'END'
-runs() { [ -e "$1.new" ] && echo 2.0 || echo 1.0; }
-[ "$(runs $1)" = "$(runs gw)" ] || exit 1
-echo "$(runs $1) 179c23f41ee27a7474df0662f97023168ddcf837989573fcddd5941adca62a68"
+# Takes a new folder, and any lines that the status script begins with.
+set_up_star() {
+  set_up "$1" 'gateway gw, link gw barn, link gw mill' "$2" <<END
+  barn | mill) via \$1 gw ;;
 END
 }
 
 # The run that goes on, and the one after the power cut, both have to give this report.
 expect_report() {
-  cat > expected
-  for state in state cut; do
-    code=0
-    "$PROGRAM" upgrade map image --to 2.0 --driver sh --state $state --tries 1 --wait 300ms \
-      --notice 100ms > out || code=$?
-    diff expected out
-    [ $code = 1 ]
-  done
+  cat > report
+  expect_upgrade 1 < report
+  expect_upgrade 1 --state cut < report
 }
 
 # The barn confirms its order at once, while the mill's hangs.
-set_up confirmation
+set_up_star confirmation
 cat >> switch <<'END'
 [ "$1" = mill ] || exit 0
 sleep 2
@@ -53,14 +41,10 @@ END
 cd ..
 
 # The barn has fallen back, and says so just once, while a question to the mill hangs.
-set_up fall_back
-mkdir state
-echo '{"version":"2.0","orders":{"barn":"obeyed"},"is_settled":true}' > state/orders.json
-mv status usual_status
-cat - usual_status > status <<'END'
-if [ "$1" = barn ]; then [ -e heard ] && exit 1; touch heard; echo 1.0; exit 0; fi
-if [ "$1" = mill ] && [ ! -e cut ]; then sleep 2; cp -R state cut; fi
-END
+set_up_star fall_back '
+if [ $1 = barn ]; then [ -e heard ] && exit 1; touch heard; echo 1.0; exit 0; fi
+if [ $1 = mill ] && [ ! -e cut ]; then sleep 2; cp -R state cut; fi'
+record_obeyed barn
 expect_report <<END
 Upgraded: 0
 Still on the old firmware: 2
