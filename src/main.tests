@@ -25,6 +25,30 @@ test "plan prints the waves, or what's wrong with the map" {
   })
 }
 
+test "plan goes by the nearest gateway, and ignores comments and a repeated link" {
+  with_tool(() => {
+    write_file(
+      "town",
+      """
+        # Two gateways, and a ring.
+        gateway hall
+        link hall mill  # 5 GHz
+        link mill farm
+        link farm barn
+        link barn school
+        link school hall
+        link barn silo
+        link mill hall
+        gateway tower
+        link tower farm
+        """,
+    )
+    expect run_command("plan town") == CommandResult {
+      stdout: "wave 1: silo\nwave 2: barn\nwave 3: farm mill school\nwave 4: hall tower\n",
+    }
+  })
+}
+
 const spare_town =
   "gateway gw\ngateway spare\nlink gw mill\nlink mill farm\nlink spare farm\nlink spare barn\n"
 
@@ -123,6 +147,15 @@ test "only a radio that shows the image's own checksum is switched" {
     set_status("mill", "1.0 {image_sha256}\n")
     _ = run_command("{upgrade_town} --tries 1")
     expect Exec.calls.filter(call => call[1] == "switch").map(call => call[2]) == ["silo"]
+  })
+}
+
+test "a checksum in upper case is the image's too" {
+  run_as_written()
+  with_image(() => {
+    Exec.register("/opt/driver", Script { steps: [:stdout("1.0 {image_sha256.upper_ascii()}")] })
+    _ = run_command("{upgrade_town} --tries 1 --wait 1s")
+    expect runs_of("copy") == 0 and runs_of("switch") == 1
   })
 }
 

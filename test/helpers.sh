@@ -9,6 +9,7 @@ set_up() {
   cd "$1"
   echo "$2" | tr , '\n' > map
   echo firmware > image
+  sha256=$(sha256sum image | cut -d ' ' -f 1)
   echo 'touch "$1.copied"' > copy
   echo 'touch "$1.new"; rm -f "$1.copied"' > switch
   cat > status <<END
@@ -19,7 +20,7 @@ case \$1 in
 $(cat)
   *) via \$1 ;;
 esac || exit 1
-if [ -e "\$1.copied" ]; then echo "\$(runs \$1) $(sha256sum image | cut -d ' ' -f 1)"; else runs \$1; fi
+if [ -e "\$1.copied" ]; then echo "\$(runs \$1) $sha256"; else runs \$1; fi
 END
 }
 

@@ -1,9 +1,10 @@
 #!/bin/sh
-# Tries two chains. Once c has switched, m goes on relaying for x but never answers.
+# Tries meshes in which m goes on relaying for x, but never answers.
 set -e
 . "$(dirname "$0")/helpers.sh"
 
-# Takes a new folder, and any more lines for the map.
+# Sets up two chains, where m goes mute once c has switched. Takes a new folder, and any more
+# lines for the map.
 set_up_chains() {
   set_up "$1" "gateway g, gateway h, link g m, link m x, link h a, link a b, link b c, $2" \
     '[ $1 = m ] && [ -e c.new ] && exit 1' <<END
@@ -53,4 +54,30 @@ Unknown: 2
 Roofs to visit first:
   1. m
   2. x
+END
+cd ..
+
+# x only answers by way of the mute m, so it counts as silent. No radio is cut off yet, so nothing
+# is switched. Since x is beside an upgraded radio, the advice names it.
+set_up whole 'gateway g, gateway h, link g a, link g m, link m x, link x h' \
+  '[ $1 = m ] && exit 1' <<END
+  a) via a g ;;
+  x) via x m g || via x h ;;
+END
+touch h.new
+record_obeyed h
+expect_upgrade 1 --leave m <<END
+Upgraded: 1
+  h
+Still on the old firmware: 3
+  a: runs 1.0, and is ready to switch
+  g: runs 1.0, and is ready to switch
+  x: runs 1.0, and is behind a relay that doesn't answer
+Missing: 1
+  m: was left behind, and doesn't answer
+Unknown: 0
+Roofs to visit first:
+  1. x: holds up the upgrade
+  2. m
+Run again when those are mended, or go on without them by adding --leave x
 END

@@ -54,3 +54,25 @@ Roofs to visit first:
   2. b
 Trial passed
 END
+cd ..
+
+set_up dead_trial_radio 'gateway g, gateway spare, link g a, link spare t' <<END
+  a) via a g ;;
+  t) via t spare ;;
+END
+
+touch t.dead
+expect_upgrade 1 --trial spare --trial t <<END
+Upgraded: 0
+Still on the old firmware: 3
+  a: runs 1.0, and is ready to switch
+  g: runs 1.0, and is ready to switch
+  spare: runs 1.0, and is kept as a route to t
+Missing: 1
+  t: hasn't had its order, and doesn't answer
+Unknown: 0
+Roofs to visit first:
+  1. t: holds up the upgrade
+Run again when those are mended, or choose another trial
+Trial not passed: spare t
+END
