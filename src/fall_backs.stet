@@ -1,37 +1,33 @@
-// Notices when a trial radio that an earlier run switched is back on the old firmware. Any question
-// can find that out, and the journal keeps no trace of it once the radio answers on the new again.
-import system
+// The trial radios that an earlier run switched, and that this run has heard on the old firmware.
+// Any question can find one, and the journal keeps no trace of it once it answers on the new again.
 import ./journal { Journal }
 import ./mesh { Mesh, Radio }
+import ./survey { Reply }
 import ./trials
 
-type Lookout { switched: Set<Radio> = Set(), fallen: Set<Radio> = Set() }
+pub type FallBacks {
+  watched: Set<Radio>,  // those that haven't fallen back yet
+  pub readonly radios: List<Radio> = [],
+}
 
-fn Lookout.reset(edit self, switched: [Radio]) { self = Lookout { switched: Set.of(switched) } }
-
-// Returns whether it's news.
-fn Lookout.add(edit self, radio: Radio) -> Bool { @switched.has(radio) and @fallen.add(radio) }
-
-fn Lookout.list(self) -> List<Radio> { @fallen.keys() }
-
-shared port FallBacks = Lookout { reset, add, list }
-
-default FallBacks = Lookout {}
-
-// Starts a run, given the journal that it found. That doesn't say which radios are in a wave whose
-// watch was cut short, so then none of them counts.
-pub fn begin(mesh: Mesh, record: Journal) {
+// Takes the journal that a run starts with. That doesn't say which radios are in a wave whose watch
+// was cut short, so then none of them counts.
+pub fn FallBacks.new(mesh: Mesh, record: Journal) -> FallBacks {
   is_on_trial = trials.on_trial(mesh, record)
-  FallBacks.reset(mesh.select(radio => {
+  switched = mesh.select(radio => {
     is_on_trial[radio] and record.is_settled and record.order_of(mesh.names[radio]) is :obeyed
-  }))
+  })
+
+  FallBacks { watched: Set.of(switched) }
 }
 
-// It's logged at once, since the run may be stopped before its report.
-pub fn note_old_answer(mesh: Mesh, radio: Radio) {
-  if FallBacks.add(radio) {
-    Log.line("{system.unquoted_line(mesh.names[radio])} fell back to the old firmware")
-  }
+// Whether a reply is the first sign that this radio has fallen back.
+pub fn FallBacks.is_news(self, radio: Radio, reply: Reply) -> Bool {
+  reply is :on_old(_, _) and @watched.has(radio)
 }
 
-pub fn so_far() -> List<Radio> { FallBacks.list() }
+pub fn FallBacks.note(edit self, radio: Radio, reply: Reply) {
+  if not @is_news(radio, reply) { return }
+  _ = @watched.swap_remove(radio)
+  @radios.push(radio)
+}

@@ -1,6 +1,7 @@
 // Sends a wave its orders. This is the only place where a radio is told to switch.
 import tasks
 import ./backlog { Entry }
+import ./fall_backs { FallBacks }
 import ./job { Job }
 import ./journal { Journal, Trial, was_saved }
 import ./mesh { Radio }
@@ -14,6 +15,7 @@ pub fn switch_wave(
   wave: [Radio],
   edit journal: Journal,
   folder: Path,
+  edit fall_backs: FallBacks,
 ) {
   proved require standings.size == job.mesh.size()
   proved require waves.strands_nobody(job.mesh, standings, wave)
@@ -42,7 +44,7 @@ pub fn switch_wave(
   claim if succeeds { journal.is_settled and was_saved(journal) }
 
   give_orders(job, wave, edit journal, folder)
-  settle(job, wave, edit journal, folder)
+  settle(job, wave, edit journal, folder, edit fall_backs)
 }
 
 pub spec fn is_trial_after(job: Job, wave: [Radio], earlier: Trial?, later: Trial?) -> Bool {
@@ -151,7 +153,13 @@ spec fn follows_from(earlier: Journal, job: Job, wave: [Radio], later: Journal) 
 
 // Gives radios that have had an order the time to reboot. Most can't be heard until their relays
 // follow, but one that comes back on the old firmware can, and it needs those relays again.
-pub fn settle(job: Job, radios: [Radio], edit journal: Journal, folder: Path) {
+pub fn settle(
+  job: Job,
+  radios: [Radio],
+  edit journal: Journal,
+  folder: Path,
+  edit fall_backs: FallBacks,
+) {
   proved require not journal.is_settled
 
   // The journal is only settled after the whole watch, and with just the watch's corrections.
@@ -164,7 +172,7 @@ pub fn settle(job: Job, radios: [Radio], edit journal: Journal, folder: Path) {
   claim before Journal.save(saved, _) { saved.trial == (old journal).trial }
   claim if succeeds { journal.is_settled and was_saved(journal) }
 
-  _ = survey.watch(job, radios, edit journal, folder, reply => reply is :on_new)
+  _ = survey.watch(job, radios, edit journal, folder, edit fall_backs, reply => reply is :on_new)
   journal.is_settled = true
   journal.save(folder)
 }

@@ -9,10 +9,15 @@ const star = "gateway a\nlink a b\nlink a c"
 
 with Fs, Disk, FileInfo, FileControl = FakeDisk.new(), Radios = FakeMesh.new(star)
 
+// Every radio is taken to be ready.
+fn switch_first_wave(job: Job, wave: [Radio]) {
+  var orders = Journal { version: "2.0" }, fall_backs = FallBacks(job.mesh, orders)
+  switch_wave(job, List.filled(job.mesh.size(), :ready), wave, edit orders, ".", edit fall_backs)
+}
+
 fn switch_the_edges() {
   for edit radio in Radios.radios { radio.staged = "feed" }
-  var orders = Journal { version: "2.0" }
-  switch_wave(job_for(star), [:ready, :ready, :ready], [1, 2], edit orders, ".")
+  switch_first_wave(job_for(star), [1, 2])
 }
 
 fn saved(name: Str) -> journal.Order { journal.load(".", "2.0").order_of(name) }
@@ -72,15 +77,8 @@ test "a wave's orders go out at the same time, up to the limit" {
   Radios.radios = fake.radios.map(radio => FakeRadio { ..radio, staged: "feed" })
 
   // The cancel skips the watch, which leaves just the time that the orders take.
-  var orders = Journal { version: "2.0" }
   expect tasks.limit_waits(1s, () => {
-    switch_wave(
-      job_for(map),
-      List.filled(16, :ready),
-      fake.mesh.select(_ => true),
-      edit orders,
-      ".",
-    )
+    switch_first_wave(job_for(map), fake.mesh.select(_ => true))
   }) fails survey.Interrupted {}
 
   expect Radios.switch.calls.size == 16 and 20_000 <= Sim.now() < 21_000

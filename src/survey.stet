@@ -1,7 +1,8 @@
 // Asks the radios how they are, and corrects the journal by what they say.
+import system
 import tasks
 import ./backlog { Entry }
-import ./fall_backs
+import ./fall_backs { FallBacks }
 import ./job { Firmware, Job }
 import ./journal { Journal, Order, are_alike, is_change_saved }
 import ./mesh { Radio }
@@ -48,7 +49,7 @@ pub spec fn means(firmware: Firmware, status: Status, reply: Reply) -> Bool {
 
 // Whether this radio has been in a round of questions that ran to its end.
 pub spec fn has_asked(radio: Int) -> Bool {
-  any ask_each(_, radios, _, _, _, _) returned _ {
+  any ask_each(_, radios, _, _, _, _, _) returned _ {
     any asked in radios { asked == radio }
   }
 }
@@ -143,6 +144,7 @@ pub fn survey(
   job: Job,
   edit journal: Journal,
   folder: Path,
+  edit fall_backs: FallBacks,
   asks_all: Bool = false,
 ) -> List<Heard> {
   claim if succeeds { is_truthful(job, result) and misses_no_answer(job, result) }
@@ -158,7 +160,7 @@ pub fn survey(
     first.has(radio) or may_be_cut_off(job, journal, is_on_trial, radio)
   }
 
-  ask_all(job, first, 1, edit heard, edit journal, folder)
+  ask_all(job, first, 1, edit heard, edit journal, folder, edit fall_backs)
 
   var was_pressed = List.filled(mesh.size(), false)
   loop {
@@ -173,7 +175,7 @@ pub fn survey(
     })
 
     if exposed.is_empty() { break }
-    ask_all(job, exposed, job.pace.tries, edit heard, edit journal, folder)
+    ask_all(job, exposed, job.pace.tries, edit heard, edit journal, folder, edit fall_backs)
     for radio in exposed { was_pressed[radio] = true }
 
     // A radio that has just come back may be the relay that its neighbors lacked.
@@ -190,7 +192,7 @@ pub fn survey(
     witnesses = Set.of(lost.flat_map(radio => mesh.neighbors[radio]))
       .keys()
       .filter(radio => heard[radio].reply is not :silent)
-    ask_all(job, witnesses, job.pace.tries, edit heard, edit journal, folder)
+    ask_all(job, witnesses, job.pace.tries, edit heard, edit journal, folder, edit fall_backs)
     lost = witnesses.filter(radio => heard[radio].reply is :silent)
   }
 
@@ -198,7 +200,13 @@ pub fn survey(
 }
 
 // Gives each of these radios one question.
-pub fn ask_once(job: Job, radios: [Radio], edit journal: Journal, folder: Path) -> List<Heard> {
+pub fn ask_once(
+  job: Job,
+  radios: [Radio],
+  edit journal: Journal,
+  folder: Path,
+  edit fall_backs: FallBacks,
+) -> List<Heard> {
   claim if succeeds { is_truthful(job, result) and misses_no_answer(job, result) }
   claim if succeeds { is_recorded(job, result, old journal, journal) }
   claim before correct_journal(_, given, _, _, _) { is_truthful(job, given) }
@@ -207,7 +215,7 @@ pub fn ask_once(job: Job, radios: [Radio], edit journal: Journal, folder: Path) 
   }
 
   var heard = List.filled(job.mesh.size(), Heard {})
-  ask_all(job, radios, 1, edit heard, edit journal, folder)
+  ask_all(job, radios, 1, edit heard, edit journal, folder, edit fall_backs)
   heard
 }
 
@@ -218,6 +226,7 @@ pub fn watch(
   radios: [Radio],
   edit journal: Journal,
   folder: Path,
+  edit fall_backs: FallBacks,
   is_back: fn(Reply) -> Bool,
 ) -> List<Heard> {
   claim if succeeds { is_truthful(job, result) and misses_no_answer(job, result) }
@@ -231,7 +240,7 @@ pub fn watch(
   if not journal.is_settled { sleep(min(job.pace.notice, job.pace.wait)) }
   while not away.is_empty() and Clock.monotonic() < deadline {
     pause(job)
-    ask_all(job, away, 1, edit heard, edit journal, folder)
+    ask_all(job, away, 1, edit heard, edit journal, folder, edit fall_backs)
     if away.any(radio => is_back(heard[radio].reply)) {
       deadline = Clock.monotonic() + job.pace.wait
     }
@@ -244,7 +253,13 @@ pub fn watch(
 
 // Keeps asking a trial's radios for the length of a soak. It stops as soon as any of them answer on
 // the old firmware or miss all their tries, and returns those.
-pub fn soak(job: Job, radios: [Radio], edit journal: Journal, folder: Path) -> List<Radio> {
+pub fn soak(
+  job: Job,
+  radios: [Radio],
+  edit journal: Journal,
+  folder: Path,
+  edit fall_backs: FallBacks,
+) -> List<Radio> {
   claim if succeeds {
     journal.is_settled == (old journal).is_settled
       and journal.trial == (old journal).trial
@@ -262,7 +277,7 @@ pub fn soak(job: Job, radios: [Radio], edit journal: Journal, folder: Path) -> L
   deadline = Clock.monotonic() + job.pace.soak
   loop {
     sleep(min(job.pace.pause(), job.pace.soak / 60))
-    ask_all(job, radios, job.pace.tries, edit heard, edit journal, folder)
+    ask_all(job, radios, job.pace.tries, edit heard, edit journal, folder, edit fall_backs)
     failed = radios.filter(radio => heard[radio].reply is not :on_new)
     if not failed.is_empty() or Clock.monotonic() >= deadline { return failed }
   }
@@ -283,6 +298,7 @@ fn ask_all(
   edit heard: [Heard],
   edit journal: Journal,
   folder: Path,
+  edit fall_backs: FallBacks,
 ) {
   claim heard.size == (old heard).size
   claim if succeeds { misses_no_answer(job, heard) }
@@ -310,13 +326,22 @@ fn ask_all(
 
   var replies = List<Reply>()
   has_drafts = backlog.save_during(journal, folder, add => {
-    ask_each(job, radios, tries, journal.is_settled, edit replies, add)
+    ask_each(job, radios, tries, journal.is_settled, fall_backs, edit replies, add)
   }) catch e {
-    record_replies(job, radios, replies, edit heard, edit journal, folder)
+    record_replies(job, radios, replies, edit heard, edit journal, folder, edit fall_backs)
     fail e
   }
 
-  record_replies(job, radios, replies, edit heard, edit journal, folder, has_drafts)
+  record_replies(
+    job,
+    radios,
+    replies,
+    edit heard,
+    edit journal,
+    folder,
+    edit fall_backs,
+    has_drafts,
+  )
 }
 
 // Asks the radios in parallel, and passes on what each answer means for the journal as it comes.
@@ -325,6 +350,7 @@ fn ask_each(
   radios: [Radio],
   tries: Int,
   is_settled: Bool,
+  fall_backs: FallBacks,
   edit replies: List<Reply>,
   add: concurrent fn(take Entry),
 ) {
@@ -341,6 +367,12 @@ fn ask_each(
   replies = List.filled(radios.size, Reply.silent)
   tasks.each(edit replies, max_tasks: job.pace.parallel, (at, edit reply) => {
     reply = ask(job, radios[at], tries)
+
+    // This is logged at once, since the run may be stopped before the round ends.
+    if fall_backs.is_news(radios[at], reply) {
+      Log.line("{system.unquoted_line(job.mesh.names[radios[at]])} fell back to the old firmware")
+    }
+
     if order_after(reply, is_settled) is some(order) {
       add(Entry { name: job.mesh.names[radios[at]], order })
     }
@@ -354,6 +386,7 @@ fn record_replies(
   edit heard: [Heard],
   edit journal: Journal,
   folder: Path,
+  edit fall_backs: FallBacks,
   has_drafts: Bool = false,
 ) {
   for at, radio in radios {
@@ -363,6 +396,7 @@ fn record_replies(
     }
 
     heard[radio].add(replies[at])
+    fall_backs.note(radio, replies[at])
   }
 
   correct_journal(job, heard, edit journal, folder, has_drafts)
@@ -380,11 +414,7 @@ fn ask(job: Job, radio: Radio, tries: Int) -> Reply {
     if attempt > 0 { pause(job) }
     answer = tasks.limit_waits(job.pace.timeout, () => Radios.status(job.mesh.names[radio]))
     match answer {
-      :answered(status) => {
-        reply = reply_for(job.firmware, status)
-        if reply is :on_old(_, _) { fall_backs.note_old_answer(job.mesh, radio) }
-        return reply
-      }
+      :answered(status) => return reply_for(job.firmware, status)
       :broken(error) => fail error
       :silent | :timed_out | :canceled | :malformed => if tasks.is_canceled() {
         fail Interrupted {}

@@ -8,9 +8,18 @@ const chain = "gateway a\nlink a b\nlink b c"
 
 with Fs, Disk, FileInfo, FileControl = FakeDisk.new()
 
+fn survey_from(job: Job, take orders: Journal) -> List<Heard> {
+  var fall_backs = FallBacks(job.mesh, orders)
+  survey(job, edit orders, ".", edit fall_backs)
+}
+
+fn watch_from(job: Job, take orders: Journal, radios: [Radio], is_back: fn(Reply) -> Bool) {
+  var fall_backs = FallBacks(job.mesh, orders)
+  _ = watch(job, radios, edit orders, ".", edit fall_backs, is_back)
+}
+
 fn replies_to(job: Job) -> List<Reply> {
-  var orders = Journal { version: "2.0" }
-  survey(job, edit orders, ".").map(heard => heard.reply)
+  survey_from(job, Journal { version: "2.0" }).map(heard => heard.reply)
 }
 
 fn who_answers(job: Job) -> Text {
@@ -91,8 +100,8 @@ test "when a relay goes down during a survey, its own relay is asked again too"
 }
 
 // Surveys with these orders in the journal, and returns the radios that got a question.
-fn who_is_asked(job: Job, take orders: Journal) -> Text {
-  heard = survey(job, edit orders, ".")
+fn who_is_asked(job: Job, orders: Journal) -> Text {
+  heard = survey_from(job, orders)
   asked = Set.of(Radios.status.calls.map(call => call.args.name))
   for radio, name in job.mesh.names { expect heard[radio].was_asked == asked.has(name) }
   asked.keys().sorted().join("")
@@ -173,8 +182,7 @@ test "radios are asked at the same time, up to the limit" {
 
 test "a watch lasts as long as radios keep coming back"
     with Radios = FakeMesh.new(chain, [("b", :down(0, 100_000)), ("c", :down(0, 200_000))]) {
-  var orders = Journal { version: "2.0" }
-  _ = watch(job_for(chain), [1, 2], edit orders, ".", reply => reply is not :silent)
+  watch_from(job_for(chain), Journal { version: "2.0" }, [1, 2], reply => reply is not :silent)
   expect 200_000 <= Sim.now() < 205_000
 }
 
@@ -184,9 +192,9 @@ test "after a wave, a watch is quiet for the shorter of --notice and --wait, and
   (notice, wait, quiet) =
     each((1h, 300ms, 300ms), (61s, 60s, 60s), (60s, 60s, 60s), (30s, 60s, 30s))
   job = Job { ..job_for(chain), pace: Pace { ..fake_mesh.pace, notice, wait } }
-  var orders = Journal { version: "2.0", is_settled: false }
+  orders = Journal { version: "2.0", is_settled: false }
   _ = tasks.all(
-    () => watch(job, [2], edit orders, ".", reply => reply is :on_new),
+    () => watch_from(job, orders, [2], reply => reply is :on_new),
     () => {
       _ = tasks.sleep(quiet)
       expect Radios.status never called
@@ -207,10 +215,10 @@ test "each kind of answer is on the disk within a second, while another question
   )
 
   Radios.radios[0].is_new = is_new
-  var orders = Journal { version: "2.0", orders: Map.of_pairs([("a", earlier)]), is_settled }
+  orders = Journal { version: "2.0", orders: Map.of_pairs([("a", earlier)]), is_settled }
   orders.save(".")
   _ = tasks.all(
-    () => survey(job_for(chain), edit orders, "."),
+    () => survey_from(job_for(chain), orders),
     () => {
       _ = tasks.sleep(1s)
       saved = journal.load(".", "2.0")
@@ -227,12 +235,12 @@ test "a canceled survey reports nothing" with Radios = FakeMesh.new(chain, [("b"
 test "a cancel doesn't stop the save that ends a round, which has a fall-back from 50 ms before"
     with Radios = FakeMesh.new(chain, [("b", :hangs)]) {
   sim.set_max_delay(0ms)
-  var orders = Journal { version: "2.0", orders: Map.of_pairs([("a", Order.obeyed)]) }
+  orders = Journal { version: "2.0", orders: Map.of_pairs([("a", Order.obeyed)]) }
   orders.save(".")
 
   // That's too soon for a draft, so only the round's own save can keep a's answer.
   expect tasks.cancel_when(
-    () => survey(job_for(chain), edit orders, "."),
+    () => survey_from(job_for(chain), orders),
     () => _ = tasks.sleep(50ms),
   ) fails Interrupted {}
   expect journal.load(".", "2.0").order_of("a") is :unsent
@@ -258,9 +266,9 @@ Scripted is Radios {
 // Soaks a and b with three tries, and returns those that fail.
 fn soak_failures(a: Str, b: Str, pace: Pace = fake_mesh.pace) -> Text {
   job = Job { ..job_for(chain), pace }
-  var orders = Journal { version: "2.0" }
+  var orders = Journal { version: "2.0" }, fall_backs = FallBacks(job.mesh, orders)
   with Radios = Scripted { answers: Map.of_pairs([("a", copy a), ("b", copy b)]) } {
-    job.mesh.name_list(soak(job, [0, 1], edit orders, "."))
+    job.mesh.name_list(soak(job, [0, 1], edit orders, ".", edit fall_backs))
   }
 }
 

@@ -3,7 +3,7 @@ import system
 import tasks
 import ./backlog
 import ./facts { Facts, discount, is_behind_silence, verdict }
-import ./fall_backs
+import ./fall_backs { FallBacks }
 import ./job { Job }
 import ./journal { Journal, Order, Trial, are_alike, is_change_saved }
 import ./mesh { Radio }
@@ -30,19 +30,19 @@ pub data Outcome {
 // Goes as far as it safely can.
 pub fn upgrade(job: Job, folder: Path) -> Outcome {
   // A wave is judged by the last survey, and by the journal that's on the disk.
-  claim before orders.switch_wave(given, standings, _, record, _) {
+  claim before orders.switch_wave(given, standings, _, record, _, _) {
     identical(given.mesh, job.mesh)
       and is_on_disk(record)
       and is_judged_fairly(job, record, standings)
   }
 
   // That survey was made after the last wave, and after the watch on its radios.
-  claim before orders.switch_wave(_, _, _, record, _) {
+  claim before orders.switch_wave(_, _, _, record, _, _) {
     record.is_settled and after orders.switch_wave returned _ { survey.survey called }
   }
 
   // A mesh that's whole isn't split unless every radio that awaits its order is ready.
-  claim before orders.switch_wave(_, standings, _, record, _) {
+  claim before orders.switch_wave(_, standings, _, record, _, _) {
     last survey.survey returned heard
       and ((every standing in standings { standing is not :stuck | :silent })
         or any radio, name in job.mesh.names {
@@ -64,11 +64,11 @@ pub fn upgrade(job: Job, folder: Path) -> Outcome {
   claim before Radios.stage(_) { trials.adopt returned _ }
 
   // Each round keeps to that trial.
-  claim before observe(_, _, record, _, _) { keeps_to_trial(job, record) }
-  claim before orders.switch_wave(_, _, _, record, _) { keeps_to_trial(job, record) }
+  claim before observe(_, _, record, _, _, _) { keeps_to_trial(job, record) }
+  claim before orders.switch_wave(_, _, _, record, _, _) { keeps_to_trial(job, record) }
 
   // A wave only goes beyond that trial if it has passed, in this run or for good.
-  claim before orders.switch_wave(_, _, wave, record, _) {
+  claim before orders.switch_wave(_, _, wave, record, _, _) {
     if record.trial is some(trial) and orders.goes_beyond(job, trial, wave) {
       not job.is_trial_only and (trial.has_passed or has_just_passed(job, trial))
     }
@@ -98,7 +98,7 @@ pub fn upgrade(job: Job, folder: Path) -> Outcome {
   // What's reported comes from the last survey, and from the radios that it left out.
   claim if succeeds {
     last observe returned surveyed
-      and last ask_left_out(_, _, given, _, _) returned seen
+      and last ask_left_out(_, _, given, _, _, _) returned seen
       and identical(given, surveyed)
       and identical(seen, result.seen)
   }
@@ -125,11 +125,11 @@ pub fn upgrade(job: Job, folder: Path) -> Outcome {
   trials.adopt(job, edit record, folder)
   mesh = job.mesh
   is_in_trial = trials.members(mesh, record.trial?.radios else [])
-  fall_backs.begin(mesh, record)
+  var fall_backs = FallBacks(mesh, record)
   if not record.is_settled {
     Log.line("waiting for the orders of an earlier run to take effect")
     ordered = mesh.select(radio => record.order_of(mesh.names[radio]) is not :unsent)
-    orders.settle(job, ordered, edit record, folder)
+    orders.settle(job, ordered, edit record, folder, edit fall_backs)
   }
 
   var attempts = List.filled(mesh.size(), Attempts {})
@@ -145,16 +145,16 @@ pub fn upgrade(job: Job, folder: Path) -> Outcome {
     invariant if job.is_trial_only { record.is_on_trial() }
     invariant if has_soaked {
       record.trial is not none
-        and last survey.soak(_, soaked, _, _) returned found
+        and last survey.soak(_, soaked, _, _, _) returned found
         and found == failed_soak
         and every radio in 0..mesh.size() { not is_in_trial[radio] or soaked.has(radio) }
     }
 
-    facts = observe(job, attempts, edit record, folder, asks_all)
+    facts = observe(job, attempts, edit record, folder, edit fall_backs, asks_all)
     prove last survey.survey returned heard
       and every radio in 0..mesh.size() { heard.get(radio)?.reply == facts[radio].reply }
 
-    failed = fall_backs.so_far() + copy failed_soak
+    failed = copy fall_backs.radios + copy failed_soak
     holdouts = trials.holdouts(mesh, record, facts, failed)
 
     // This is what lets the other radios go, and the report call the trial passed.
@@ -168,7 +168,8 @@ pub fn upgrade(job: Job, folder: Path) -> Outcome {
     is_held = not holdouts.is_empty()
     has_trial_failed = is_held and (has_soaked or not failed.is_empty())
     if has_trial_failed or (has_soaked and job.is_trial_only) {
-      if conclude(job, attempts, facts, failed, is_held, edit record, folder) is some(outcome) {
+      if conclude(job, attempts, facts, failed, is_held, edit record, folder, edit fall_backs)
+          is some(outcome) {
         return outcome
       }
 
@@ -187,7 +188,7 @@ pub fn upgrade(job: Job, folder: Path) -> Outcome {
     if record.is_on_trial() and holdouts.is_empty() and not has_soaked {
       soaking = trials.radios_of(mesh, is_in_trial)
       Log.line("soaking {system.unquoted_line(mesh.name_list(soaking))} for {job.pace.soak}")
-      failed_soak = survey.soak(job, soaking, edit record, folder)
+      failed_soak = survey.soak(job, soaking, edit record, folder, edit fall_backs)
       has_soaked = true
       continue
     }
@@ -202,7 +203,7 @@ pub fn upgrade(job: Job, folder: Path) -> Outcome {
 
     if not wave.is_empty() and may_switch(judged) {
       Log.line("switching {system.unquoted_line(mesh.name_list(wave))}")
-      orders.switch_wave(job, standings, wave, edit record, folder)
+      orders.switch_wave(job, standings, wave, edit record, folder, edit fall_backs)
       for radio in wave {
         attempts[radio] = Attempts { waves: attempts[radio].waves + 1 }
       }
@@ -215,7 +216,8 @@ pub fn upgrade(job: Job, folder: Path) -> Outcome {
     absent =
       mesh.select(radio => is_expected(job, facts, radio) and not attempts[radio].was_awaited)
     if absent.is_empty() {
-      if conclude(job, attempts, facts, failed, is_held, edit record, folder) is some(outcome) {
+      if conclude(job, attempts, facts, failed, is_held, edit record, folder, edit fall_backs)
+          is some(outcome) {
         return outcome
       }
 
@@ -224,7 +226,14 @@ pub fn upgrade(job: Job, folder: Path) -> Outcome {
     }
 
     Log.line("waiting for {system.unquoted_line(mesh.name_list(absent))}")
-    _ = survey.watch(job, absent, edit record, folder, reply => reply is not :silent)
+    _ = survey.watch(
+      job,
+      absent,
+      edit record,
+      folder,
+      edit fall_backs,
+      reply => reply is not :silent,
+    )
     for radio in absent { attempts[radio].was_awaited = true }
   }
 }
@@ -251,7 +260,7 @@ spec fn keeps_to_trial(job: Job, record: Journal) -> Bool {
       and trial.sha256 == first.sha256
       and (not trial.has_passed
         or first.has_passed
-        or any orders.switch_wave(_, _, wave, _, _) returned _ {
+        or any orders.switch_wave(_, _, wave, _, _, _) returned _ {
           orders.goes_beyond(job, first, wave)
         })
   }
@@ -260,7 +269,7 @@ spec fn keeps_to_trial(job: Job, record: Journal) -> Bool {
 // Whether each of a trial's radios came through a soak, and is on the new version in a later
 // survey, which is the last.
 spec fn has_just_passed(job: Job, trial: Trial) -> Bool {
-  last survey.soak(_, soaked, _, _) returned failed
+  last survey.soak(_, soaked, _, _, _) returned failed
     and after survey.soak returned _ { survey.survey called }
     and last survey.survey returned heard
     and every name in trial.radios { job.mesh.names.has(name) }
@@ -319,6 +328,7 @@ fn observe(
   attempts: [Attempts],
   edit record: Journal,
   folder: Path,
+  edit fall_backs: FallBacks,
   asks_all: Bool,
 ) -> List<Facts> {
   proved require record.is_settled
@@ -340,7 +350,7 @@ fn observe(
     every radio, seen in result { not seen.was_asked or survey.has_asked(radio) }
   }
 
-  heard = survey.survey(job, edit record, folder, asks_all)
+  heard = survey.survey(job, edit record, folder, edit fall_backs, asks_all)
   List.filled_by(job.mesh.size(), radio => {
     facts_of(job, record, radio, heard[radio], attempts[radio])
   })
@@ -368,9 +378,10 @@ fn conclude(
   was_held: Bool,  // whether that survey held a trial back
   edit record: Journal,
   folder: Path,
+  edit fall_backs: FallBacks,
 ) -> Outcome? {
   mesh = job.mesh
-  seen = ask_left_out(job, attempts, facts, edit record, folder)
+  seen = ask_left_out(job, attempts, facts, edit record, folder, edit fall_backs)
 
   // One round can't tell a dead radio from one whose relay was down when it was asked.
   blamed = mesh.select(radio => verdict(mesh, seen, radio) is :missing)
@@ -395,6 +406,7 @@ fn ask_left_out(
   facts: [Facts],
   edit record: Journal,
   folder: Path,
+  edit fall_backs: FallBacks,
 ) -> List<Facts> {
   require facts.size == job.mesh.size()
   claim if succeeds { result.size == job.mesh.size() }
@@ -418,7 +430,7 @@ fn ask_left_out(
 
   left_out = job.mesh.select(radio => not facts[radio].was_asked)
   prove every radio, seen in facts { seen.was_asked or left_out.has(radio) }
-  heard = survey.ask_once(job, left_out, edit record, folder)
+  heard = survey.ask_once(job, left_out, edit record, folder, edit fall_backs)
   List.filled_by(job.mesh.size(), radio => {
     if facts[radio].was_asked { return facts[radio] }
     facts_of(job, record, radio, heard[radio], attempts[radio])
