@@ -10,6 +10,7 @@ import ./mesh { Radio }
 import ./orders
 import ./radios { Radios }
 import ./survey { Heard }
+import ./trial_run { Stage, TrialRun }
 import ./trials
 import ./waves { Standing }
 
@@ -124,52 +125,42 @@ pub fn upgrade(job: Job, folder: Path) -> Outcome {
   var record = journal.load(folder, job.firmware.version)
   trials.adopt(job, edit record, folder)
   mesh = job.mesh
-  is_in_trial = trials.members(mesh, record.trial?.radios else [])
-  var fall_backs = FallBacks(mesh, record)
+  var trial = TrialRun(mesh, record)
   if not record.is_settled {
     Log.line("waiting for the orders of an earlier run to take effect")
     ordered = mesh.select(radio => record.order_of(mesh.names[radio]) is not :unsent)
-    orders.settle(job, ordered, edit record, folder, edit fall_backs)
+    orders.settle(job, ordered, edit record, folder, edit trial.fall_backs)
   }
 
   var attempts = List.filled(mesh.size(), Attempts {})
-  var has_soaked = false, failed_soak = List<Radio>()
   var asks_all = false  // set until the next wave, once leaving radios out has been misleading
   loop {
     invariant record.is_settled and is_on_disk(record)
     invariant keeps_to_trial(job, record)
-    invariant if record.trial is some(trial) {
-      every radio, name in mesh.names { is_in_trial[radio] == trial.radios.has(name) }
+    invariant if record.trial is some(recorded) {
+      every radio, name in mesh.names { trial.is_in_trial[radio] == recorded.radios.has(name) }
     }
 
     invariant if job.is_trial_only { record.is_on_trial() }
-    invariant if has_soaked {
-      record.trial is not none
-        and last survey.soak(_, soaked, _, _, _) returned found
-        and found == failed_soak
-        and every radio in 0..mesh.size() { not is_in_trial[radio] or soaked.has(radio) }
+    invariant if trial.soak is :over(failures) {
+      last survey.soak(_, soaked, _, _, _) returned found
+        and found == failures
+        and every radio in 0..mesh.size() { not trial.is_in_trial[radio] or soaked.has(radio) }
     }
 
-    facts = observe(job, attempts, edit record, folder, edit fall_backs, asks_all)
+    facts = observe(job, attempts, edit record, folder, edit trial.fall_backs, asks_all)
     prove last survey.survey returned heard
       and every radio in 0..mesh.size() { heard.get(radio)?.reply == facts[radio].reply }
 
-    failed = copy fall_backs.radios + copy failed_soak
-    holdouts = trials.holdouts(mesh, record, facts, failed)
+    stage = trial.stage(mesh, record, facts)
 
     // This is what lets the other radios go, and the report call the trial passed.
-    prove if has_soaked
-        and holdouts.is_empty()
-        and record.trial is some(trial)
-        and not trial.has_passed {
-      has_just_passed(job, trial)
+    prove if stage is :cleared and record.trial is some(recorded) and not recorded.has_passed {
+      has_just_passed(job, recorded)
     }
 
-    is_held = not holdouts.is_empty()
-    has_trial_failed = is_held and (has_soaked or not failed.is_empty())
-    if has_trial_failed or (has_soaked and job.is_trial_only) {
-      if conclude(job, attempts, facts, failed, is_held, edit record, folder, edit fall_backs)
-          is some(outcome) {
+    if stage is :failed or (stage is :cleared and job.is_trial_only) {
+      if conclude(job, attempts, facts, stage, edit trial, edit record, folder) is some(outcome) {
         return outcome
       }
 
@@ -185,25 +176,22 @@ pub fn upgrade(job: Job, folder: Path) -> Outcome {
       continue
     }
 
-    if record.is_on_trial() and holdouts.is_empty() and not has_soaked {
-      soaking = trials.radios_of(mesh, is_in_trial)
-      Log.line("soaking {system.unquoted_line(mesh.name_list(soaking))} for {job.pace.soak}")
-      failed_soak = survey.soak(job, soaking, edit record, folder, edit fall_backs)
-      has_soaked = true
+    if stage is :due_to_soak {
+      trial.run_soak(job, edit record, folder)
       continue
     }
 
     judged = discount(mesh, facts)
     standings = judged.map(radio => radio.standing())
-    wave = if holdouts.is_empty() {
+    wave = if stage is :cleared {
       waves.next_wave(mesh, standings)
     } else {
-      waves.next_trial_wave(mesh, standings, is_in_trial)
+      waves.next_trial_wave(mesh, standings, trial.is_in_trial)
     }
 
     if not wave.is_empty() and may_switch(judged) {
       Log.line("switching {system.unquoted_line(mesh.name_list(wave))}")
-      orders.switch_wave(job, standings, wave, edit record, folder, edit fall_backs)
+      orders.switch_wave(job, standings, wave, edit record, folder, edit trial.fall_backs)
       for radio in wave {
         attempts[radio] = Attempts { waves: attempts[radio].waves + 1 }
       }
@@ -216,8 +204,7 @@ pub fn upgrade(job: Job, folder: Path) -> Outcome {
     absent =
       mesh.select(radio => is_expected(job, facts, radio) and not attempts[radio].was_awaited)
     if absent.is_empty() {
-      if conclude(job, attempts, facts, failed, is_held, edit record, folder, edit fall_backs)
-          is some(outcome) {
+      if conclude(job, attempts, facts, stage, edit trial, edit record, folder) is some(outcome) {
         return outcome
       }
 
@@ -231,7 +218,7 @@ pub fn upgrade(job: Job, folder: Path) -> Outcome {
       absent,
       edit record,
       folder,
-      edit fall_backs,
+      edit trial.fall_backs,
       reply => reply is not :silent,
     )
     for radio in absent { attempts[radio].was_awaited = true }
@@ -374,22 +361,21 @@ fn conclude(
   job: Job,
   attempts: [Attempts],
   facts: [Facts],
-  failed: [Radio],
-  was_held: Bool,  // whether that survey held a trial back
+  stage: Stage,  // by that survey
+  edit trial: TrialRun,
   edit record: Journal,
   folder: Path,
-  edit fall_backs: FallBacks,
 ) -> Outcome? {
   mesh = job.mesh
-  seen = ask_left_out(job, attempts, facts, edit record, folder, edit fall_backs)
+  seen = ask_left_out(job, attempts, facts, edit record, folder, edit trial.fall_backs)
 
   // One round can't tell a dead radio from one whose relay was down when it was asked.
   blamed = mesh.select(radio => verdict(mesh, seen, radio) is :missing)
   if blamed.any(radio => verdict(mesh, facts, radio) is not :missing) { return none }
 
   // A trial that turns out to be back may not have soaked, and the other radios may yet go.
-  holdouts = trials.holdouts(mesh, record, seen, failed)
-  if was_held and holdouts.is_empty() { return none }
+  holdouts = trial.holdouts(mesh, record, seen)
+  if stage is :switching | :failed and holdouts.is_empty() { return none }
   Outcome {
     seen,
     has_trial: record.trial is not none,
