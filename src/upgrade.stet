@@ -1,25 +1,20 @@
-// The upgrade itself. Each round starts with a fresh survey, and then copies, switches or waits.
+// The upgrade itself. Each round starts with a fresh survey, and then takes the one step that
+// src/steps.stet chooses.
 import system
 import tasks
 import ./backlog
-import ./facts { Facts, discount, is_behind_silence, verdict }
+import ./facts { Facts, is_behind_silence, verdict }
 import ./fall_backs { FallBacks }
 import ./job { Job }
 import ./journal { Journal, Order, Trial, are_alike, is_change_saved }
 import ./mesh { Radio }
 import ./orders
 import ./radios { Radios }
+import ./steps { Attempts, next_step }
 import ./survey { Heard }
 import ./trial_run { Stage, TrialRun }
 import ./trials
 import ./waves { Standing }
-
-// What this run has tried on a radio. Each has a limit, so the rounds come to an end.
-type Attempts {
-  copies: Int = 0,  // since its last order
-  waves: Int = 0,
-  was_awaited: Bool = false,  // since the last wave
-}
 
 pub data Outcome {
   seen: List<Facts>,  // the last that was seen of each radio
@@ -159,69 +154,23 @@ pub fn upgrade(job: Job, folder: Path) -> Outcome {
       has_just_passed(job, recorded)
     }
 
-    if stage is :failed or (stage is :cleared and job.is_trial_only) {
-      if conclude(job, attempts, facts, stage, edit trial, edit record, folder) is some(outcome) {
-        return outcome
+    match next_step(job, facts, attempts, stage, trial.is_in_trial) {
+      :copy_to(radios) => copy_firmware(job, radios, edit attempts)
+      :soak => trial.run_soak(job, edit record, folder)
+      :switch(wave, standings) => {
+        Log.line("switching {system.unquoted_line(mesh.name_list(wave))}")
+        orders.switch_wave(job, standings, wave, edit record, folder, edit trial.fall_backs)
+        steps.count_wave(edit attempts, wave)
+        asks_all = false
       }
-
-      asks_all = true
-      continue
-    }
-
-    lacking = mesh.select(radio => facts[radio].awaits_copy())
-    if not lacking.is_empty() {
-      if lacking.any(radio => attempts[radio].copies > 0) { survey.pause(job) }
-      copy_firmware(job, lacking)
-      for radio in lacking { attempts[radio].copies += 1 }
-      continue
-    }
-
-    if stage is :due_to_soak {
-      trial.run_soak(job, edit record, folder)
-      continue
-    }
-
-    judged = discount(mesh, facts)
-    standings = judged.map(radio => radio.standing())
-    wave = if stage is :cleared {
-      waves.next_wave(mesh, standings)
-    } else {
-      waves.next_trial_wave(mesh, standings, trial.is_in_trial)
-    }
-
-    if not wave.is_empty() and may_switch(judged) {
-      Log.line("switching {system.unquoted_line(mesh.name_list(wave))}")
-      orders.switch_wave(job, standings, wave, edit record, folder, edit trial.fall_backs)
-      for radio in wave {
-        attempts[radio] = Attempts { waves: attempts[radio].waves + 1 }
+      :wait_for(radios) =>
+        wait_for(job, radios, edit attempts, edit record, folder, edit trial.fall_backs)
+      :conclude => {
+        outcome = conclude(job, attempts, facts, stage, edit trial, edit record, folder)
+        if outcome is some(final) { return final }
+        asks_all = true
       }
-
-      for edit tried in attempts { tried.was_awaited = false }
-      asks_all = false
-      continue
     }
-
-    absent =
-      mesh.select(radio => is_expected(job, facts, radio) and not attempts[radio].was_awaited)
-    if absent.is_empty() {
-      if conclude(job, attempts, facts, stage, edit trial, edit record, folder) is some(outcome) {
-        return outcome
-      }
-
-      asks_all = true
-      continue
-    }
-
-    Log.line("waiting for {system.unquoted_line(mesh.name_list(absent))}")
-    _ = survey.watch(
-      job,
-      absent,
-      edit record,
-      folder,
-      edit trial.fall_backs,
-      reply => reply is not :silent,
-    )
-    for radio in absent { attempts[radio].was_awaited = true }
   }
 }
 
@@ -424,28 +373,27 @@ fn ask_left_out(
 }
 
 // Whether a copy arrived intact is for the next survey to say.
-fn copy_firmware(job: Job, radios: [Radio]) {
+fn copy_firmware(job: Job, radios: [Radio], edit attempts: [Attempts]) {
+  if radios.any(radio => attempts[radio].copies > 0) { survey.pause(job) }
   Log.line("copying the firmware to {radios.size} of {job.mesh.size()} radios")
   _ = tasks.map(radios, max_tasks: job.pace.parallel, radio => {
     answer = tasks.limit_waits(job.pace.copy_timeout, () => Radios.stage(job.mesh.names[radio]))
     if tasks.is_canceled() { fail survey.Interrupted {} }
     if answer is :broken(error) { fail error }
   })
+
+  for radio in radios { attempts[radio].copies += 1 }
 }
 
-// A mesh that's still whole isn't split unless every radio is ready. Once some have been cut off,
-// going on with the part that can be finished brings them back.
-fn may_switch(facts: [Facts]) -> Bool {
-  facts.any(radio => radio.reply is :silent and radio.order is :obeyed)
-    or not facts.any(radio => radio.standing() is :stuck | :silent)
-}
-
-// Whether a silent radio is worth waiting for. One that has switched can't be heard before its
-// relays, so it's only waited for once they're back.
-fn is_expected(job: Job, facts: [Facts], radio: Radio) -> Bool {
-  facts[radio].reply is :silent and match facts[radio].order {
-    :unsent => not facts[radio].is_left
-    :in_doubt => true
-    :obeyed => verdict(job.mesh, facts, radio) is :missing
-  }
+fn wait_for(
+  job: Job,
+  radios: [Radio],
+  edit attempts: [Attempts],
+  edit record: Journal,
+  folder: Path,
+  edit fall_backs: FallBacks,
+) {
+  Log.line("waiting for {system.unquoted_line(job.mesh.name_list(radios))}")
+  _ = survey.watch(job, radios, edit record, folder, edit fall_backs, reply => reply is not :silent)
+  for radio in radios { attempts[radio].was_awaited = true }
 }

@@ -1,0 +1,74 @@
+// Chooses what an upgrade does next, by the facts of its latest survey.
+import ./facts { Facts, discount, verdict }
+import ./job { Job }
+import ./mesh { Radio }
+import ./trial_run { Stage }
+import ./waves { Standing }
+
+pub type Step =
+  | copy_to(radios: List<Radio>)
+  | soak
+  | switch(wave: List<Radio>, standings: List<Standing>)  // The standings show that it's safe.
+  | wait_for(radios: List<Radio>)
+  | conclude
+
+// What this run has tried on a radio. Each has a limit, so the rounds come to an end.
+pub data Attempts {
+  copies: Int = 0,  // since its last order
+  waves: Int = 0,
+  was_awaited: Bool = false,  // since the last wave
+}
+
+// A wave's radios get their tries at a copy afresh, and any radio may be waited for again.
+pub fn count_wave(edit attempts: [Attempts], wave: [Radio]) {
+  for radio in wave {
+    attempts[radio] = Attempts { waves: attempts[radio].waves + 1 }
+  }
+
+  for edit tried in attempts { tried.was_awaited = false }
+}
+
+pub fn next_step(
+  job: Job,
+  facts: [Facts],
+  attempts: [Attempts],
+  stage: Stage,
+  is_in_trial: [Bool],
+) -> Step {
+  if stage is :failed or (stage is :cleared and job.is_trial_only) { return :conclude }
+
+  mesh = job.mesh
+  lacking = mesh.select(radio => facts[radio].awaits_copy())
+  if not lacking.is_empty() { return :copy_to(lacking) }
+  if stage is :due_to_soak { return :soak }
+
+  judged = discount(mesh, facts)
+  standings = judged.map(radio => radio.standing())
+  wave = if stage is :cleared {
+    waves.next_wave(mesh, standings)
+  } else {
+    waves.next_trial_wave(mesh, standings, is_in_trial)
+  }
+
+  if not wave.is_empty() and may_switch(judged) { return :switch(wave, standings) }
+
+  absent = mesh.select(radio => is_expected(job, facts, radio) and not attempts[radio].was_awaited)
+  if absent.is_empty() { :conclude } else { :wait_for(absent) }
+}
+
+// A mesh that's still whole isn't split unless every radio is ready. Once some have been cut off,
+// going on with the part that can be finished brings them back.
+fn may_switch(facts: [Facts]) -> Bool {
+  facts.any(radio => radio.reply is :silent and radio.order is :obeyed)
+    or not facts.any(radio => radio.standing() is :stuck | :silent)
+}
+
+// Whether a silent radio is worth waiting for. One that has switched can't be heard before its
+// relays, so it's only waited for once they're back.
+fn is_expected(job: Job, facts: [Facts], radio: Radio) -> Bool {
+  facts[radio].reply is :silent and match facts[radio].order {
+    :unsent => not facts[radio].is_left
+    :in_doubt => true
+    :obeyed => verdict(job.mesh, facts, radio) is :missing
+  }
+}
