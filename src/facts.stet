@@ -14,15 +14,19 @@ pub data Facts {
   was_asked: Bool = true,         // If not, it counts as silent.
 }
 
-pub fn Facts.standing(self) -> Standing {
+// A relay can carry traffic without answering, but can't be counted on to. So a radio that only
+// answers from behind one stands as a silent radio does.
+pub fn Facts.standing(self, is_behind: Bool) -> Standing {
   // Silence alone never ends a radio's claim to a route.
   claim if @reply is not :on_new and @order is not :obeyed and not @is_left { result.is_awaiting }
   claim if @reply is :on_old(_, _) and not @is_left { result.is_awaiting }
-  claim if result.is_relay { @reply is :on_old(_, _) }
-  claim (result is :ready) == (@reply is :on_old(_, true) and not @is_left and not @has_refused)
+  claim if result.is_relay { @reply is :on_old(_, _) and not is_behind }
+  claim (result is :ready)
+    == (@reply is :on_old(_, true) and not is_behind and not @is_left and not @has_refused)
 
   match @reply {
     :on_new => :upgraded
+    :on_old(_, _) if is_behind => if @is_left { :excused } else { :silent }
     :on_old(_, _) if @is_left => :left
     :on_old(_, has_firmware) => if has_firmware and not @has_refused { :ready } else { :stuck }
     :silent => if @is_left or @order is :obeyed { :excused } else { :silent }
@@ -34,31 +38,16 @@ pub fn Facts.awaits_copy(self) -> Bool {
   @reply is :on_old(_, false) and not @is_left and not @has_refused and @has_copies_left
 }
 
-// The facts as they'll be once any copy that the radio awaits has arrived.
-pub fn Facts.once_copied(self) -> Facts {
-  if @awaits_copy() and @reply is :on_old(version, _) {
-    return Facts { ..self, reply: :on_old(version, true) }
-  }
-
-  self
-}
-
-// The facts that waves and advice go by. A relay can carry traffic without answering, but can't be
-// counted on to, so a radio that only answers by way of one is taken to be silent too.
-pub fn discount(mesh: Mesh, facts: [Facts]) -> List<Facts> {
+// Whether each radio answers from behind a silent relay.
+pub fn behind_silent_relays(mesh: Mesh, facts: [Facts]) -> List<Bool> {
   require facts.size == mesh.size()
-  claim result.size == facts.size and every radio, seen in facts {
-    result[radio]
-      == if is_behind_silence(
-        mesh,
-        facts.map(each => each.reply),
-        facts.map(each => each.order),
-        radio,
-      ) {
-        Facts { ..seen, reply: :silent }
-      } else {
-        seen
-      }
+  claim result.size == facts.size and every radio, is_behind in result {
+    is_behind == is_behind_silence(
+      mesh,
+      facts.map(each => each.reply),
+      facts.map(each => each.order),
+      radio,
+    )
   }
 
   is_on_old = facts.map(seen => seen.reply is :on_old(_, _))
@@ -69,8 +58,7 @@ pub fn discount(mesh: Mesh, facts: [Facts]) -> List<Facts> {
   known = routes.shortest(mesh, is_on_old)
   possible = routes.shortest(mesh, may_be_on_old)
   List.filled_by(mesh.size(), radio => {
-    is_behind = is_on_old[radio] and known[radio] is none and possible[radio] is not none
-    if is_behind { Facts { ..facts[radio], reply: :silent } } else { facts[radio] }
+    is_on_old[radio] and known[radio] is none and possible[radio] is not none
   })
 }
 

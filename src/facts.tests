@@ -2,7 +2,7 @@ import ./mesh
 
 const on_old = Reply.on_old("1.0", true)
 
-fn standing_of(facts: Facts) -> Standing { facts.standing() }
+fn standing_of(facts: Facts) -> Standing { facts.standing(is_behind: false) }
 
 test standing_of {
   Facts { reply: on_old }                                   => :ready
@@ -14,6 +14,16 @@ test standing_of {
   Facts { reply: :silent, order: :in_doubt, is_left: true } => :excused
   Facts { reply: :silent, order: :obeyed }                  => :excused
   Facts { reply: :on_new, is_left: true }                   => :upgraded
+}
+
+test "a radio behind a silent relay stands as it would if it were silent itself" {
+  facts = Facts {
+    reply: :on_old("1.0", each(false, true)),
+    is_left: each(false, true),
+    has_refused: each(false, true),
+  }
+
+  expect facts.standing(is_behind: true) == standing_of(Facts { ..facts, reply: :silent })
 }
 
 // The verdict on a silent radio between two gateways.

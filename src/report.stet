@@ -1,9 +1,9 @@
 // The report that ends an upgrade.
-import ./facts { Facts, Verdict, discount, verdict }
+import ./facts { Facts, Verdict, behind_silent_relays, verdict }
 import ./mesh { Mesh, Radio }
 import ./roofs { Visit }
 import ./trials
-import ./waves
+import ./waves { Standing }
 
 // A radio's line in the report, and the list that it goes in.
 data Entry { name: Text, verdict: Verdict, note: Text }
@@ -14,10 +14,11 @@ pub fn report(mesh: Mesh, facts: [Facts], trial_to_check: [Text]) -> Text {
     are_for_each_radio(mesh, facts, entries) and four_lists(entries).is_prefix_of(result.bytes)
   }
 
-  entries = entries_for(mesh, facts)
+  is_behind = behind_silent_relays(mesh, facts)
+  entries = entries_for(mesh, facts, is_behind)
   var text = ""
   for kind in Verdict.all { text += list_of(entries, kind) }
-  visits = roofs.visits(mesh, facts)
+  visits = roofs.visits(mesh, facts, is_behind)
   text + roof_list(mesh, visits) + advice(mesh, facts, visits, trial_to_check)
 }
 
@@ -47,12 +48,16 @@ spec fn printed_list(heading: Str, entries: [Entry]) -> [u8] {
     + entries.flat_map(entry => "  {entry.name}{entry.note}\n".bytes)
 }
 
-fn entries_for(mesh: Mesh, facts: [Facts]) -> List<Entry> {
+fn entries_for(mesh: Mesh, facts: [Facts], is_behind: [Bool]) -> List<Entry> {
   require facts.size == mesh.size()
   claim are_for_each_radio(mesh, facts, result)
 
-  judged = discount(mesh, facts)
-  standings = judged.map(radio => radio.once_copied().standing())
+  // A radio that only lacks a copy will get one in the next run, so no route is kept for its sake.
+  standings = List.filled_by(mesh.size(), radio => {
+    standing = facts[radio].standing(is_behind[radio])
+    if standing is :stuck and facts[radio].awaits_copy() { Standing.ready } else { standing }
+  })
+
   tree = waves.old_routes(mesh, standings)
   held_for = waves.holds(mesh, standings, tree)
   List.filled_by(mesh.size(), radio => {
@@ -62,8 +67,8 @@ fn entries_for(mesh: Mesh, facts: [Facts]) -> List<Entry> {
       :silent => ": {why_silent(facts[radio], kind)}"
       :on_old(version, _) => {
         waiting = held_for[radio].map(other => mesh.names[other])
-        is_behind = judged[radio].reply is :silent
-        ": runs {version}, {why_old(facts[radio], is_behind, tree[radio] is not none, waiting)}"
+        reason = why_old(facts[radio], is_behind[radio], tree[radio] is not none, waiting)
+        ": runs {version}, {reason}"
       }
     }
 

@@ -1,6 +1,6 @@
 // Chooses the roofs that are worth a visit, and their order.
 import graph { Graph }
-import ./facts { Facts, discount, verdict }
+import ./facts { Facts, verdict }
 import ./mesh { Mesh, Radio }
 
 pub data Visit {
@@ -11,19 +11,18 @@ pub data Visit {
 
 // Lists the radios that hold up the upgrade first. Among those, and then among the rest, each roof
 // is the one that could bring the most unknown radios back in touch.
-pub fn visits(mesh: Mesh, facts: [Facts]) -> List<Visit> {
-  judged = discount(mesh, facts)
-  is_unfinished = judged.any(radio => radio.standing().is_relay)
-  holds_up = List.filled_by(mesh.size(), radio => {
-    is_unfinished
-      and judged[radio].standing() is :stuck | :silent
-      and not facts[radio].awaits_copy()
-      and needs_visit(mesh, judged, radio)
-  })
+//
+// `is_behind` says which radios answer from behind a silent relay.
+pub fn visits(mesh: Mesh, facts: [Facts], is_behind: [Bool]) -> List<Visit> {
+  is_unfinished = any radio in 0..mesh.size() { facts[radio].standing(is_behind[radio]).is_relay }
+  holds_up = List.filled_by(
+    mesh.size(),
+    radio => is_unfinished and is_in_the_way(mesh, facts, is_behind, radio),
+  )
 
-  // A radio that answers from behind a silent relay is only listed if it holds things up.
+  // A radio that's behind a silent relay is only listed if it holds things up.
   is_roof = List.filled_by(mesh.size(), radio => {
-    holds_up[radio] or (judged[radio] == facts[radio] and needs_visit(mesh, facts, radio))
+    holds_up[radio] or (not is_behind[radio] and needs_visit(mesh, facts, radio))
   })
 
   is_hidden =
@@ -45,6 +44,30 @@ pub fn visits(mesh: Mesh, facts: [Facts]) -> List<Visit> {
   listed
 }
 
+// Whether an unfinished upgrade has to wait for someone to mend this radio or give it up.
+fn is_in_the_way(mesh: Mesh, facts: [Facts], is_behind: [Bool], radio: Radio) -> Bool {
+  require facts.size == mesh.size(), is_behind.size == mesh.size(), radio < mesh.size()
+
+  // That's never said of a radio that's only hidden, that's upgraded, or that awaits its copy.
+  claim if result and (facts[radio].reply is :silent or is_behind[radio]) {
+    mesh.is_gateway[radio] or any relay in mesh.neighbors[radio] {
+      facts[relay].reply is not :silent and not is_behind[relay]
+    }
+  }
+
+  claim if facts[radio].reply is :on_new or facts[radio].awaits_copy() { not result }
+
+  // The next run sends it a copy, whether it stands as stuck or, behind a silent relay, as silent.
+  if facts[radio].awaits_copy() { return false }
+  match facts[radio].standing(is_behind[radio]) {
+    :stuck => true
+    :silent => mesh.is_gateway[radio]
+      or mesh.neighbors[radio].any(next => facts[next].reply is not :silent and not is_behind[next])
+    :ready | :upgraded | :left | :excused => false
+  }
+}
+
+// Whether a radio is worth a visit even if it holds nothing up.
 fn needs_visit(mesh: Mesh, facts: [Facts], radio: Radio) -> Bool {
   require facts.size == mesh.size(), radio < mesh.size()
 
@@ -60,10 +83,7 @@ fn needs_visit(mesh: Mesh, facts: [Facts], radio: Radio) -> Bool {
   match verdict(mesh, facts, radio) {
     :upgraded => false
     :missing => true
-    :not_switched => {
-      facts[radio].once_copied().standing() is :stuck
-        or (facts[radio].is_left and linked.any(next => facts[next].reply is :silent))
-    }
+    :not_switched => facts[radio].is_left and linked.any(next => facts[next].reply is :silent)
     // One that took its order only needs its relays to follow.
     :unknown =>
       facts[radio].order is not :obeyed and linked.any(next => facts[next].reply is not :silent)

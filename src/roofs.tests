@@ -1,3 +1,4 @@
+import ./facts { behind_silent_relays }
 import ./journal { Order }
 import ./mesh
 import ./survey { Reply }
@@ -6,10 +7,14 @@ const upgraded = Facts { reply: :on_new, order: :obeyed }
 const dark = Facts { reply: :silent, order: :obeyed }
 const ready = Facts { reply: :on_old("1.0", true) }
 
+fn visits_in(town: Mesh, facts: [Facts]) -> List<Visit> {
+  visits(town, facts, behind_silent_relays(town, facts))
+}
+
 // The roofs of the chain a - b - c. One that holds up the upgrade has a "!".
 fn roofs_of(a: Facts, b: Facts, c: Facts) -> Text {
   town = mesh.parse("gateway a\nlink a b\nlink b c")
-  visits(town, [a, b, c])
+  visits_in(town, [a, b, c])
     .map(visit => town.names[visit.radio] + if visit.is_holding_up { "!" } else { "" })
     .join(" ")
 }
@@ -61,7 +66,7 @@ test "roofs that hold things up come first, and then each uncovers the most radi
     Facts { reply, order: sample.order }
   })
 
-  listed = visits(town, facts)
+  listed = visits_in(town, facts)
   roofs = listed.map(visit => visit.radio)
   expect Set.of(roofs).size == roofs.size
   for radio in 0..town.size() {
@@ -84,7 +89,7 @@ test "roofs that hold things up come first, and then each uncovers the most radi
 
 test "the roof with the most radios behind it is first, and each of those counts once" {
   town = mesh.parse("gateway a\nlink a b\nlink a c\nlink b d\nlink c e\nlink c f\nlink e f")
-  expect visits(town, [upgraded, dark, dark, dark, dark, dark])
+  expect visits_in(town, [upgraded, dark, dark, dark, dark, dark])
       .map(visit => (town.names[visit.radio], visit.uncovers))
     == [("c", 2), ("b", 1)]
 }

@@ -1,5 +1,5 @@
 // Chooses what an upgrade does next, by the facts of its latest survey.
-import ./facts { Facts, discount, verdict }
+import ./facts { Facts, behind_silent_relays, verdict }
 import ./job { Job }
 import ./mesh { Radio }
 import ./trial_run { Stage }
@@ -42,15 +42,15 @@ pub fn next_step(
   if not lacking.is_empty() { return :copy_to(lacking) }
   if stage is :due_to_soak { return :soak }
 
-  judged = discount(mesh, facts)
-  standings = judged.map(radio => radio.standing())
+  is_behind = behind_silent_relays(mesh, facts)
+  standings = List.filled_by(mesh.size(), radio => facts[radio].standing(is_behind[radio]))
   wave = if stage is :cleared {
     waves.next_wave(mesh, standings)
   } else {
     waves.next_trial_wave(mesh, standings, is_in_trial)
   }
 
-  if not wave.is_empty() and may_switch(judged) { return :switch(wave, standings) }
+  if not wave.is_empty() and may_switch(facts, standings) { return :switch(wave, standings) }
 
   absent = mesh.select(radio => is_expected(job, facts, radio) and not attempts[radio].was_awaited)
   if absent.is_empty() { :conclude } else { :wait_for(absent) }
@@ -58,9 +58,9 @@ pub fn next_step(
 
 // A mesh that's still whole isn't split unless every radio is ready. Once some have been cut off,
 // going on with the part that can be finished brings them back.
-fn may_switch(facts: [Facts]) -> Bool {
+fn may_switch(facts: [Facts], standings: [Standing]) -> Bool {
   facts.any(radio => radio.reply is :silent and radio.order is :obeyed)
-    or not facts.any(radio => radio.standing() is :stuck | :silent)
+    or not standings.any(standing => standing is :stuck | :silent)
 }
 
 // Whether a silent radio is worth waiting for. One that has switched can't be heard before its

@@ -1106,7 +1106,7 @@ test "on any mesh and in any trial, the next run accepts the report's advice" (
 
   outcome = upgrade(job, "state")
   advice = advised(job, outcome)
-  holders = visits(job.mesh, outcome.seen)
+  holders = visits(job.mesh, outcome.seen, facts.behind_silent_relays(job.mesh, outcome.seen))
     .filter(visit => visit.is_holding_up)
     .map(visit => names[visit.radio])
   if advice.is_empty() {
