@@ -1,8 +1,8 @@
 // What's known of each radio after a survey, and what follows from it.
+import ./answers { Reply }
 import ./journal { Order }
 import ./mesh { Mesh, Radio }
 import ./routes { has_route }
-import ./survey { Reply }
 import ./waves { Standing }
 
 pub data Facts {

@@ -1,8 +1,8 @@
 // The trial radios that an earlier run switched, and that this run has heard on the old firmware.
 // Any question can find one, and the journal keeps no trace of it once it answers on the new again.
+import ./answers { Reply }
 import ./journal { Journal }
 import ./mesh { Mesh, Radio }
-import ./survey { Reply }
 import ./trials
 
 pub type FallBacks {

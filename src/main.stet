@@ -12,9 +12,9 @@ import ./job { Count, Firmware, Job, Pace }
 import ./journal
 import ./mesh { Mesh }
 import ./orders
+import ./questions
 import ./radios { DriverError, Radios }
 import ./report
-import ./survey
 import ./trials
 import ./upgrade
 import ./waves
@@ -186,7 +186,7 @@ fn run(command: Command) -> u8 {
     }
   } catch e {
     match e {
-      survey.Interrupted(_) | io.Error { reason: :canceled, .. } =>
+      questions.Interrupted(_) | io.Error { reason: :canceled, .. } =>
         complain("stopped; run the same command to go on")
       Problem(problem) => complain(problem.message)
       DriverError(error) => complain(error.message)

@@ -1,6 +1,7 @@
 // Sends a wave its orders. This is the only place where a radio is told to switch.
 import tasks
 import ./backlog { Entry }
+import ./corrections
 import ./fall_backs { FallBacks }
 import ./job { Job }
 import ./journal { Journal, Trial, was_saved }
@@ -165,7 +166,7 @@ pub fn settle(
   // The journal is only settled after the whole watch, and with just the watch's corrections.
   claim before Journal.save(saved, _) {
     if saved.is_settled {
-      last survey.watch returned heard and survey.is_corrected(job, heard, old journal, saved)
+      last survey.watch returned heard and corrections.is_corrected(job, heard, old journal, saved)
     }
   }
 

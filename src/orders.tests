@@ -3,6 +3,7 @@ import sim
 import system { FakeDisk }
 import ./fake_mesh { FakeMesh, FakeRadio, job_for }
 import ./journal
+import ./questions
 import ./radios { DriverError }
 
 const star = "gateway a\nlink a b\nlink a c"
@@ -63,7 +64,7 @@ test "a disk that breaks during a wave ends the run, but only once all of the wa
 
 test "a cancel lets the wave's orders finish" {
   Radios.radios[1].quirk = :slow
-  expect tasks.limit_waits(1s, switch_the_edges) fails survey.Interrupted {}
+  expect tasks.limit_waits(1s, switch_the_edges) fails questions.Interrupted {}
   expect saved("b") is :obeyed and saved("c") is :obeyed
   expect not journal.load(".", "2.0").is_settled
 }
@@ -79,7 +80,7 @@ test "a wave's orders go out at the same time, up to the limit" {
   // The cancel skips the watch, which leaves just the time that the orders take.
   expect tasks.limit_waits(1s, () => {
     switch_first_wave(job_for(map), fake.mesh.select(_ => true))
-  }) fails survey.Interrupted {}
+  }) fails questions.Interrupted {}
 
   expect Radios.switch.calls.size == 16 and 20_000 <= Sim.now() < 21_000
 }

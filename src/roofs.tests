@@ -1,7 +1,7 @@
+import ./answers { Reply }
 import ./facts { behind_silent_relays }
 import ./journal { Order }
 import ./mesh
-import ./survey { Reply }
 
 const upgraded = Facts { reply: :on_new, order: :obeyed }
 const dark = Facts { reply: :silent, order: :obeyed }

@@ -1,8 +1,12 @@
 import sim
 import system { FakeDisk }
+import tasks
 import ./facts { Facts, verdict }
 import ./fake_mesh { FakeMesh, FakeRadio, Quirk, job_for }
 import ./job { Pace }
+import ./journal { Order }
+import ./questions { Interrupted }
+import ./radios { Radios, Status }
 
 const chain = "gateway a\nlink a b\nlink b c"
 

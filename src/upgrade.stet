@@ -2,16 +2,19 @@
 // src/steps.stet chooses.
 import system
 import tasks
+import ./answers { Heard, is_truthful }
 import ./backlog
+import ./corrections
 import ./facts { Facts, is_behind_silence, verdict }
 import ./fall_backs { FallBacks }
 import ./job { Job }
 import ./journal { Journal, Order, Trial, are_alike, is_change_saved }
 import ./mesh { Radio }
 import ./orders
+import ./questions
 import ./radios { Radios }
 import ./steps { Attempts, next_step }
-import ./survey { Heard }
+import ./survey
 import ./trial_run { Stage, TrialRun }
 import ./trials
 import ./waves { Standing }
@@ -89,7 +92,7 @@ pub fn upgrade(job: Job, folder: Path) -> Outcome {
   }
 
   // The journal is only corrected by what the radios have said, in a survey or in a wait.
-  claim before survey.correct_journal(_, heard, _, _, _) { survey.is_truthful(job, heard) }
+  claim before corrections.correct_journal(_, heard, _, _, _) { is_truthful(job, heard) }
 
   // What's reported comes from the last survey, and from the radios that it left out.
   claim if succeeds {
@@ -108,13 +111,13 @@ pub fn upgrade(job: Job, folder: Path) -> Outcome {
   claim never uses Journal.save except [
     orders.switch_wave,
     orders.settle,
-    survey.correct_journal,
+    corrections.correct_journal,
     backlog.save_during,
     trials.adopt,
   ]
 
   // So do these, about what goes in a draft.
-  claim never uses backlog.save_during except [orders.give_orders, survey.ask_all]
+  claim never uses backlog.save_during except [orders.give_orders, questions.ask_all]
 
   _lock = journal.lock(folder)
   var record = journal.load(folder, job.firmware.version)
@@ -175,7 +178,7 @@ pub fn upgrade(job: Job, folder: Path) -> Outcome {
 }
 
 spec fn has_asked_all(job: Job) -> Bool {
-  every radio in 0..job.mesh.size() { survey.has_asked(radio) }
+  every radio in 0..job.mesh.size() { questions.has_asked(radio) }
 }
 
 spec fn is_on_disk(record: Journal) -> Bool {
@@ -275,15 +278,15 @@ fn observe(
 
   claim if succeeds {
     last survey.survey returned heard
-      and survey.is_truthful(job, heard)
-      and survey.is_corrected(job, heard, old record, record)
+      and is_truthful(job, heard)
+      and corrections.is_corrected(job, heard, old record, record)
       and every radio in 0..result.size {
         is_faithful(job, record, radio, heard[radio], result[radio])
       }
   }
 
   claim if succeeds {
-    every radio, seen in result { not seen.was_asked or survey.has_asked(radio) }
+    every radio, seen in result { not seen.was_asked or questions.has_asked(radio) }
   }
 
   heard = survey.survey(job, edit record, folder, edit fall_backs, asks_all)
@@ -346,14 +349,14 @@ fn ask_left_out(
   require facts.size == job.mesh.size()
   claim if succeeds { result.size == job.mesh.size() }
   claim if succeeds {
-    every radio, seen in facts { seen.was_asked or survey.has_asked(radio) }
+    every radio, seen in facts { seen.was_asked or questions.has_asked(radio) }
   }
 
   // Their answers count as a survey's do, and what's known of the other radios stays.
   claim if succeeds {
     last survey.ask_once returned heard
-      and survey.is_truthful(job, heard)
-      and survey.is_recorded(job, heard, old record, record)
+      and is_truthful(job, heard)
+      and corrections.is_recorded(job, heard, old record, record)
       and every radio in 0..result.size {
         if facts[radio].was_asked {
           result[radio] == facts[radio]
@@ -374,11 +377,11 @@ fn ask_left_out(
 
 // Whether a copy arrived intact is for the next survey to say.
 fn copy_firmware(job: Job, radios: [Radio], edit attempts: [Attempts]) {
-  if radios.any(radio => attempts[radio].copies > 0) { survey.pause(job) }
+  if radios.any(radio => attempts[radio].copies > 0) { questions.pause(job) }
   Log.line("copying the firmware to {radios.size} of {job.mesh.size()} radios")
   _ = tasks.map(radios, max_tasks: job.pace.parallel, radio => {
     answer = tasks.limit_waits(job.pace.copy_timeout, () => Radios.stage(job.mesh.names[radio]))
-    if tasks.is_canceled() { fail survey.Interrupted {} }
+    if tasks.is_canceled() { fail questions.Interrupted {} }
     if answer is :broken(error) { fail error }
   })
 

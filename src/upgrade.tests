@@ -4,6 +4,7 @@ import system { FakeDisk }
 import ./facts { Verdict }
 import ./fake_mesh { FakeMesh, FakeRadio, Quirk, job_for }
 import ./job { Pace, left_behind }
+import ./questions
 import ./radios { DriverError, Status }
 import ./report
 import ./roofs { visits }
@@ -260,7 +261,7 @@ test "a broken driver ends the run, and no radio is blamed" {
 
 fn run_for(limit: Duration, map: Str = town) {
   _ = tasks.limit_waits(limit, () => run(map)) catch e {
-    expect e is survey.Interrupted(_) | io.Error { reason: :canceled, .. }
+    expect e is questions.Interrupted(_) | io.Error { reason: :canceled, .. }
     ""
   }
 }
@@ -914,7 +915,7 @@ test "on any mesh, and wherever runs are stopped, the others wait for the trial 
   with Trying = Showing { trial } {
     for stop_at in stops {
       _ = tasks.limit_waits(3s * (1 + Int(stop_at)), () => _ = run_refereed(map, trial)) catch e {
-        expect e is survey.Interrupted(_) | io.Error { reason: :canceled, .. }
+        expect e is questions.Interrupted(_) | io.Error { reason: :canceled, .. }
       }
     }
 
