@@ -15,7 +15,7 @@ pub data Interrupted {}
 
 // Whether this radio has been in a round of questions that ran to its end.
 pub spec fn has_asked(radio: Int) -> Bool {
-  any ask_each(_, radios, _, _, _, _, _) returned _ {
+  any ask_in_parallel(_, radios, _, _, _, _, _) returned _ {
     any asked in radios { asked == radio }
   }
 }
@@ -28,7 +28,7 @@ pub fn sleep(time: Duration) {
 
 // Asks a round of questions. Its answers are saved as they come, and in full before the next, even
 // if it's cut short.
-pub fn ask_all(
+pub fn ask_and_record(
   job: Job,
   radios: [Radio],
   tries: Int,
@@ -63,7 +63,7 @@ pub fn ask_all(
 
   var replies = List<Reply>()
   has_drafts = backlog.save_during(journal, folder, add => {
-    ask_each(job, radios, tries, journal.is_settled, fall_backs, edit replies, add)
+    ask_in_parallel(job, radios, tries, journal.is_settled, fall_backs, edit replies, add)
   }) catch e {
     record_replies(job, radios, replies, edit heard, edit journal, folder, edit fall_backs)
     fail e
@@ -82,7 +82,7 @@ pub fn ask_all(
 }
 
 // Asks the radios in parallel, and passes on what each answer means for the journal as it comes.
-fn ask_each(
+fn ask_in_parallel(
   job: Job,
   radios: [Radio],
   tries: Int,
@@ -103,7 +103,7 @@ fn ask_each(
 
   replies = List.filled(radios.size, Reply.silent)
   tasks.each(edit replies, max_tasks: job.pace.parallel, (at, edit reply) => {
-    reply = ask(job, radios[at], tries)
+    reply = ask_until_answered(job, radios[at], tries)
 
     // This is logged at once, since the run may be stopped before the round ends.
     if fall_backs.is_news(radios[at], reply) {
@@ -139,7 +139,8 @@ fn record_replies(
   correct_journal(job, heard, edit journal, folder, has_drafts)
 }
 
-fn ask(job: Job, radio: Radio, tries: Int) -> Reply {
+// Asks one radio, up to `tries` times.
+fn ask_until_answered(job: Job, radio: Radio, tries: Int) -> Reply {
   claim if succeeds { has_said(job, radio, result) }
   claim if succeeds {
     every Radios.status(name) returned answer {

@@ -5,8 +5,13 @@ import ./fall_backs { FallBacks }
 import ./job { Job }
 import ./journal { Journal, is_change_saved }
 import ./mesh { Radio }
-import ./questions { ask_all, has_asked, pause, sleep }
+import ./questions { ask_and_record, has_asked, pause, sleep }
 import ./trials
+
+// Which radios a survey asks.
+pub type Scope =
+  | in_reach  // One that's cut off is left out until a neighbor answers.
+  | everyone
 
 // A radio may only be left out if it has taken its order and been watched, and isn't a gateway.
 spec fn skips_only_switched(job: Job, journal: Journal, heard: [Heard]) -> Bool {
@@ -19,6 +24,14 @@ spec fn skips_only_switched(job: Job, journal: Journal, heard: [Heard]) -> Bool 
   }
 }
 
+// The trial's exception. A switched radio is asked for an old relay's sake because, if it has
+// fallen back, that relay mustn't switch. But a relay outside the radio's trial stays as it is
+// until the whole trial answers, so there's no need to ask. One that's left behind can't be counted
+// on to.
+fn stays_for_trial(job: Job, is_on_trial: [Bool], relay: Radio, radio: Radio) -> Bool {
+  is_on_trial[radio] and not is_on_trial[relay] and not job.is_left[relay]
+}
+
 // Whether a survey leaves a radio out until a neighbor answers. One whose relay may be next to
 // switch is asked at once, since it needs that relay again if it has fallen back.
 fn may_be_cut_off(job: Job, journal: Journal, is_on_trial: [Bool], radio: Radio) -> Bool {
@@ -29,7 +42,7 @@ fn may_be_cut_off(job: Job, journal: Journal, is_on_trial: [Bool], radio: Radio)
     and not mesh.neighbors[radio].any(relay => {
       journal.order_of(mesh.names[relay]) is :unsent
         and not job.is_left[relay]
-        and (is_on_trial[relay] or not is_on_trial[radio])
+        and not stays_for_trial(job, is_on_trial, relay, radio)
     })
 }
 
@@ -38,15 +51,13 @@ fn exposes(job: Job, is_on_trial: [Bool], heard: [Heard], relay: Radio, radio: R
   match heard[relay].reply {
     :silent => false
     :on_new => true
-    // A radio that has fallen back needs its route again. But one from outside its trial stays
-    // until the whole trial answers, unless it's left behind.
-    :on_old(_, _) =>
-      heard[radio].was_asked or not is_on_trial[radio] or is_on_trial[relay] or job.is_left[relay]
+    // The exception only decides whether a radio is left out. One that has been asked can be called
+    // missing on this relay's word, so it gets all of its tries first.
+    :on_old(_, _) => heard[radio].was_asked or not stays_for_trial(job, is_on_trial, relay, radio)
   }
 }
 
-// Asks every radio that could be heard. One that's cut off is left out until a neighbor answers,
-// unless `asks_all` is set.
+// Finds out how the mesh stands.
 //
 // Answers come at different times, so a radio could seem lost just because its relay was down when
 // it was asked. To rule that out, wherever a silent radio is next to one that answers, the neighbor
@@ -56,7 +67,7 @@ pub fn survey(
   edit journal: Journal,
   folder: Path,
   edit fall_backs: FallBacks,
-  asks_all: Bool = false,
+  scope: Scope = :in_reach,
 ) -> List<Heard> {
   claim if succeeds { is_truthful(job, result) and misses_no_answer(job, result) }
   claim if succeeds { is_recorded(job, result, old journal, journal) }
@@ -66,12 +77,13 @@ pub fn survey(
   mesh = job.mesh
   var heard = List.filled(mesh.size(), Heard())
   is_on_trial = trials.on_trial(mesh, journal)
-  first = mesh.select(radio => asks_all or not may_be_cut_off(job, journal, is_on_trial, radio))
+  first =
+    mesh.select(radio => scope is :everyone or not may_be_cut_off(job, journal, is_on_trial, radio))
   prove every radio in 0..mesh.size() {
     first.has(radio) or may_be_cut_off(job, journal, is_on_trial, radio)
   }
 
-  ask_all(job, first, 1, edit heard, edit journal, folder, edit fall_backs)
+  ask_and_record(job, first, 1, edit heard, edit journal, folder, edit fall_backs)
 
   var was_pressed = List.filled(mesh.size(), false)
   loop {
@@ -86,7 +98,7 @@ pub fn survey(
     })
 
     if exposed.is_empty() { break }
-    ask_all(job, exposed, job.pace.tries, edit heard, edit journal, folder, edit fall_backs)
+    ask_and_record(job, exposed, job.pace.tries, edit heard, edit journal, folder, edit fall_backs)
     for radio in exposed { was_pressed[radio] = true }
 
     // A radio that has just come back may be the relay that its neighbors lacked.
@@ -103,7 +115,15 @@ pub fn survey(
     witnesses = Set.of(lost.flat_map(radio => mesh.neighbors[radio]))
       .keys()
       .filter(radio => heard[radio].reply is not :silent)
-    ask_all(job, witnesses, job.pace.tries, edit heard, edit journal, folder, edit fall_backs)
+    ask_and_record(
+      job,
+      witnesses,
+      job.pace.tries,
+      edit heard,
+      edit journal,
+      folder,
+      edit fall_backs,
+    )
     lost = witnesses.filter(radio => heard[radio].reply is :silent)
   }
 
@@ -111,7 +131,7 @@ pub fn survey(
 }
 
 // Gives each of these radios one question.
-pub fn ask_once(
+pub fn spot_check(
   job: Job,
   radios: [Radio],
   edit journal: Journal,
@@ -126,7 +146,7 @@ pub fn ask_once(
   }
 
   var heard = List.filled(job.mesh.size(), Heard())
-  ask_all(job, radios, 1, edit heard, edit journal, folder, edit fall_backs)
+  ask_and_record(job, radios, 1, edit heard, edit journal, folder, edit fall_backs)
   heard
 }
 
@@ -151,7 +171,7 @@ pub fn watch(
   if not journal.is_settled { sleep(min(job.pace.notice, job.pace.wait)) }
   while not away.is_empty() and Clock.monotonic() < deadline {
     pause(job)
-    ask_all(job, away, 1, edit heard, edit journal, folder, edit fall_backs)
+    ask_and_record(job, away, 1, edit heard, edit journal, folder, edit fall_backs)
     if away.any(radio => is_back(heard[radio].reply)) {
       deadline = Clock.monotonic() + job.pace.wait
     }
@@ -188,7 +208,7 @@ pub fn soak(
   deadline = Clock.monotonic() + job.pace.soak
   loop {
     sleep(min(job.pace.pause(), job.pace.soak / 60))
-    ask_all(job, radios, job.pace.tries, edit heard, edit journal, folder, edit fall_backs)
+    ask_and_record(job, radios, job.pace.tries, edit heard, edit journal, folder, edit fall_backs)
     failed = radios.filter(radio => heard[radio].reply is not :on_new)
     if not failed.is_empty() or Clock.monotonic() >= deadline { return failed }
   }

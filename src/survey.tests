@@ -173,6 +173,14 @@ test "a trial radio isn't asked for the sake of an old route that has to stay"
   expect who_is_asked(job_for(beside_trial, [leave]), orders) == asked
 }
 
+test "a trial radio that has missed a question gets its tries, even beside an old route that stays"
+    with Radios = FakeMesh.new(beside_trial, [("c", :down(0, 999_000))]) {
+  Radios.radios[4].quirk = :down(0, 1000)
+  trial = journal.Trial { radios: ["c", "d", "e"], sha256: "feed" }
+  heard = survey_from(job_for(beside_trial), Journal { version: "2.0", trial })
+  expect heard[4].reply is :on_old(_, _)
+}
+
 test "radios are asked at the same time, up to the limit" {
   sim.set_max_delay(0ms)
   names = List.filled_by(16, n => "r{n}")

@@ -14,7 +14,7 @@ import ./orders
 import ./questions
 import ./radios { Radios }
 import ./steps { Attempts, next_step }
-import ./survey
+import ./survey { Scope }
 import ./trial_run { Stage, TrialRun }
 import ./trials
 import ./waves { Standing }
@@ -117,7 +117,7 @@ pub fn upgrade(job: Job, folder: Path) -> Outcome {
   ]
 
   // So do these, about what goes in a draft.
-  claim never uses backlog.save_during except [orders.give_orders, questions.ask_all]
+  claim never uses backlog.save_during except [orders.give_orders, questions.ask_and_record]
 
   _lock = journal.lock(folder)
   var record = journal.load(folder, job.firmware.version)
@@ -131,7 +131,7 @@ pub fn upgrade(job: Job, folder: Path) -> Outcome {
   }
 
   var attempts = List.filled(mesh.size(), Attempts {})
-  var asks_all = false  // set until the next wave, once leaving radios out has been misleading
+  var scope = Scope.in_reach
   loop {
     invariant record.is_settled and is_on_disk(record)
     invariant keeps_to_trial(job, record)
@@ -146,7 +146,7 @@ pub fn upgrade(job: Job, folder: Path) -> Outcome {
         and every radio in 0..mesh.size() { not trial.is_in_trial[radio] or soaked.has(radio) }
     }
 
-    facts = observe(job, attempts, edit record, folder, edit trial.fall_backs, asks_all)
+    facts = observe(job, attempts, edit record, folder, edit trial.fall_backs, scope)
     prove last survey.survey returned heard
       and every radio in 0..mesh.size() { heard.get(radio)?.reply == facts[radio].reply }
 
@@ -164,14 +164,16 @@ pub fn upgrade(job: Job, folder: Path) -> Outcome {
         Log.line("switching {system.unquoted_line(mesh.name_list(wave))}")
         orders.switch_wave(job, standings, wave, edit record, folder, edit trial.fall_backs)
         steps.count_wave(edit attempts, wave)
-        asks_all = false
+        scope = :in_reach
       }
       :wait_for(radios) =>
         wait_for(job, radios, edit attempts, edit record, folder, edit trial.fall_backs)
       :conclude => {
         outcome = conclude(job, attempts, facts, stage, edit trial, edit record, folder)
         if outcome is some(final) { return final }
-        asks_all = true
+
+        // Leaving radios out has been misleading, so none is left out until the next wave.
+        scope = :everyone
       }
     }
   }
@@ -268,7 +270,7 @@ fn observe(
   edit record: Journal,
   folder: Path,
   edit fall_backs: FallBacks,
-  asks_all: Bool,
+  scope: Scope,
 ) -> List<Facts> {
   proved require record.is_settled
   claim if succeeds { result.size == job.mesh.size() }
@@ -289,7 +291,7 @@ fn observe(
     every radio, seen in result { not seen.was_asked or questions.has_asked(radio) }
   }
 
-  heard = survey.survey(job, edit record, folder, edit fall_backs, asks_all)
+  heard = survey.survey(job, edit record, folder, edit fall_backs, scope)
   List.filled_by(job.mesh.size(), radio => {
     facts_of(job, record, radio, heard[radio], attempts[radio])
   })
@@ -354,7 +356,7 @@ fn ask_left_out(
 
   // Their answers count as a survey's do, and what's known of the other radios stays.
   claim if succeeds {
-    last survey.ask_once returned heard
+    last survey.spot_check returned heard
       and is_truthful(job, heard)
       and corrections.is_recorded(job, heard, old record, record)
       and every radio in 0..result.size {
@@ -368,7 +370,7 @@ fn ask_left_out(
 
   left_out = job.mesh.select(radio => not facts[radio].was_asked)
   prove every radio, seen in facts { seen.was_asked or left_out.has(radio) }
-  heard = survey.ask_once(job, left_out, edit record, folder, edit fall_backs)
+  heard = survey.spot_check(job, left_out, edit record, folder, edit fall_backs)
   List.filled_by(job.mesh.size(), radio => {
     if facts[radio].was_asked { return facts[radio] }
     facts_of(job, record, radio, heard[radio], attempts[radio])
