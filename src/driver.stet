@@ -12,7 +12,7 @@ pub shared port Starts = semaphore.Semaphore
 pub data Driver {
   program: Setting,
   image: Path,
-  given_up: Set<Text>,  // the radios that are left behind, even those that have confirmed an order
+  given_up: Set<Text>,  // the names of those in `Job.is_given_up`
 }
 
 pub Driver is Radios {

@@ -8,7 +8,7 @@ import ./waves { Standing }
 pub data Facts {
   reply: Reply,
   order: Order = :unsent,
-  is_left: Bool = false,          // The operator has given it up.
+  is_left: Bool = false,          // It's given up, and hasn't confirmed an order.
   has_refused: Bool = false,      // It has had all the orders that it's going to get.
   has_copies_left: Bool = false,  // The run hasn't used up its tries at a copy.
   was_asked: Bool = true,         // If not, it counts as silent.
@@ -134,7 +134,7 @@ pub fn verdict(mesh: Mesh, facts: [Facts], radio: Radio) -> Verdict {
   }
 }
 
-// Whether every radio that the operator hasn't given up is upgraded.
+// Whether every radio is upgraded or left behind.
 pub fn is_complete(facts: [Facts]) -> Bool {
   facts.all(radio => radio.reply is :on_new or radio.is_left)
 }

@@ -17,8 +17,8 @@ pub const pace = Pace {
 
 pub fn job_for(map: Str, leave: [Str] = []) -> Job {
   town = mesh.parse(map)
-  is_left = job.left_behind(town, leave.filter_map(name => town.find(name)))
-  Job { mesh: town, firmware: Firmware { version: "2.0", sha256: "feed" }, pace, is_left }
+  is_given_up = job.given_up_by(town, leave.filter_map(name => town.find(name)))
+  Job { mesh: town, firmware: Firmware { version: "2.0", sha256: "feed" }, pace, is_given_up }
 }
 
 // A radio goes down this long after its order, and then stays down for the length of a reboot.
@@ -46,7 +46,7 @@ pub data FakeRadio {
   obeyed_at: Int? = none,  // set until the reboot is over
   is_bricked: Bool = false,
   is_awaiting: Bool = true,  // False from its order until it's next heard on the old firmware.
-  is_left: Bool = false,
+  is_given_up: Bool = false,
   copies: Int = 0,
   reboots: Int = 0,
 }
@@ -131,7 +131,7 @@ pub FakeMesh is Radios {
   fn switch(edit self, name: Str) -> Radios.switch {
     target = @reach(name) else return :unconfirmed
     if @radios[target].is_new or @radios[target].quirk is :ignores_orders { return :unconfirmed }
-    expect @radios[target].staged == "feed" and not @radios[target].is_left
+    expect @radios[target].staged == "feed" and not @radios[target].is_given_up
 
     had_routes = @awaiting_with_routes()
     @radios[target].is_awaiting = false
@@ -143,9 +143,9 @@ pub FakeMesh is Radios {
 
 // Each comes with whether it has a route that doesn't use a radio that's left behind.
 fn FakeMesh.awaiting_with_routes(self) -> List<(Size, Bool)> {
-  trusted = @connected(radio => radio.is_awaiting and not radio.is_left)
-  @connected(radio => radio.is_awaiting and (not radio.is_left or radio.is_up()))
-    .filter(radio => not @radios[radio].is_left)
+  trusted = @connected(radio => radio.is_awaiting and not radio.is_given_up)
+  @connected(radio => radio.is_awaiting and (not radio.is_given_up or radio.is_up()))
+    .filter(radio => not @radios[radio].is_given_up)
     .sorted()
     .map(radio => (radio, trusted.has(radio)))
 }

@@ -23,26 +23,29 @@ pub data Job {
   mesh: Mesh,
   firmware: Firmware,
   pace: Pace,
-  is_left: List<Bool>,
+
+  // The radios that --leave names, and those that have no route without them. Each is left behind
+  // unless it has confirmed its order.
+  is_given_up: List<Bool>,
   trial: List<Text> = [],  // If it's empty, the run keeps to any trial that's recorded.
   is_trial_only: Bool = false,
 }
 
-pub fn Job.left_names(self) -> Set<Text> {
-  Set.of(@mesh.select(radio => @is_left[radio]).map(radio => @mesh.names[radio]))
+pub fn Job.given_up_names(self) -> Set<Text> {
+  Set.of(@mesh.select(radio => @is_given_up[radio]).map(radio => @mesh.names[radio]))
 }
 
-// To leave a radio on the old firmware is also to leave those that have no route without it, since
-// they could never be reached on the new one.
-pub fn left_behind(mesh: Mesh, given_up: [Radio]) -> List<Bool> {
+// Whether each radio is given up if --leave names these. Those that have no route without them
+// are too, since they could never be reached on the new firmware.
+pub fn given_up_by(mesh: Mesh, named: [Radio]) -> List<Bool> {
   claim result.size == mesh.size() and every radio in 0..mesh.size() {
     result[radio]
-      == (given_up.has(radio) or not routes.has_route(mesh, routes.all_but(mesh, given_up), radio))
+      == (named.has(radio) or not routes.has_route(mesh, routes.all_but(mesh, named), radio))
   }
 
   var is_kept = List.filled(mesh.size(), true)
-  for at, radio in given_up {
-    invariant is_kept == routes.all_but(mesh, given_up[..at])
+  for at, radio in named {
+    invariant is_kept == routes.all_but(mesh, named[..at])
 
     is_kept[radio] = false
   }

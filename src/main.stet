@@ -106,7 +106,7 @@ fn read_job(map: cli.File, image: cli.File, options: Upgrade) -> Job {
   }
 
   town = read_map(map)
-  given_up = options.leave.map(name => {
+  named = options.leave.map(name => {
     town.find(name) else fail Problem { message: "--leave names {name}, which isn't on the map" }
   })
 
@@ -122,7 +122,7 @@ fn read_job(map: cli.File, image: cli.File, options: Upgrade) -> Job {
       wait: options.wait,
       soak: options.soak,
     },
-    is_left: job.left_behind(town, given_up),
+    is_given_up: job.given_up_by(town, named),
     trial: options.trial,
     is_trial_only: options.trial_only,
   }
@@ -162,7 +162,7 @@ fn run_upgrade(map: cli.File, image: cli.File, options: Upgrade) -> u8 {
   program = Driver {
     program: options.driver.setting(),
     image: image.path(),
-    given_up: request.left_names(),
+    given_up: request.given_up_names(),
   }
 
   outcome = with driver.Starts = semaphore.Semaphore.new(1), Radios = program {

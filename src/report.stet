@@ -8,7 +8,7 @@ import ./waves { Standing }
 // A radio's line in the report, and the list that it goes in.
 data Entry { name: Text, verdict: Verdict, note: Text }
 
-pub fn report(mesh: Mesh, facts: [Facts], trial_to_check: [Text]) -> Text {
+pub fn report(mesh: Mesh, facts: [Facts], trial_to_check: [Text]?) -> Text {
   // It begins with the four lists, and each radio is in just the one for its verdict.
   claim any entries: List<Entry> {
     are_for_each_radio(mesh, facts, entries) and four_lists(entries).is_prefix_of(result.bytes)
@@ -126,12 +126,15 @@ fn roof_list(mesh: Mesh, visits: [Visit]) -> Text {
 }
 
 // The line that says how to go on, if any radio holds things up.
-fn advice(mesh: Mesh, facts: [Facts], visits: [Visit], trial_to_check: [Text]) -> Text {
+fn advice(mesh: Mesh, facts: [Facts], visits: [Visit], trial_to_check: [Text]?) -> Text {
   holders = visits.filter(visit => visit.is_holding_up).map(visit => visit.radio)
   if holders.is_empty() { return "" }
-  given_up = mesh.select(radio => facts[radio].is_left) + holders
-  more = trials.also_to_leave(mesh, trial_to_check, given_up)
-    else return "Run again when those are mended, or choose another trial\n"
+  var more = List<Radio>()
+  if trial_to_check is some(trial) {
+    named = mesh.select(radio => facts[radio].is_left) + holders
+    more = trials.also_to_leave(mesh, trial, named)
+      else return "Run again when those are mended, or choose another trial\n"
+  }
 
   flags = (holders + more).map(radio => "--leave {mesh.names[radio]}")
   "Run again when those are mended, or go on without them by adding {flags.join(" ")}\n"

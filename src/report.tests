@@ -5,7 +5,7 @@ const dark = Facts { reply: :silent, order: :obeyed }
 const ready = Facts { reply: :on_old("1.0", true) }
 
 // The facts are those of the radios a, b, c and so on.
-fn report_of(map: Str, facts: [Facts], trial: [Text] = []) -> Text {
+fn report_of(map: Str, facts: [Facts], trial: [Text]? = none) -> Text {
   report(mesh.parse(map), facts, trial).trim()
 }
 

@@ -26,10 +26,10 @@ spec fn skips_only_switched(job: Job, journal: Journal, heard: [Heard]) -> Bool 
 
 // The trial's exception. A switched radio is asked for an old relay's sake because, if it has
 // fallen back, that relay mustn't switch. But a relay outside the radio's trial stays as it is
-// until the whole trial answers, so there's no need to ask. One that's left behind can't be counted
+// until the whole trial answers, so there's no need to ask. One that's given up can't be counted
 // on to.
 fn stays_for_trial(job: Job, is_on_trial: [Bool], relay: Radio, radio: Radio) -> Bool {
-  is_on_trial[radio] and not is_on_trial[relay] and not job.is_left[relay]
+  is_on_trial[radio] and not is_on_trial[relay] and not job.is_given_up[relay]
 }
 
 // Whether a survey leaves a radio out until a neighbor answers. One whose relay may be next to
@@ -41,7 +41,7 @@ fn may_be_cut_off(job: Job, journal: Journal, is_on_trial: [Bool], radio: Radio)
     and not mesh.is_gateway[radio]
     and not mesh.neighbors[radio].any(relay => {
       journal.order_of(mesh.names[relay]) is :unsent
-        and not job.is_left[relay]
+        and not job.is_given_up[relay]
         and not stays_for_trial(job, is_on_trial, relay, radio)
     })
 }

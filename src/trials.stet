@@ -1,6 +1,6 @@
 // A trial is a few radios that have to run the new firmware for a while before any other gets it.
 import ./facts { Facts }
-import ./job { Job, left_behind }
+import ./job { Job, given_up_by }
 import ./journal { Journal, Trial }
 import ./mesh { Mesh, Radio }
 import ./routes
@@ -29,18 +29,18 @@ pub fn radios_of(mesh: Mesh, is_in_trial: [Bool]) -> List<Radio> {
 }
 
 // Refuses a trial that couldn't be heard to return, or that the other radios can't do without.
-pub fn check(mesh: Mesh, names: [Text], is_left: [Bool]) {
-  require is_left.size == mesh.size()
-  claim succeeds == is_workable(mesh, names, is_left)
+pub fn check(mesh: Mesh, names: [Text], is_given_up: [Bool]) {
+  require is_given_up.size == mesh.size()
+  claim succeeds == is_workable(mesh, names, is_given_up)
 
   is_in_trial = members(mesh, names)
-  is_other = List.filled_by(mesh.size(), radio => not is_in_trial[radio] and not is_left[radio])
+  is_other = List.filled_by(mesh.size(), radio => not is_in_trial[radio] and not is_given_up[radio])
   mapped = Set.of(mesh.names)
   unknown = Set.of(names).keys().filter(name => not mapped.has(name)).sorted()
-  given_up = mesh.names_where(radio => is_in_trial[radio] and is_left[radio])
-  unheard = cut_off(mesh, is_in_trial)
-  dependent = cut_off(mesh, is_other)
-  prove is_other == others(mesh, is_in_trial, is_left)
+  given_up = mesh.names_where(radio => is_in_trial[radio] and is_given_up[radio])
+  unheard = without_own_route(mesh, is_in_trial)
+  dependent = without_own_route(mesh, is_other)
+  prove is_other == others(mesh, is_in_trial, is_given_up)
   prove unknown.is_empty() == every name in names { mesh.names.has(name) }
   if unknown.is_empty() and given_up.is_empty() and unheard.is_empty() and dependent.is_empty() {
     return
@@ -54,27 +54,28 @@ pub fn check(mesh: Mesh, names: [Text], is_left: [Bool]) {
 }
 
 // The radios of the recorded trial, if the next run is going to check it.
-pub fn due_for_check(record: Journal) -> List<Text> {
-  if record.trial is some(trial) and needs_check(record, trial) { trial.radios } else { [] }
+pub fn due_for_check(record: Journal) -> List<Text>? {
+  if record.trial is some(trial) and needs_check(record, trial) { trial.radios } else { none }
 }
 
 fn needs_check(record: Journal, trial: Trial) -> Bool {
   not record.has_orders() and not trial.has_passed
 }
 
-// The radios that have to be given up along with these, if a trial isn't to be refused. It's none
+// The radios that --leave has to name along with these, if a trial isn't to be refused. It's none
 // if the trial would be refused anyway.
-pub fn also_to_leave(mesh: Mesh, names: [Text], given_up: [Radio]) -> List<Radio>? {
-  is_in_trial = members(mesh, names)
-  is_left = left_behind(mesh, given_up)
-  is_lost = left_behind(mesh, given_up + radios_of(mesh, is_in_trial))
-  dependent = mesh.select(radio => is_lost[radio] and not is_left[radio] and not is_in_trial[radio])
-  check(mesh, names, left_behind(mesh, given_up + dependent)) catch TrialError(_) { return none }
+pub fn also_to_leave(mesh: Mesh, trial: [Text], named: [Radio]) -> List<Radio>? {
+  is_in_trial = members(mesh, trial)
+  is_given_up = given_up_by(mesh, named)
+  is_lost = given_up_by(mesh, named + radios_of(mesh, is_in_trial))
+  dependent =
+    mesh.select(radio => is_lost[radio] and not is_given_up[radio] and not is_in_trial[radio])
+  check(mesh, trial, given_up_by(mesh, named + dependent)) catch TrialError(_) { return none }
   dependent
 }
 
 // The radios of a group that have no route over that group alone.
-fn cut_off(mesh: Mesh, is_in_group: [Bool]) -> List<Text> {
+fn without_own_route(mesh: Mesh, is_in_group: [Bool]) -> List<Text> {
   require is_in_group.size == mesh.size()
   claim result.is_empty() == stands_alone(mesh, is_in_group)
 
@@ -86,17 +87,17 @@ fn fault(problem: Str, names: [Text]) -> Text {
   if names.is_empty() { "" } else { "; {problem}: {names.join(" ")}" }
 }
 
-spec fn is_workable(mesh: Mesh, names: [Text], is_left: [Bool]) -> Bool {
+spec fn is_workable(mesh: Mesh, names: [Text], is_given_up: [Bool]) -> Bool {
   is_in_trial = mesh.names.map(name => names.has(name))
   every name in names { mesh.names.has(name) }
-    and every radio in 0..mesh.size() { not is_in_trial[radio] or is_left.get(radio) == false }
+    and every radio in 0..mesh.size() { not is_in_trial[radio] or is_given_up.get(radio) == false }
     and stands_alone(mesh, is_in_trial)
-    and stands_alone(mesh, others(mesh, is_in_trial, is_left))
+    and stands_alone(mesh, others(mesh, is_in_trial, is_given_up))
 }
 
-spec fn others(mesh: Mesh, is_in_trial: [Bool], is_left: [Bool]) -> [Bool] {
+spec fn others(mesh: Mesh, is_in_trial: [Bool], is_given_up: [Bool]) -> [Bool] {
   range_list(0, mesh.size())
-    .map(radio => is_in_trial.get(radio) == false and is_left.get(radio) == false)
+    .map(radio => is_in_trial.get(radio) == false and is_given_up.get(radio) == false)
 }
 
 spec fn stands_alone(mesh: Mesh, is_in_group: [Bool]) -> Bool {
@@ -169,7 +170,7 @@ pub fn choose(job: Job, record: Journal) -> Trial? {
     }
   }
 
-  if needs_check(record, trial) { check(job.mesh, trial.radios, job.is_left) }
+  if needs_check(record, trial) { check(job.mesh, trial.radios, job.is_given_up) }
   trial
 }
 

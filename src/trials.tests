@@ -13,8 +13,8 @@ fn names_in(list: Str) -> List<Text> { list.words().map(name => copy name) }
 // What's wrong with a trial, or nothing.
 fn faults_of(trial: Str, leave: Str) -> Text {
   radios = mesh.parse(town)
-  is_left = job.left_behind(radios, leave.words().filter_map(name => radios.find(name)))
-  check(radios, names_in(trial), is_left) catch e {
+  is_given_up = job.given_up_by(radios, leave.words().filter_map(name => radios.find(name)))
+  check(radios, names_in(trial), is_given_up) catch e {
     return e.message.trim_prefix("the trial is refused; ")
   }
 

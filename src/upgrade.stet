@@ -22,8 +22,8 @@ import ./waves { Standing }
 pub data Outcome {
   seen: List<Facts>,  // the last that was seen of each radio
   has_trial: Bool,
-  holdouts: List<Text>,        // A trial has passed if there are none.
-  trial_to_check: List<Text>,  // The next run is refused if it can't work with these as its trial.
+  holdouts: List<Text>,         // A trial has passed if there are none.
+  trial_to_check: List<Text>?,  // the trial's radios, if the next run is going to check them
 }
 
 // Goes as far as it safely can.
@@ -231,7 +231,7 @@ spec fn is_judged_fairly(job: Job, record: Journal, standings: [Standing]) -> Bo
         standings[radio],
         heard[radio],
         order,
-        job.is_left.get(radio) == true,
+        job.is_given_up.get(radio) == true,
         is_behind_silence(job.mesh, heard.map(each => each.reply), recorded, radio),
       )
     }
@@ -243,14 +243,14 @@ spec fn is_fair(
   standing: Standing,
   heard: Heard,
   order: Order,
-  is_left: Bool,
+  is_given_up: Bool,
   is_behind: Bool,
 ) -> Bool {
   can_relay = heard.reply is :on_old(_, _) and not is_behind
   has_switched = heard.last_answer is :on_new or (heard.last_answer is :silent and order is :obeyed)
-  (standing is :ready | :stuck | :silent) == not (has_switched or is_left)
-    and (standing is :ready | :stuck) == (can_relay and not is_left)
-    and (standing is :left) == (can_relay and is_left)
+  (standing is :ready | :stuck | :silent) == not (has_switched or is_given_up)
+    and (standing is :ready | :stuck) == (can_relay and not is_given_up)
+    and (standing is :left) == (can_relay and is_given_up)
     and (standing is not :ready or heard.reply is :on_old(_, true))
 }
 
@@ -260,7 +260,7 @@ spec fn is_faithful(job: Job, record: Journal, radio: Int, heard: Heard, facts: 
     and facts.reply == heard.reply
     and facts.was_asked == heard.was_asked
     and facts.order == record.order_of(name)
-    and facts.is_left == (job.is_left.get(radio) == true and facts.order is not :obeyed)
+    and facts.is_left == (job.is_given_up.get(radio) == true and facts.order is not :obeyed)
 }
 
 // Surveys the mesh, and puts what the radios say together with the journal.
@@ -302,7 +302,7 @@ fn facts_of(job: Job, record: Journal, radio: Radio, heard: Heard, tried: Attemp
   Facts {
     reply: heard.reply,
     order,
-    is_left: job.is_left[radio] and order is not :obeyed,
+    is_left: job.is_given_up[radio] and order is not :obeyed,
     has_refused: tried.waves >= job.pace.tries,
     has_copies_left: tried.copies < job.pace.tries,
     was_asked: heard.was_asked,

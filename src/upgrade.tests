@@ -3,7 +3,7 @@ import sim
 import system { FakeDisk }
 import ./facts { Verdict }
 import ./fake_mesh { FakeMesh, FakeRadio, Quirk, job_for }
-import ./job { Pace, left_behind }
+import ./job { Pace, given_up_by }
 import ./questions
 import ./radios { DriverError, Status }
 import ./report
@@ -30,7 +30,7 @@ fn run(map: Str = town, leave: [Str] = []) -> Text { run_job(job_for(map, leave)
 
 // The letters are followed by the names of any radios that keep a trial from passing.
 fn run_job(job: Job) -> Text {
-  for radio, is_left in job.is_left { Radios.radios[radio].is_left = is_left }
+  for radio, is_given_up in job.is_given_up { Radios.radios[radio].is_given_up = is_given_up }
   outcome = upgrade(job, "state")
   letters = List.filled_by(job.mesh.size(), radio => letter(verdict(job.mesh, outcome.seen, radio)))
   ([letters.join("")] + outcome.holdouts).join(" ")
@@ -366,8 +366,8 @@ test "on any mesh the report is true, and the upgrade ends once the roofs are me
     radio.is_bricked = false
   }
 
-  given_up = unconfirmed()
-  expect run(map, given_up.map(name => name[..])) == "N".repeat(roofs.size)
+  to_leave = unconfirmed()
+  expect run(map, to_leave.map(name => name[..])) == "N".repeat(roofs.size)
 }
 
 // Whether the journal on the disk has no radio as switched that's been heard on the old firmware
@@ -643,8 +643,8 @@ test "lost calls, a failing disk and crashes strand nobody, and lose no order" {
     if not Radios.radios[radio].is_awaiting { expect record.order_of(name) is not :unsent }
   }
 
-  given_up = unconfirmed()
-  expect run(town, given_up.map(name => name[..])) == "NNNNN"
+  to_leave = unconfirmed()
+  expect run(town, to_leave.map(name => name[..])) == "NNNNN"
 }
 
 // The trial is d and e. The shortest route to c is over d, and so is the only one to e.
@@ -892,7 +892,7 @@ Referee is Radios {
 
 fn run_refereed(map: Str, trial: [Text], leave: [Str] = []) -> Outcome {
   job = Job { ..job_for(map, leave), pace: Pace { ..fake_mesh.pace, soak: short_soak }, trial }
-  for radio, is_left in job.is_left { Radios.radios[radio].is_left = is_left }
+  for radio, is_given_up in job.is_given_up { Radios.radios[radio].is_given_up = is_given_up }
   Trying.start_run()
   with Radios = Referee {} { upgrade(job, "state") }
 }
@@ -900,7 +900,7 @@ fn run_refereed(map: Str, trial: [Text], leave: [Str] = []) -> Outcome {
 // The first few radios, which have routes over each other, and any that have none without them.
 fn trial_for(map: Str, size: Int) -> List<Text> {
   job = job_for(map, Radios.mesh.names.first_items(size).map(name => name[..]))
-  job.mesh.names_where(radio => job.is_left[radio])
+  job.mesh.names_where(radio => job.is_given_up[radio])
 }
 
 // The fake checks that no order strands a radio, and the referee that none comes too soon.
@@ -925,8 +925,8 @@ test "on any mesh, and wherever runs are stopped, the others wait for the trial 
       radio.is_bricked = false
     }
 
-    given_up = unconfirmed()
-    outcome = run_refereed(map, [], given_up.map(name => name[..]))
+    to_leave = unconfirmed()
+    outcome = run_refereed(map, [], to_leave.map(name => name[..]))
     expect outcome.holdouts.is_empty() and outcome.seen.all(radio => radio.reply is :on_new)
   }
 }
@@ -947,8 +947,8 @@ test "lost calls, a failing disk and crashes let no radio go ahead of a trial"
     expect journal.load("state", "2.0").trial?.radios == ["d", "e"]
   }
 
-  given_up = unconfirmed()
-  outcome = run_refereed(spare_town, ["d", "e"], given_up.map(name => name[..]))
+  to_leave = unconfirmed()
+  outcome = run_refereed(spare_town, ["d", "e"], to_leave.map(name => name[..]))
   expect outcome.holdouts == if is_bad { ["e"] } else { [] }
   expect outcome.seen.all(radio => radio.reply is :on_new) == not is_bad
 }
@@ -1054,9 +1054,9 @@ fn resume_with(
     Radios.radios[radio] = FakeRadio { quirk: :healthy, is_new: true, is_awaiting: false }
   }
 
-  given_up = Radios.mesh.select(radio => leaves and Radios.radios[radio].quirk == quirk)
-  job = job_for(map, given_up.first_items(1).map(radio => names[radio][..]))
-  for radio, is_left in job.is_left { Radios.radios[radio].is_left = is_left }
+  to_leave = Radios.mesh.select(radio => leaves and Radios.radios[radio].quirk == quirk)
+  job = job_for(map, to_leave.first_items(1).map(radio => names[radio][..]))
+  for radio, is_given_up in job.is_given_up { Radios.radios[radio].is_given_up = is_given_up }
   sent = Radios.switch.calls.size
   outcome = upgrade(job, "state")
   (Set.of(Radios.switch.calls[sent..].map(call => call.args.name)), Set.of(advised(job, outcome)))
@@ -1074,8 +1074,8 @@ test "on any mesh, relays that go mute lead to the same orders and advice as rel
 
 // Whether the same command would be refused, with a --leave for each of these radios as well.
 fn is_refused(job: Job, more: [Text]) -> Bool {
-  given_up = job.mesh.select(radio => job.is_left[radio] or more.has(job.mesh.names[radio]))
-  next = Job { ..job, is_left: left_behind(job.mesh, given_up) }
+  to_leave = job.mesh.select(radio => job.is_given_up[radio] or more.has(job.mesh.names[radio]))
+  next = Job { ..job, is_given_up: given_up_by(job.mesh, to_leave) }
   _ = trials.choose(next, journal.load("state", "2.0")) catch trials.TrialError(_) { return true }
   false
 }
@@ -1092,7 +1092,7 @@ test "on any mesh and in any trial, the next run accepts the report's advice" (
   leave = if leaves { names.last_items(1) } else { [] }
   var job = job_for(map, leave.map(name => name[..]))
   job.pace.soak = short_soak
-  for radio, is_left in job.is_left { Radios.radios[radio].is_left = is_left }
+  for radio, is_given_up in job.is_given_up { Radios.radios[radio].is_given_up = is_given_up }
 
   // Takes the first trial that works, counting up from the drawn one. An empty one always does.
   for bits in Int(trial_bits) + 1..=256 {

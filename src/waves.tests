@@ -155,11 +155,11 @@ test "whichever radio is left behind after whichever wave, the rest are switched
   (gateway_bits, waves_done) = (each(1, 3, 20), each(0..3))
   for link_bits in 0..1024 {
     town = small_mesh(5, link_bits, gateway_bits) else continue
-    for given_up in 0..town.size() {
+    for named in 0..town.size() {
       var standings = List.filled(town.size(), Standing.ready)
       switch_waves(town, edit standings, waves_done)
-      for radio, is_left in job.left_behind(town, [given_up]) {
-        if is_left and standings[radio] is :ready { standings[radio] = :left }
+      for radio, is_given_up in job.given_up_by(town, [named]) {
+        if is_given_up and standings[radio] is :ready { standings[radio] = :left }
       }
 
       switch_waves(town, edit standings, town.size())
