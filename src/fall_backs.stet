@@ -13,9 +13,11 @@ pub type FallBacks {
 // Takes the journal that a run starts with. That doesn't say which radios are in a wave whose watch
 // was cut short, so then none of them counts.
 pub fn FallBacks.new(mesh: Mesh, record: Journal) -> FallBacks {
-  is_on_trial = trials.on_trial(mesh, record)
+  is_in_pending_trial = trials.pending_members(mesh, record)
   switched = mesh.select(radio => {
-    is_on_trial[radio] and record.is_settled and record.order_of(mesh.names[radio]) is :obeyed
+    is_in_pending_trial[radio]
+      and record.is_settled
+      and record.order_of(mesh.names[radio]) is :obeyed
   })
 
   FallBacks { watched: Set.of(switched) }

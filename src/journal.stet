@@ -44,7 +44,7 @@ pub fn Journal.has_orders(self) -> Bool {
 }
 
 // Whether it has a trial that has yet to pass for good.
-pub fn Journal.is_on_trial(self) -> Bool { @trial is some(trial) and not trial.has_passed }
+pub fn Journal.has_pending_trial(self) -> Bool { @trial is some(trial) and not trial.has_passed }
 
 // Keeps other workers out of the folder until it's dropped.
 pub fn lock(folder: Path) -> io.Lock {

@@ -137,7 +137,7 @@ fn run_upgrade(map: cli.File, image: cli.File, options: Upgrade) -> u8 {
       and shown == outcome.seen
       and io.printed()
         == if outcome.has_trial {
-          text.bytes + report.on_trial(outcome.holdouts).bytes
+          text.bytes + report.trial_line(outcome.holdouts).bytes
         } else {
           text.bytes
         }
@@ -170,7 +170,7 @@ fn run_upgrade(map: cli.File, image: cli.File, options: Upgrade) -> u8 {
   }
 
   var text = report.report(request.mesh, outcome.seen, outcome.trial_to_check)
-  if outcome.has_trial { text += report.on_trial(outcome.holdouts) }
+  if outcome.has_trial { text += report.trial_line(outcome.holdouts) }
   io.write_stdout(text)
   is_done = options.trial_only or facts.is_complete(outcome.seen)
   if is_done and outcome.holdouts.is_empty() { 0 } else { 1 }

@@ -23,7 +23,7 @@ pub fn report(mesh: Mesh, facts: [Facts], trial_to_check: [Text]?) -> Text {
 }
 
 // The line that ends the report if there's a trial.
-pub fn on_trial(holdouts: [Text]) -> Text {
+pub fn trial_line(holdouts: [Text]) -> Text {
   if holdouts.is_empty() { "Trial passed\n" } else { "Trial not passed: {holdouts.join(" ")}\n" }
 }
 

@@ -28,13 +28,13 @@ spec fn skips_only_switched(job: Job, journal: Journal, heard: [Heard]) -> Bool 
 // fallen back, that relay mustn't switch. But a relay outside the radio's trial stays as it is
 // until the whole trial answers, so there's no need to ask. One that's given up can't be counted
 // on to.
-fn stays_for_trial(job: Job, is_on_trial: [Bool], relay: Radio, radio: Radio) -> Bool {
-  is_on_trial[radio] and not is_on_trial[relay] and not job.is_given_up[relay]
+fn stays_for_trial(job: Job, is_in_pending_trial: [Bool], relay: Radio, radio: Radio) -> Bool {
+  is_in_pending_trial[radio] and not is_in_pending_trial[relay] and not job.is_given_up[relay]
 }
 
 // Whether a survey leaves a radio out until a neighbor answers. One whose relay may be next to
 // switch is asked at once, since it needs that relay again if it has fallen back.
-fn may_be_cut_off(job: Job, journal: Journal, is_on_trial: [Bool], radio: Radio) -> Bool {
+fn may_be_cut_off(job: Job, journal: Journal, is_in_pending_trial: [Bool], radio: Radio) -> Bool {
   mesh = job.mesh
   journal.is_settled
     and journal.order_of(mesh.names[radio]) is :obeyed
@@ -42,18 +42,25 @@ fn may_be_cut_off(job: Job, journal: Journal, is_on_trial: [Bool], radio: Radio)
     and not mesh.neighbors[radio].any(relay => {
       journal.order_of(mesh.names[relay]) is :unsent
         and not job.is_given_up[relay]
-        and not stays_for_trial(job, is_on_trial, relay, radio)
+        and not stays_for_trial(job, is_in_pending_trial, relay, radio)
     })
 }
 
 // Whether a relay's reply is a reason to ask its neighbor.
-fn exposes(job: Job, is_on_trial: [Bool], heard: [Heard], relay: Radio, radio: Radio) -> Bool {
+fn exposes(
+  job: Job,
+  is_in_pending_trial: [Bool],
+  heard: [Heard],
+  relay: Radio,
+  radio: Radio,
+) -> Bool {
   match heard[relay].reply {
     :silent => false
     :on_new => true
     // The exception only decides whether a radio is left out. One that has been asked can be called
     // missing on this relay's word, so it gets all of its tries first.
-    :on_old(_, _) => heard[radio].was_asked or not stays_for_trial(job, is_on_trial, relay, radio)
+    :on_old(_, _) =>
+      heard[radio].was_asked or not stays_for_trial(job, is_in_pending_trial, relay, radio)
   }
 }
 
@@ -76,11 +83,12 @@ pub fn survey(
 
   mesh = job.mesh
   var heard = List.filled(mesh.size(), Heard())
-  is_on_trial = trials.on_trial(mesh, journal)
-  first =
-    mesh.select(radio => scope is :everyone or not may_be_cut_off(job, journal, is_on_trial, radio))
+  is_in_pending_trial = trials.pending_members(mesh, journal)
+  first = mesh.select(
+    radio => scope is :everyone or not may_be_cut_off(job, journal, is_in_pending_trial, radio)
+  )
   prove every radio in 0..mesh.size() {
-    first.has(radio) or may_be_cut_off(job, journal, is_on_trial, radio)
+    first.has(radio) or may_be_cut_off(job, journal, is_in_pending_trial, radio)
   }
 
   ask_and_record(job, first, 1, edit heard, edit journal, folder, edit fall_backs)
@@ -94,7 +102,9 @@ pub fn survey(
       heard[radio].reply is :silent
         and not was_pressed[radio]
         and (mesh.is_gateway[radio]
-          or mesh.neighbors[radio].any(relay => exposes(job, is_on_trial, heard, relay, radio)))
+          or mesh.neighbors[radio].any(
+            relay => exposes(job, is_in_pending_trial, heard, relay, radio)
+          ))
     })
 
     if exposed.is_empty() { break }

@@ -28,7 +28,7 @@ pub fn TrialRun.new(mesh: Mesh, record: Journal) -> TrialRun {
 
 // How the trial stands, by the facts of the latest survey.
 pub fn TrialRun.stage(self, mesh: Mesh, record: Journal, facts: [Facts]) -> Stage {
-  if not record.is_on_trial() { return :cleared }
+  if not record.has_pending_trial() { return :cleared }
   is_all_on_new = @holdouts(mesh, record, facts).is_empty()
   match @soak {
     :over(_) => if is_all_on_new { :cleared } else { :failed }

@@ -16,7 +16,7 @@ pub fn members(mesh: Mesh, names: [Text]) -> List<Bool> {
 }
 
 // Whether each radio is in a trial that has yet to pass for good.
-pub fn on_trial(mesh: Mesh, record: Journal) -> List<Bool> {
+pub fn pending_members(mesh: Mesh, record: Journal) -> List<Bool> {
   if record.trial is some(trial) and not trial.has_passed { return members(mesh, trial.radios) }
   List.filled(mesh.size(), false)
 }
@@ -119,7 +119,7 @@ pub fn adopt(job: Job, edit record: Journal, folder: Path) {
       and journal.is_change_saved(old record, record)
   }
 
-  claim if succeeds and job.is_trial_only { record.is_on_trial() }
+  claim if succeeds and job.is_trial_only { record.has_pending_trial() }
 
   trial = choose(job, record)
   if job.is_trial_only {
@@ -189,7 +189,7 @@ fn conflict(recorded: Trial?, wanted: Trial) -> Text? {
 // didn't find on the new version.
 pub fn holdouts(mesh: Mesh, record: Journal, facts: [Facts], failed: [Radio]) -> List<Text> {
   require facts.size == mesh.size()
-  claim if not record.is_on_trial() { result.is_empty() }
+  claim if not record.has_pending_trial() { result.is_empty() }
   claim if record.trial is some(trial) and not trial.has_passed {
     every name: Text {
       result.has(name)

@@ -139,7 +139,7 @@ pub fn upgrade(job: Job, folder: Path) -> Outcome {
       every radio, name in mesh.names { trial.is_in_trial[radio] == recorded.radios.has(name) }
     }
 
-    invariant if job.is_trial_only { record.is_on_trial() }
+    invariant if job.is_trial_only { record.has_pending_trial() }
     invariant if trial.soak is :over(failures) {
       last survey.soak(_, soaked, _, _, _) returned found
         and found == failures

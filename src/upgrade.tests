@@ -673,11 +673,11 @@ fn set_up_switched_trial(quirks: [(Str, Quirk)] = []) {
   }.save("state")
 }
 
-fn is_on_trial() -> Bool { journal.load("state", "2.0").is_on_trial() }
+fn has_pending_trial() -> Bool { journal.load("state", "2.0").has_pending_trial() }
 
 test "a trial switches first, and the rest follow once it has soaked" {
   set_up(spare_town, [("e", each(Quirk.healthy, :garbles(2)))])
-  expect run_trial() == "NNNNN" and orders_sent() == "edcba" and not is_on_trial()
+  expect run_trial() == "NNNNN" and orders_sent() == "edcba" and not has_pending_trial()
   expect Sim.now() >= 600_000 + 3 * 120_000
 }
 
@@ -701,7 +701,7 @@ test "a trial doesn't split a whole mesh while another radio holds things up" {
 test "a trial is recorded before any radio is contacted, and one that's refused isn't" {
   set_up(spare_town, [])
   expect run_job(Job { ..trial_job(), trial: ["d"] }) fails trials.TrialError { .. }
-  expect not is_on_trial() and Radios.status never called
+  expect not has_pending_trial() and Radios.status never called
 
   Radios.status.answer_next(:broken(DriverError { message: "gone" }))
   expect run_trial() fails DriverError { .. }
@@ -800,7 +800,7 @@ test "a trial has to answer in the survey that the first wave outside it is judg
 
 test "every run soaks afresh until a radio outside the trial is ordered" {
   set_up_switched_trial([("a", :garbles(3))])
-  expect run(spare_town) == "oooNN" and is_on_trial()
+  expect run(spare_town) == "oooNN" and has_pending_trial()
 
   Radios.radios[4].quirk = :down(Sim.now() + 300_000, for_good)
   expect run(spare_town) == "oooN! e" and orders_sent() == ""
@@ -815,7 +815,7 @@ test "a radio outside the trial that's only found on the new version doesn't pas
 test "a trial that has passed for good never holds up a half-switched mesh" {
   set_up_switched_trial()
   run_for(660s, spare_town)
-  expect orders_sent() == "c" and not is_on_trial()
+  expect orders_sent() == "c" and not has_pending_trial()
 
   Radios.radios[4].quirk = :down(0, for_good)
   expect run(spare_town) == "NNNN!" and orders_sent() == "cba"
@@ -835,7 +835,7 @@ test "--trial-only stops after the soak, and is refused without a trial or after
 
   expect run_job(Job { ..trial_only, trial: ["d", "e"] }) == "oooNN" and Sim.now() >= 600_000
   expect run_job(trial_only) == "oooNN" and Sim.now() >= 1_200_000
-  expect orders_sent() == "ed" and Radios.stage.calls.size == 5 and is_on_trial()
+  expect orders_sent() == "ed" and Radios.stage.calls.size == 5 and has_pending_trial()
 
   expect run(spare_town) == "NNNNN"
   expect run_job(trial_only) fails trials.TrialError {
