@@ -1,5 +1,5 @@
 // Chooses what an upgrade does next, by the facts of its latest survey.
-import ./facts { Facts, behind_silent_relays, verdict }
+import ./facts { Facts, behind_silent_relays, is_behind_silence, verdict }
 import ./job { Job }
 import ./mesh { Radio }
 import ./trial_run { Stage }
@@ -35,6 +35,20 @@ pub fn next_step(
   stage: Stage,
   is_in_trial: [Bool],
 ) -> Step {
+  // A wave's standings follow from the facts, and from which radios are behind a silent relay.
+  claim if result is :switch(_, standings) {
+    standings.size == facts.size and every radio, seen in facts {
+      standings[radio] == seen.standing(
+        is_behind_silence(
+          job.mesh,
+          facts.map(each => each.reply),
+          facts.map(each => each.order),
+          radio,
+        )
+      )
+    }
+  }
+
   if stage is :failed or (stage is :cleared and job.is_trial_only) { return :conclude }
 
   mesh = job.mesh

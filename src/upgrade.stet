@@ -150,6 +150,10 @@ pub fn upgrade(job: Job, folder: Path) -> Outcome {
     prove last survey.survey returned heard
       and every radio in 0..mesh.size() { heard.get(radio)?.reply == facts[radio].reply }
 
+    prove last survey.survey returned heard
+      and facts.map(seen => seen.reply) == heard.map(each => each.reply)
+    prove facts.map(seen => seen.order) == mesh.names.map(name => record.order_of(name))
+
     stage = trial.stage(mesh, record, facts)
 
     // This is what lets the other radios go, and the report call the trial passed.
