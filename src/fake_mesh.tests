@@ -51,6 +51,9 @@ pub data FakeRadio {
   reboots: Int = 0,
 }
 
+// A healthy radio that an earlier run has switched.
+pub const switched_radio = FakeRadio { quirk: :healthy, is_new: true, is_awaiting: false }
+
 pub shared type FakeMesh { pub mesh: Mesh, pub radios: List<FakeRadio> }
 
 pub fn FakeMesh.new(map: Str, quirks: [(Str, Quirk)] = []) -> FakeMesh {
@@ -60,6 +63,11 @@ pub fn FakeMesh.new(map: Str, quirks: [(Str, Quirk)] = []) -> FakeMesh {
   })
 
   FakeMesh { mesh: town, radios }
+}
+
+// Tells it which radios a run gives up. Those are owed no route, and mustn't get an order.
+pub fn FakeMesh.note_given_up(edit self, job: Job) {
+  for radio, is_given_up in job.is_given_up { @radios[radio].is_given_up = is_given_up }
 }
 
 fn FakeRadio.finish_reboot(edit self) {

@@ -2,7 +2,7 @@ import io
 import sim
 import system { FakeDisk }
 import ./facts { Verdict }
-import ./fake_mesh { FakeMesh, FakeRadio, Quirk, job_for }
+import ./fake_mesh { FakeMesh, FakeRadio, Quirk, job_for, switched_radio }
 import ./job { Pace, given_up_by }
 import ./questions
 import ./radios { DriverError, Status }
@@ -30,7 +30,7 @@ fn run(map: Str = town, leave: [Str] = []) -> Text { run_job(job_for(map, leave)
 
 // The letters are followed by the names of any radios that keep a trial from passing.
 fn run_job(job: Job) -> Text {
-  for radio, is_given_up in job.is_given_up { Radios.radios[radio].is_given_up = is_given_up }
+  Radios.note_given_up(job)
   outcome = upgrade(job, "state")
   letters = List.filled_by(job.mesh.size(), radio => letter(verdict(job.mesh, outcome.seen, radio)))
   ([letters.join("")] + outcome.holdouts).join(" ")
@@ -40,6 +40,13 @@ fn set_up(map: Str, quirks: [(Str, Quirk)]) {
   fake = FakeMesh.new(map, quirks)
   Radios.mesh = fake.mesh
   Radios.radios = fake.radios
+}
+
+fn mend_all() {
+  for edit radio in Radios.radios {
+    radio.quirk = :healthy
+    radio.is_bricked = false
+  }
 }
 
 fn orders_sent() -> Text { Radios.switch.calls.map(call => call.args.name).join("") }
@@ -126,7 +133,7 @@ fn record_obeyed(names: [Str]) {
 
 test "a radio that fell back keeps its route in the next run, even if it's silent by then" {
   record_obeyed(["d", "e"])
-  Radios.radios[4] = FakeRadio { quirk: :healthy, is_new: true, is_awaiting: false }
+  Radios.radios[4] = switched_radio
 
   // d is back on the old firmware. No wave follows, so nothing else saves the journal.
   Radios.radios[3].quirk = :garbles(3)
@@ -143,7 +150,7 @@ test "radios that fell back after their watch are heard before their relays swit
 
 test "a radio that fell back keeps its route, even if it's silent by the end of the same survey" {
   record_obeyed(["d", "e"])
-  Radios.radios[4] = FakeRadio { quirk: :healthy, is_new: true, is_awaiting: false }
+  Radios.radios[4] = switched_radio
   Radios.radios[3].quirk = :down(2000, for_good)
   expect run() == "ooo!?" and orders_sent() == ""
 }
@@ -153,14 +160,14 @@ test "a radio that fell back keeps its route, even if it's only heard while it's
   map = "gateway a\nlink a b\nlink b d\ngateway c\nlink c d\nlink b e"
   set_up(map, [("d", :only_up(30_000, 40_000)), ("e", :down(0, 60_000))])
   record_obeyed(["c", "d"])
-  Radios.radios[2] = FakeRadio { quirk: :healthy, is_new: true, is_awaiting: false }
+  Radios.radios[2] = switched_radio
   Radios.radios[3].is_awaiting = false
   expect run(map) == "ooN!o" and orders_sent() == ""
 }
 
 test "a radio that was seen on the new firmware isn't waited for as if it had no order" {
   set_up(two_gateways, [("a", :garbles(3))])
-  Radios.radios[4] = FakeRadio { quirk: :healthy, is_new: true, is_awaiting: false }
+  Radios.radios[4] = switched_radio
   expect run(two_gateways) == "ooooN"
 
   Radios.radios[4].quirk = :down(0, for_good)
@@ -187,7 +194,7 @@ const ring = "gateway a\nlink a b\nlink b c\nlink c d\nlink d e\nlink e f\nlink 
 fn set_up_ring_after_first_wave() {
   set_up(ring, [])
   record_obeyed(["d"])
-  Radios.radios[3] = FakeRadio { quirk: :healthy, is_new: true, is_awaiting: false }
+  Radios.radios[3] = switched_radio
 }
 
 test "a radio gets its order over one that's left behind, if its other routes have switched" {
@@ -219,7 +226,7 @@ test "a radio that's late from its reboot is waited for, even if it was before i
 
 test "a radio that has switched isn't waited for until its relays have" {
   record_obeyed(["e"])
-  Radios.radios[4] = FakeRadio { quirk: :healthy, is_new: true, is_awaiting: false }
+  Radios.radios[4] = switched_radio
   Radios.radios[3].quirk = :garbles(3)
   expect run() == "oooo?" and Sim.now() < 60_000
 }
@@ -276,7 +283,7 @@ test "a radio that fell back keeps its route, even if the wait that heard it was
   map = "gateway a\nlink a b\nlink b d\ngateway c\nlink c d\nlink b e"
   set_up(map, [("d", :only_up(30_000, 40_000)), ("e", :down(0, 100_000))])
   record_obeyed(["c", "d"])
-  Radios.radios[2] = FakeRadio { quirk: :healthy, is_new: true, is_awaiting: false }
+  Radios.radios[2] = switched_radio
   Radios.radios[3].is_awaiting = false
   run_for(60s, map)
   expect run(map) == "ooN!o" and orders_sent() == ""
@@ -361,10 +368,7 @@ test "on any mesh the report is true, and the upgrade ends once the roofs are me
   map = set_up_generated(roofs)
   expect_truthful(run(map))
 
-  for edit radio in Radios.radios {
-    radio.quirk = :healthy
-    radio.is_bricked = false
-  }
+  mend_all()
 
   to_leave = unconfirmed()
   expect run(map, to_leave.map(name => name[..])) == "N".repeat(roofs.size)
@@ -484,6 +488,15 @@ test "each answer is on the disk within a second, however long the other calls t
   )
 }
 
+// When each radio was first told to switch.
+type OrderTimes { ms_by_name: Map<Text, Int> = Map() }
+
+fn OrderTimes.add(edit self, name: Str) { _ = @ms_by_name.get_or_insert(name, Sim.now()) }
+
+fn OrderTimes.times(self) -> Map<Text, Int> { @ms_by_name }
+
+shared port Sent = OrderTimes { add, times }
+
 // Notes when each order is sent, and holds up a question that gets no answer, as a real mesh does.
 // It fails the test if such a question is to a radio from before the latest wave.
 data Hanging {}
@@ -494,7 +507,7 @@ Hanging is Radios {
   fn status(self, name: Str) -> Radios.status {
     answer = Radios.status(name)
     if answer is :silent {
-      expect Words.all().get(name)?.at_ms == wave_times().last()
+      expect Sent.times().get(name) == wave_times().last()
       _ = tasks.sleep(1h)
     }
 
@@ -502,12 +515,12 @@ Hanging is Radios {
   }
 
   fn switch(self, name: Str) -> Radios.switch {
-    Words.add(name, true)
+    Sent.add(name)
     Radios.switch(name)
   }
 }
 
-fn wave_times() -> List<Int> { Set.of(Words.all().values().map(word => word.at_ms)).keys() }
+fn wave_times() -> List<Int> { Set.of(Sent.times().values()).keys() }
 
 // Upgrades a mesh in which nothing goes wrong, and expects the waves that `plan` prints.
 fn expect_planned_waves(job: Job) {
@@ -516,7 +529,7 @@ fn expect_planned_waves(job: Job) {
   expect facts.is_complete(outcome.seen) and outcome.holdouts.is_empty()
 
   sent = wave_times().map(at_ms => {
-    job.mesh.select(radio => Words.all()[job.mesh.names[radio]].at_ms == at_ms)
+    job.mesh.select(radio => Sent.times()[job.mesh.names[radio]] == at_ms)
   })
 
   expect sent == waves.rehearse(job.mesh, job.trial.filter_map(name => job.mesh.find(name)))
@@ -535,7 +548,7 @@ fn chain_of(prefix: Str, size: Int) -> Text {
 }
 
 test "the time between waves doesn't grow with the radios that are cut off"
-    with Words = LastWords {} {
+    with Sent = OrderTimes {} {
   run_as_written()
   map = chain_of("r", 8)
   set_up(map, [])
@@ -543,8 +556,8 @@ test "the time between waves doesn't grow with the radios that are cut off"
   expect gaps.all(gap => gap == gaps[0])
 }
 
-test "nor does it in a trial whose radios are each beside one that stays on the old firmware"
-    with Words = LastWords {} {
+test "the time between a trial's waves doesn't grow, even beside radios that stay on the old firmware"
+    with Sent = OrderTimes {} {
   run_as_written()
   rungs = List.filled_by(6, at => "link r{at} t{at}\n")
   map = chain_of("r", 6) + chain_of("t", 6) + rungs.join("")
@@ -556,7 +569,7 @@ test "nor does it in a trial whose radios are each beside one that stays on the 
 test "on any healthy mesh the waves are as planned, and only the latest one's radios hang" (
   roofs: Roofs,
   trial_size: u8,
-) with Words = LastWords {} {
+) with Sent = OrderTimes {} {
   set_time_limit(120s)
   map = set_up_generated(roofs)
   set_up(map, [])
@@ -570,10 +583,7 @@ fn questions_to(name: Str) -> Int { Radios.status.calls.count(call => call.args.
 fn set_up_switched(map: Str, quirks: [(Str, Quirk)] = []) {
   set_up(map, quirks)
   record_obeyed(Radios.mesh.names.map(name => name[..]))
-  for edit radio in Radios.radios {
-    radio.is_new = true
-    radio.is_awaiting = false
-  }
+  for edit radio in Radios.radios { radio = FakeRadio { ..switched_radio, quirk: radio.quirk } }
 }
 
 test "the radios that the last survey left out get one question each before the report" {
@@ -601,7 +611,7 @@ test "a radio that answers over a link that the map lacks is reported and record
 test "a radio that answers with no route, even over silent relays, stops the other gateways too" {
   set_up("{unmapped}\ngateway d", [])
   record_obeyed(["b"])
-  Radios.radios[1] = FakeRadio { quirk: :healthy, is_new: true, is_awaiting: false }
+  Radios.radios[1] = switched_radio
   expect run("{mapped}\ngateway d") == "o?oo" and orders_sent() == ""
 }
 
@@ -661,8 +671,7 @@ fn run_trial(leave: [Str] = []) -> Text { run_job(trial_job(leave)) }
 fn set_up_switched_trial(quirks: [(Str, Quirk)] = []) {
   set_up(spare_town, quirks)
   for edit radio in Radios.radios[3..] {
-    radio.is_new = true
-    radio.is_awaiting = false
+    radio = FakeRadio { ..switched_radio, quirk: radio.quirk }
   }
 
   io.make_folders("state")
@@ -808,7 +817,7 @@ test "every run soaks afresh until a radio outside the trial is ordered" {
 
 test "a radio outside the trial that's only found on the new version doesn't pass it" {
   set_up_switched_trial([("e", :down(0, for_good))])
-  Radios.radios[2] = FakeRadio { quirk: :healthy, is_new: true, is_awaiting: false }
+  Radios.radios[2] = switched_radio
   for _ in 0..2 { expect run(spare_town) == "ooNN! e" and orders_sent() == "" }
 }
 
@@ -892,7 +901,7 @@ Referee is Radios {
 
 fn run_refereed(map: Str, trial: [Text], leave: [Str] = []) -> Outcome {
   job = Job { ..job_for(map, leave), pace: Pace { ..fake_mesh.pace, soak: short_soak }, trial }
-  for radio, is_given_up in job.is_given_up { Radios.radios[radio].is_given_up = is_given_up }
+  Radios.note_given_up(job)
   Trying.start_run()
   with Radios = Referee {} { upgrade(job, "state") }
 }
@@ -920,11 +929,7 @@ test "on any mesh, and wherever runs are stopped, the others wait for the trial 
     }
 
     _ = run_refereed(map, [])
-    for edit radio in Radios.radios {
-      radio.quirk = :healthy
-      radio.is_bricked = false
-    }
-
+    mend_all()
     to_leave = unconfirmed()
     outcome = run_refereed(map, [], to_leave.map(name => name[..]))
     expect outcome.holdouts.is_empty() and outcome.seen.all(radio => radio.reply is :on_new)
@@ -1050,13 +1055,11 @@ fn resume_with(
 
   switched = waves.rehearse(Radios.mesh).first_items(waves_done).flat_map(wave => wave)
   record_obeyed(switched.map(radio => names[radio][..]))
-  for radio in switched {
-    Radios.radios[radio] = FakeRadio { quirk: :healthy, is_new: true, is_awaiting: false }
-  }
+  for radio in switched { Radios.radios[radio] = switched_radio }
 
   to_leave = Radios.mesh.select(radio => leaves and Radios.radios[radio].quirk == quirk)
   job = job_for(map, to_leave.first_items(1).map(radio => names[radio][..]))
-  for radio, is_given_up in job.is_given_up { Radios.radios[radio].is_given_up = is_given_up }
+  Radios.note_given_up(job)
   sent = Radios.switch.calls.size
   outcome = upgrade(job, "state")
   (Set.of(Radios.switch.calls[sent..].map(call => call.args.name)), Set.of(advised(job, outcome)))
@@ -1092,7 +1095,7 @@ test "on any mesh and in any trial, the next run accepts the report's advice" (
   leave = if leaves { names.last_items(1) } else { [] }
   var job = job_for(map, leave.map(name => name[..]))
   job.pace.soak = short_soak
-  for radio, is_given_up in job.is_given_up { Radios.radios[radio].is_given_up = is_given_up }
+  Radios.note_given_up(job)
 
   // Takes the first trial that works, counting up from the drawn one. An empty one always does.
   for bits in Int(trial_bits) + 1..=256 {
