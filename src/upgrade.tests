@@ -1,55 +1,19 @@
+// An upgrade's copies, waves and waits. The other tests of whole runs are in upgrade_tests/.
 import io
 import sim
 import system { FakeDisk }
-import ./facts { Verdict }
 import ./fake_mesh { FakeMesh, FakeRadio, Quirk, job_for, switched_radio }
 import ./job { Pace, given_up_by }
-import ./questions
 import ./radios { DriverError, Status }
 import ./report
 import ./roofs { visits }
-
-//   a - b - d - e
-//   |       |
-//   c ------+
-const town = "gateway a\nlink a b\nlink a c\nlink b d\nlink c d\nlink d e"
-const two_gateways = "gateway a\ngateway e\nlink a b\nlink b c\nlink c d\nlink d e"
-const for_good = 1 << 50
+import ./upgrade_tests/drawn_meshes { Roofs, set_up_generated, short_soak, trial_for }
+import ./upgrade_tests/helpers {
+  for_good, mend_all, orders_sent, record_obeyed, run, run_for, run_job, set_up, town, two_gateways,
+  unconfirmed,
+}
 
 with Fs, Disk, FileInfo, FileControl = FakeDisk.new(), Radios = FakeMesh.new(town)
-
-table letter(kind: Verdict) -> Str {
-  :upgraded     => "N"
-  :not_switched => "o"
-  :missing      => "!"
-  :unknown      => "?"
-}
-
-// Runs an upgrade, and returns a letter for each radio's verdict.
-fn run(map: Str = town, leave: [Str] = []) -> Text { run_job(job_for(map, leave)) }
-
-// The letters are followed by the names of any radios that keep a trial from passing.
-fn run_job(job: Job) -> Text {
-  Radios.note_given_up(job)
-  outcome = upgrade(job, "state")
-  letters = List.filled_by(job.mesh.size(), radio => letter(verdict(job.mesh, outcome.seen, radio)))
-  ([letters.join("")] + outcome.holdouts).join(" ")
-}
-
-fn set_up(map: Str, quirks: [(Str, Quirk)]) {
-  fake = FakeMesh.new(map, quirks)
-  Radios.mesh = fake.mesh
-  Radios.radios = fake.radios
-}
-
-fn mend_all() {
-  for edit radio in Radios.radios {
-    radio.quirk = :healthy
-    radio.is_bricked = false
-  }
-}
-
-fn orders_sent() -> Text { Radios.switch.calls.map(call => call.args.name).join("") }
 
 test "a healthy mesh is switched from the edge inward, and a second run does nothing" {
   expect run() == "NNNNN"
@@ -121,14 +85,6 @@ test "an order that isn't confirmed keeps its route, until the operator gives it
 test "a gateway whose confirmation is lost is simply seen to return" {
   set_up(town, [("a", :never_confirms)])
   expect run() == "NNNNN"
-}
-
-// Starts from a run that had these radios confirm their orders.
-fn record_obeyed(names: [Str]) {
-  io.make_folders("state")
-  Journal { version: "2.0", orders: Map.of(names, name => (copy name, journal.Order.obeyed)) }.save(
-    "state"
-  )
 }
 
 test "a radio that fell back keeps its route in the next run, even if it's silent by then" {
@@ -266,13 +222,6 @@ test "a broken driver ends the run, and no radio is blamed" {
   expect run() == "NNNNN"
 }
 
-fn run_for(limit: Duration, map: Str = town) {
-  _ = tasks.limit_waits(limit, () => run(map)) catch e {
-    expect e is questions.Interrupted(_) | io.Error { reason: :canceled, .. }
-    ""
-  }
-}
-
 test "a run that's stopped at any time can be finished by the next" {
   run_for(1s * each(0, 5, 100, 125, 245, 365, 400))
   expect run() == "NNNNN"
@@ -304,46 +253,6 @@ test "a radio that fell back unheard is missing, since it should be back beside 
 
   Radios.radios[3].quirk = :healthy
   expect run(map) == "NNNN"
-}
-
-// A radio of a generated mesh. Its links go to earlier radios, so it always has a route.
-data Roof { links: (u8, u8), is_gateway: Bool, quirk: u8, outage_at: u8 }
-type Roofs = List<Roof> where 1 <= it.size <= 8
-
-fn set_up_generated(roofs: Roofs) -> Text {
-  var map = "gateway r0\n"
-  for at in 1..roofs.size {
-    map += "link r{at} r{Int(roofs[at].links.0) % at}\nlink r{at} r{at - 1 - Int(roofs[at].links.1) % at}\n"
-    if roofs[at].is_gateway and at % 2 == 1 { map += "gateway r{at}\n" }
-  }
-
-  set_up(map, [])
-  for at, roof in roofs {
-    from_ms = Int(roof.outage_at) * 3000
-    Radios.radios[at].quirk = match roof.quirk % 16 {
-      1 => :bricks
-      2 => :falls_back(1)
-      3 => :ignores_orders
-      4 => :never_confirms
-      5 => :garbles(2)
-      6 => :down(from_ms, for_good)
-      7 => :down(from_ms, from_ms + 300_000)
-      else => :healthy
-    }
-  }
-
-  map
-}
-
-// The radios whose orders are in doubt although they did switch, which only a person can tell.
-fn unconfirmed() -> List<Text> {
-  record = journal.load("state", "2.0")
-  Radios.mesh
-    .select(radio => {
-      record.order_of(Radios.mesh.names[radio]) is :in_doubt
-        and not Radios.radios[radio].is_awaiting
-    })
-    .map(radio => Radios.mesh.names[radio])
 }
 
 fn expect_truthful(letters: Str) {
@@ -879,8 +788,6 @@ fn Showing.allows(self, name: Str) -> Bool { @is_earned or @trial.has(name) }
 
 shared port Trying = Showing { start_run, add, allows }
 
-const short_soak = 30s
-
 // Passes each call on, and fails the test if one is an order that the trial hasn't earned.
 data Referee {}
 
@@ -904,12 +811,6 @@ fn run_refereed(map: Str, trial: [Text], leave: [Str] = []) -> Outcome {
   Radios.note_given_up(job)
   Trying.start_run()
   with Radios = Referee {} { upgrade(job, "state") }
-}
-
-// The first few radios, which have routes over each other, and any that have none without them.
-fn trial_for(map: Str, size: Int) -> List<Text> {
-  job = job_for(map, Radios.mesh.names.first_items(size).map(name => name[..]))
-  job.mesh.names_where(radio => job.is_given_up[radio])
 }
 
 // The fake checks that no order strands a radio, and the referee that none comes too soon.
