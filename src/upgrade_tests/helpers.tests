@@ -68,6 +68,8 @@ pub fn mend_all() {
 
 pub fn orders_sent() -> Text { Radios.switch.calls.map(call => call.args.name).join("") }
 
+pub fn questions_to(name: Str) -> Int { Radios.status.calls.count(call => call.args.name == name) }
+
 // The radios whose orders are in doubt although they did switch, which only a person can tell.
 pub fn unconfirmed() -> List<Text> {
   record = journal.load("state", "2.0")
