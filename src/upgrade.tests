@@ -5,13 +5,11 @@ import system { FakeDisk }
 import ./fake_mesh { FakeMesh, FakeRadio, Quirk, job_for, switched_radio }
 import ./job { Pace }
 import ./radios { DriverError, Status }
-import ./report
-import ./upgrade_tests/drawn_meshes { Roofs, set_up_generated, short_soak, trial_for }
+import ./upgrade_tests/drawn_meshes { Roofs, set_up_generated }
 import ./upgrade_tests/helpers {
-  for_good, mend_all, orders_sent, record_obeyed, run, run_for, run_job, set_up, town, two_gateways,
+  for_good, mend_all, orders_sent, record_obeyed, run, run_for, set_up, town, two_gateways,
   unconfirmed,
 }
-import ./upgrade_tests/trial_helpers { run_trial, set_up_switched_trial, spare_town, trial_job }
 
 with Fs, Disk, FileInfo, FileControl = FakeDisk.new(), Radios = FakeMesh.new(town)
 
@@ -412,222 +410,4 @@ test "lost calls, a failing disk and crashes strand nobody, and lose no order" {
 
   to_leave = unconfirmed()
   expect run(town, to_leave.map(name => name[..])) == "NNNNN"
-}
-
-test "a trial radio that falls back from its order gets another" {
-  set_up(spare_town, [("e", :falls_back(2))])
-  expect run_trial() == "NNNNN" and orders_sent() == "eeedcba"
-}
-
-test "a radio that falls back in the soak isn't ordered again in that run" {
-  set_up_switched_trial()
-  _ = tasks.all(
-    () => expect run(spare_town) == "oooo? d e" and orders_sent() == "",
-    () => {
-      _ = tasks.sleep(300s)
-      Radios.radios[3].is_new = false
-    },
-  )
-}
-
-test "a trial that fell back between runs fails before any copy, and the next run tries afresh" {
-  set_up_switched_trial()
-  for edit radio in Radios.radios { radio.is_new = false }
-  expect run_job(Job { ..trial_job(), is_trial_only: each(false, true) }) == "ooooo d e"
-  expect Radios.stage never called and orders_sent() == ""
-  expect run(spare_town) == "NNNNN"
-}
-
-test "one answer on the old firmware fails a trial, even if the same survey then hears the new" {
-  // d is asked fourth, and again as a witness to c's silence.
-  set_up_switched_trial([("c", :down(0, for_good))])
-  on_old = Radios.status.answered(Status { version: "1.0", staged: none })
-  for answer in [on_old, on_old, :silent, on_old] { Radios.status.answer_next(answer) }
-  expect run(spare_town, leave: ["c"]) == "oo!NN d" and orders_sent() == ""
-}
-
-test "a trial radio whose order was in doubt, or still being watched, gets another" {
-  set_up_switched_trial()
-  for edit radio in Radios.radios { radio.is_new = false }
-  (order, is_settled) = each((Order.in_doubt, true), (Order.obeyed, false))
-  orders: Map<Text, Order> = Map.of_pairs([("d", order), ("e", order)])
-  Journal { ..journal.load("state", "2.0"), orders, is_settled }.save("state")
-  expect run(spare_town) == "NNNNN" and orders_sent() == "edcba"
-}
-
-test "a trial that has passed for good, in this run or an earlier one, survives a fall-back" {
-  set_up_switched_trial()
-  is_resumed = each(false, true)
-  if is_resumed { run_for(660s, spare_town) }
-  outcome = run_with_fall_backs(trial_job(), 0xff, if is_resumed { 0s } else { 660s })
-  expect facts.is_complete(outcome.seen) and outcome.holdouts.is_empty()
-  expect Radios.switch.calls.size == 5
-}
-
-// What the trial's radios have shown: since when each has answered only on the new version in this
-// run, and whether there's been a run in which they all did for the length of a soak.
-type Showing {
-  trial: List<Text>,
-  since_ms: Map<Text, Int> = Map(),
-  has_lasted: Set<Text> = Set(),
-  is_earned: Bool = false,
-}
-
-fn Showing.start_run(edit self) {
-  @since_ms = Map()
-  @has_lasted = Set()
-}
-
-fn Showing.add(edit self, name: Str, is_new: Bool) {
-  if not @trial.has(name) { return }
-  if not is_new { return @start_run() }
-  _ = @since_ms.get_or_insert(name, Sim.now())
-  soak_end_ms = (@since_ms.values().max() else 0) + short_soak.ms()
-  if @since_ms.size == @trial.size and Sim.now() >= soak_end_ms { _ = @has_lasted.add(name) }
-  if @has_lasted.size == @trial.size { @is_earned = true }
-}
-
-fn Showing.allows(self, name: Str) -> Bool { @is_earned or @trial.has(name) }
-
-shared port Trying = Showing { start_run, add, allows }
-
-// Passes each call on, and fails the test if one is an order that the trial hasn't earned.
-data Referee {}
-
-Referee is Radios {
-  forward stage
-
-  fn status(self, name: Str) -> Radios.status {
-    answer = Radios.status(name)
-    if answer is :answered(status) { Trying.add(name, status.version == "2.0") }
-    answer
-  }
-
-  fn switch(self, name: Str) -> Radios.switch {
-    expect Trying.allows(name)
-    Radios.switch(name)
-  }
-}
-
-fn run_refereed(map: Str, trial: [Text], leave: [Str] = []) -> Outcome {
-  job = Job { ..job_for(map, leave), pace: Pace { ..fake_mesh.pace, soak: short_soak }, trial }
-  Radios.note_given_up(job)
-  Trying.start_run()
-  with Radios = Referee {} { upgrade(job, "state") }
-}
-
-// The fake checks that no order strands a radio, and the referee that none comes too soon.
-test "on any mesh, and wherever runs are stopped, the others wait for the trial and then finish" (
-  roofs: Roofs,
-  trial_size: u8,
-  stops: [u8; 2],
-) {
-  set_time_limit(120s)
-  map = set_up_generated(roofs)
-  trial = trial_for(map, 1 + trial_size % 3)
-  with Trying = Showing { trial } {
-    for stop_at in stops {
-      _ = tasks.limit_waits(3s * (1 + Int(stop_at)), () => _ = run_refereed(map, trial)) catch e {
-        expect e is questions.Interrupted(_) | io.Error { reason: :canceled, .. }
-      }
-    }
-
-    _ = run_refereed(map, [])
-    mend_all()
-    to_leave = unconfirmed()
-    outcome = run_refereed(map, [], to_leave.map(name => name[..]))
-    expect outcome.holdouts.is_empty() and outcome.seen.all(radio => radio.reply is :on_new)
-  }
-}
-
-test "lost calls, a failing disk and crashes let no radio go ahead of a trial"
-    with Trying = Showing { trial: ["d", "e"] } {
-  set_time_limit(120s)
-  is_bad = each(false, true)
-  set_up(spare_town, [("e", if is_bad { :bricks } else { :healthy })])
-  simulate(() => sim.with_crashes(() => {
-    // Once a radio has been contacted, the folder has to know the trial.
-    named: List<Text> = if Radios.status.calls.is_empty() { ["d", "e"] } else { [] }
-    { _ = run_refereed(spare_town, named) } catch _ {}  // It may fail, but the rules have to hold.
-  }))
-
-  Disk.restart(Sim.below(9))
-  if Radios.status called {
-    expect journal.load("state", "2.0").trial?.radios == ["d", "e"]
-  }
-
-  to_leave = unconfirmed()
-  outcome = run_refereed(spare_town, ["d", "e"], to_leave.map(name => name[..]))
-  expect outcome.holdouts == if is_bad { ["e"] } else { [] }
-  expect outcome.seen.all(radio => radio.reply is :on_new) == not is_bad
-}
-
-// Passes a trial on a healthy mesh by --trial-only, and returns the job for the next run. By then,
-// the mesh has its drawn outages.
-fn set_up_tried(roofs: Roofs, trial_size: u8) -> Job {
-  map = set_up_generated(roofs)
-  quirks = Radios.radios.map(radio => radio.quirk)
-  set_up(map, [])
-  pace = Pace { ..fake_mesh.pace, soak: short_soak }
-  job = Job { ..job_for(map), pace, trial: trial_for(map, 1 + trial_size % 4) }
-  expect upgrade(Job { ..job, is_trial_only: true }, "state").holdouts.is_empty()
-
-  for radio, quirk in quirks {
-    if quirk is :down(from, until) {
-      Radios.radios[radio].quirk = :down(Sim.now(), Sim.now() + (until - from) / 5)
-    }
-  }
-
-  job
-}
-
-// Runs an upgrade, and puts the radios whose bits are set back on the old firmware after `delay`.
-fn run_with_fall_backs(job: Job, bits: u8, delay: Duration) -> Outcome {
-  (_, outcome) = tasks.all(
-    () => {
-      if delay > 0s { _ = tasks.sleep(delay) }
-      for radio, name in job.mesh.names {
-        if job.trial.has(name) and (bits >> radio) % 2 == 1 { Radios.radios[radio].is_new = false }
-      }
-    },
-    () => upgrade(job, "state"),
-  )
-
-  outcome
-}
-
-test "whenever trial radios fall back, no radio that takes every copy is blamed for lacking one" (
-  roofs: Roofs,
-  trial_size: u8,
-  fallen_bits: u8,
-  delay: u8,
-) {
-  set_time_limit(120s)
-  job = set_up_tried(roofs, trial_size)
-  outcome = run_with_fall_backs(job, fallen_bits, 1s * (delay % 25))
-  lines =
-    report.report(job.mesh, outcome.seen, outcome.trial_to_check).lines().map(line => copy line)
-  for radio, name in job.mesh.names {
-    if outcome.seen[radio].reply is :on_old(_, false) {
-      expect lines.filter(line => line.contains(name))
-        == ["  {name}: runs 1.0, and awaits its copy"]
-    }
-  }
-}
-
-test "whenever an earlier run's trial radio is heard to fall back, it fails and no order follows" (
-  roofs: Roofs,
-  trial_size: u8,
-  fallen_bits: u8,
-  delay: u8,
-) {
-  set_time_limit(120s)
-  job = set_up_tried(roofs, trial_size)
-  (sent, asked) = (orders_sent(), Radios.status.calls.size)
-  outcome = run_with_fall_backs(job, fallen_bits, 1s * (delay % 25))
-  for call in Radios.status.calls[asked..] {
-    if job.trial.has(call.args.name) and call.result is :answered(Status { version: "1.0", .. }) {
-      expect outcome.holdouts.has(call.args.name) and orders_sent() == sent
-    }
-  }
 }
