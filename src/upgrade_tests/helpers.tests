@@ -7,7 +7,7 @@ import ../fake_mesh { FakeMesh, Quirk, job_for }
 import ../job { Job }
 import ../journal { Journal }
 import ../questions
-import ../radios { Radios }
+import ../radios { DriverError, Radios }
 import ../upgrade { upgrade }
 
 //   a - b - d - e
@@ -57,6 +57,17 @@ pub fn record_obeyed(names: [Str]) {
   Journal { version: "2.0", orders: Map.of(names, name => (copy name, journal.Order.obeyed)) }.save(
     "state"
   )
+}
+
+// Tries each way for one call to go wrong.
+pub fn spoil_next_call() {
+  error = DriverError { message: "gone" }
+  match each(0..4) {
+    0 => Radios.status.answer_next(:broken(error))
+    1 => Radios.stage.answer_next(:broken(error))
+    2 => Radios.stage.answer_next(:unconfirmed)
+    else => Radios.switch.answer_next(:broken(error))
+  }
 }
 
 pub fn mend_all() {

@@ -7,7 +7,9 @@ import ../journal
 import ../radios { DriverError, Radios, Status }
 import ../upgrade { upgrade }
 import ./drawn_meshes { Roofs, set_up_generated }
-import ./helpers { for_good, record_obeyed, run, run_for, set_up, town, two_gateways, unconfirmed }
+import ./helpers {
+  for_good, record_obeyed, run, run_for, set_up, spoil_next_call, town, two_gateways, unconfirmed,
+}
 
 with Fs, Disk, FileInfo, FileControl = FakeDisk.new(), Radios = FakeMesh.new(town)
 
@@ -97,6 +99,13 @@ test "a radio that was seen on the new firmware isn't waited for as if it had no
 
   Radios.radios[4].quirk = :down(0, for_good)
   expect run(two_gateways) == "NNNN!"
+}
+
+test "a call that goes wrong leaves each order that was sent on the disk" {
+  spoil_next_call()
+  _ = run() catch DriverError(_) { "" }
+  record = journal.load("state", "2.0")
+  for call in Radios.switch.calls { expect record.order_of(call.args.name) is not :unsent }
 }
 
 test "a fall-back is on the disk even if the driver breaks for another radio" {

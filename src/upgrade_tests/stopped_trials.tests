@@ -7,10 +7,10 @@ import ../fake_mesh { FakeMesh, job_for }
 import ../job { Job, Pace }
 import ../journal
 import ../questions
-import ../radios { Radios }
+import ../radios { DriverError, Radios }
 import ../upgrade { Outcome, upgrade }
 import ./drawn_meshes { Roofs, set_up_generated, short_soak, trial_for }
-import ./helpers { mend_all, set_up, town, unconfirmed }
+import ./helpers { mend_all, set_up, spoil_next_call, town, unconfirmed }
 import ./trial_helpers { spare_town }
 
 with Fs, Disk, FileInfo, FileControl = FakeDisk.new(), Radios = FakeMesh.new(town)
@@ -89,6 +89,14 @@ test "on any mesh, and wherever runs are stopped, the others wait for the trial 
     outcome = run_refereed(map, [], to_leave.map(name => name[..]))
     expect outcome.holdouts.is_empty() and outcome.seen.all(radio => radio.reply is :on_new)
   }
+}
+
+test "a call that goes wrong lets no radio go ahead of a trial"
+    with Trying = Showing { trial: ["d", "e"] } {
+  set_up(spare_town, [])
+  spoil_next_call()
+  { _ = run_refereed(spare_town, ["d", "e"]) } catch DriverError(_) {}
+  expect run_refereed(spare_town, []).seen.all(radio => radio.reply is :on_new)
 }
 
 test "lost calls, a failing disk and crashes let no radio go ahead of a trial"
