@@ -24,10 +24,9 @@ spec fn skips_only_switched(job: Job, journal: Journal, heard: [Heard]) -> Bool 
   }
 }
 
-// The trial's exception. A switched radio is asked for an old relay's sake because, if it has
-// fallen back, that relay mustn't switch. But a relay outside the radio's trial stays as it is
-// until the whole trial answers, so there's no need to ask. One that's given up can't be counted
-// on to.
+// A switched radio is asked for an old relay's sake because, if it has fallen back, that relay
+// mustn't switch. A trial makes an exception: a relay outside it stays as it is until the whole
+// trial answers, so there's no need to ask. That isn't so of a relay that's given up.
 fn stays_for_trial(job: Job, is_in_pending_trial: [Bool], relay: Radio, radio: Radio) -> Bool {
   is_in_pending_trial[radio] and not is_in_pending_trial[relay] and not job.is_given_up[relay]
 }
@@ -57,8 +56,8 @@ fn exposes(
   match heard[relay].reply {
     :silent => false
     :on_new => true
-    // The exception only decides whether a radio is left out. One that has been asked can be called
-    // missing on this relay's word, so it gets all of its tries first.
+    // The trial's exception only decides whether a radio is left out. One that has been asked can
+    // be called missing on this relay's word, so it gets all of its tries first.
     :on_old(_, _) =>
       heard[radio].was_asked or not stays_for_trial(job, is_in_pending_trial, relay, radio)
   }

@@ -1,5 +1,5 @@
 #!/bin/sh
-# Tries a chain whose driver ends the run, by exiting with 127, at a question that shouldn't be asked.
+# Tries a chain whose driver ends the run with 127 at a question that shouldn't be asked.
 set -e
 . "$(dirname "$0")/helpers.sh"
 
