@@ -86,7 +86,7 @@ its reboots. An order is *in doubt* if it may have been sent, but isn't known to
 - A trial is a set of names. It's checked on every run, even if it's recorded, except while the
   state folder has a radio as switched or in doubt, or once it has passed for good. A refusal names
   every radio at fault, and records nothing.
-- If the folder has no radio as switched or in doubt, another set or image replaces the recorded one.
+- If the folder has no radio as switched or in doubt, another set or image replaces the old one.
 - A trial's radios switch the farthest first, by their shortest routes over each other on the map.
   One isn't switched while it has no route to come back by before the rest are switched.
 - The soak starts once a survey has every trial radio on the new version, and the copies are done.
