@@ -49,6 +49,18 @@ pub fn next_step(
     }
   }
 
+  // The wave is safe by those standings, and only goes beyond a trial that's cleared.
+  claim if result is :switch(wave, standings) {
+    waves.strands_nobody(job.mesh, standings, wave) and every radio in wave {
+      facts.get(radio)?.reply is some(:on_old(_, true))
+        and standings.get(radio) == :ready
+        and (is_in_trial.get(radio) == true or (stage is :cleared and not job.is_trial_only))
+    }
+  }
+
+  // A trial that's back isn't reported on until it has been soaked.
+  claim if stage is :due_to_soak { result is :copy_to(_) | :soak }
+
   if stage is :failed or (stage is :cleared and job.is_trial_only) { return :conclude }
 
   mesh = job.mesh

@@ -148,9 +148,6 @@ pub fn upgrade(job: Job, folder: Path) -> Outcome {
 
     facts = observe(job, attempts, edit record, folder, edit trial.fall_backs, scope)
     prove last survey.survey returned heard
-      and every radio in 0..mesh.size() { heard.get(radio)?.reply == facts[radio].reply }
-
-    prove last survey.survey returned heard
       and facts.map(seen => seen.reply) == heard.map(each => each.reply)
     prove facts.map(seen => seen.order) == mesh.names.map(name => record.order_of(name))
 
@@ -174,6 +171,7 @@ pub fn upgrade(job: Job, folder: Path) -> Outcome {
         wait_for(job, radios, edit attempts, edit record, folder, edit trial.fall_backs)
       :conclude => {
         outcome = conclude(job, attempts, facts, stage, edit trial, edit record, folder)
+        prove if outcome is some(final) and final.holdouts.is_empty() { stage is :cleared }
         if outcome is some(final) { return final }
 
         // Leaving radios out has been misleading, so none is left out until the next wave.
@@ -289,6 +287,11 @@ fn observe(
       and every radio in 0..result.size {
         is_faithful(job, record, radio, heard[radio], result[radio])
       }
+  }
+
+  claim if succeeds {
+    last survey.survey returned heard
+      and every radio in 0..job.mesh.size() { heard.get(radio)?.reply == result[radio].reply }
   }
 
   claim if succeeds {
